@@ -1,0 +1,11 @@
+import ./slices { slice }
+
+test "the clerk takes the closest slice, wherever it lies in the pile" {
+  (near, middling, far) = (slice(".rrr"), slice("..rrr"), slice("....bbb"))
+  expect closest(slice("rrr"), [near, middling, far]) == 0
+  expect closest(slice("rrr"), [middling, far, near]) == 2
+}
+
+test "coffee can make a far card look close" {
+  expect closest(slice("rrr"), [slice(".rrr"), slice("~~rr~")]) == 1
+}
