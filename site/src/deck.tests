@@ -1,0 +1,26 @@
+import ./slices { slice }
+import ./strokes { at }
+
+test "each card keeps its own slice of a line, cut off at the deck's side" {
+  expect marked(stained(4, []), [Stroke.ruled(:red, at(1, 0), at(3, 2))])
+    == ["rrrr", "rrrrr", ".rrrrr", ""].map(slice)
+}
+
+test "a later line covers an earlier one" {
+  lines = [Stroke.ruled(:red, at(2, 0), at(2, 0)), Stroke.ruled(:blue, at(5, 0), at(5, 0))]
+  expect marked(stained(1, []), lines) == [slice("rrrbbbbb")]
+}
+
+test "coffee hides the ink under it" {
+  expect marked(stained(3, [coffee.blot(2, 1, 1, 0)]), [Stroke.ruled(:red, at(2, 0), at(2, 2))])
+    == ["rrrrr", "r~~~r", "rrrrr"].map(slice)
+}
+
+test "a ring is clean inside" {
+  expect stained(6, [coffee.ring(4, 5, 4, 5)])
+    == ["...~~~...", ".~~~~~~~.", ".~~~~~~~.", "~~~...~~~", "~~.....~~", "~~.....~~"].map(slice)
+}
+
+test "a line that goes on below the deck marks only the deck" {
+  expect marked(stained(1, []), [Stroke.ruled(:red, at(2, 0), at(2, 9))]) == [slice("rrrrr")]
+}
