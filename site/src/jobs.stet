@@ -1,0 +1,66 @@
+// The seven decks to stripe, from the easiest to the hardest.
+import ./coffee { Stain, blot, ring }
+import ./deck
+import ./drawing { Supplies }
+import ./slices { Slice }
+
+// A restored deck earns one star, two within `tidy_ink` drops, and three within `thrifty_ink`.
+pub table Job | title: Str | cards: Size | has_blue: Bool | ink: Size | tidy_ink: Int
+    | thrifty_ink: Int {
+  rocket    | "Moon Shot"         | 48 | true  | 130 | 75  | 52
+  bulb      | "Bright Idea"       | 52 | true  | 140 | 85  | 56
+  pawn      | "Pawn to King Four" | 56 | true  | 160 | 100 | 64
+  fir       | "Seeing Red"        | 48 | false | 150 | 90  | 62
+  balloon   | "Weather Balloon"   | 64 | true  | 180 | 115 | 74
+  hourglass | "Night Shift"       | 54 | false | 180 | 115 | 78
+  trophy    | "The Whole Pot"     | 72 | true  | 240 | 165 | 120
+}
+
+pub table brief(job: Job) -> Str {
+  :rocket    => "Stripe the edge so that each card looks most like the one under it. One diagonal won't do."
+  :bulb      => "Someone had an idea, and waved their mug about. The clerk can't see ink under coffee."
+  :pawn      => "The chess club used this deck as a coaster."
+  :fir       => "The office holiday card. The deck is clean, but the blue marker has dried out."
+  :balloon   => "Tomorrow's forecast. A full cup went over the top, and ran down the side."
+  :hourglass => "It's three in the morning. There's one marker left, and plenty of coffee."
+  :trophy    => "The thickest deck in the building, after a long meeting."
+}
+
+pub table hint(job: Job) -> Str {
+  :rocket    => "Run a red line across so that it reaches the far side by card 38. Carry on from there in blue, back the other way."
+  :bulb      => "A line can start from either side. Pick the way that keeps it dry."
+  :pawn      => "The nib is wider than the ring, so a line can cross it. Change color each time you turn."
+  :fir       => "A line that doubles back repeats itself. Follow one stripe with a pair, since two never look like one."
+  :balloon   => "Cross the drips, and stay out of the puddle. Where a line gets lost, a second one can cover for it."
+  :hourglass => "Only one line of a pair has to move on every card. The other can be nearly upright."
+  :trophy    => "Where the rings hide one line, keep another going in the clear. Mend the doubts from the top down."
+}
+
+fn Job.stains(self) -> List<Stain> {
+  match self {
+    :rocket | :fir => []
+    :bulb => [blot(28, 33, 5, 8), blot(35, 22, 1, 1), blot(21, 44, 1, 2)]
+    :pawn => [ring(17, 26, 10, 17), blot(33, 47, 2, 3)]
+    :balloon => [
+      blot(20, 1, 9, 4), blot(15, 12, 1, 16), blot(24, 18, 1, 26), blot(24, 45, 2, 3),
+      blot(6, 52, 2, 4),
+    ]
+    :hourglass => [blot(8, 15, 4, 6), blot(31, 38, 4, 7), blot(14, 6, 1, 1), blot(24, 48, 1, 1)]
+    :trophy => [ring(13, 22, 9, 19), ring(26, 47, 9, 19), blot(34, 9, 3, 6), blot(5, 62, 3, 6)]
+  }
+}
+
+pub fn Job.blank_deck(self) -> List<Slice> { deck.stained(@cards, @stains()) }
+
+pub fn Job.supplies(self) -> Supplies {
+  Supplies { ink: @ink, markers: if @has_blue { [:red, :blue] } else { [:red] } }
+}
+
+// What a drawing earns, if it restored the deck with this much ink.
+pub fn Job.stars(self, ink_used: Int) -> Int {
+  if ink_used <= @thrifty_ink { 3 } else if ink_used <= @tidy_ink { 2 } else { 1 }
+}
+
+pub fn Job.number(self) -> Int { Int(self) + 1 }
+
+pub fn Job.next(self) -> Job? { Job.all.get(Int(self) + 1) }

@@ -1,0 +1,54 @@
+import ./drawing { Drawing }
+import ./rebuild { rebuild }
+import ./strokes { Cell, Stroke, at }
+import ./verdict
+
+fn red(from: Cell, to: Cell) -> Stroke { Stroke.ruled(:red, from, to) }
+fn blue(from: Cell, to: Cell) -> Stroke { Stroke.ruled(:blue, from, to) }
+
+pub fn solution(job: Job) -> List<Stroke> {
+  match job {
+    :rocket => [red(at(2, 0), at(37, 35)), blue(at(37, 36), at(26, 47))]
+    :bulb => [blue(at(2, 39), at(39, 2)), red(at(13, 51), at(2, 40))]
+    :pawn => [red(at(11, 55), at(0, 44)), blue(at(37, 6), at(0, 43)), red(at(33, 0), at(38, 5))]
+    :fir => [red(at(5, 42), at(6, 47)), red(at(24, 47), at(30, 41)), red(at(0, 2), at(39, 41))]
+    :balloon => [
+      red(at(39, 39), at(30, 48)), red(at(23, 49), at(8, 63)), blue(at(0, 38), at(38, 0)),
+    ]
+    :hourglass => [
+      red(at(0, 39), at(3, 52)), red(at(17, 52), at(28, 40)), red(at(1, 38), at(39, 0)),
+    ]
+    :trophy => [
+      blue(at(0, 35), at(35, 0)), red(at(8, 62), at(39, 28)), red(at(13, 70), at(19, 64)),
+      blue(at(33, 45), at(38, 68)),
+    ]
+  }
+}
+
+fn is_restored(job: Job, lines: [Stroke], seed: Int) -> Bool {
+  verdict.first_fault(rebuild(deck.marked(job.blank_deck(), lines), seed)) is none
+}
+
+test "every job can be done for three stars, with its own supplies" {
+  for job in Job.all {
+    var drawn = Drawing(job.supplies())
+    for stroke in solution(job) { drawn.add(stroke) }
+    expect is_restored(job, drawn.strokes, 1)
+    expect job.stars(drawn.ink_used()) == 3
+  }
+}
+
+test "the diagonal from corner to corner fails on every deck" {
+  for job in Job.all {
+    expect not is_restored(job, [red(at(0, 0), at(39, job.cards - 1))], 1)
+    expect not is_restored(job, [red(at(39, 0), at(0, job.cards - 1))], 1)
+  }
+}
+
+test "so does any other straight line" (job: Job, from: Cell, to: Cell, seed: Int) {
+  expect not is_restored(job, [red(from, to)], seed)
+}
+
+test "a drop too many costs a star" {
+  expect [52, 53, 75, 76].map(ink => Job.rocket.stars(ink)) == [3, 2, 2, 1]
+}
