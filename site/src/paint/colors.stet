@@ -1,0 +1,12 @@
+import ../rules/slices { Spot }
+
+pub const label = "#93a9a6"
+
+pub table of_spot(spot: Spot) -> Literal {
+  :bare       => "#ecdcb0"
+  :ink(:red)  => "#d8352a"
+  :ink(:blue) => "#2356b8"
+  :coffee     => "#6b4020"
+}
+
+pub fn font(size: Int) -> Text { "bold {size}px ui-monospace, Menlo, Consolas, monospace" }

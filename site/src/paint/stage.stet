@@ -1,0 +1,23 @@
+// Where things are on the canvas, in units that don't depend on how large it's shown.
+import ../rules/slices { columns }
+
+pub const width = 720.0
+pub const height = 630.0
+
+pub const column_width = 15.0
+pub const deck_left = 50.0
+pub const deck_width = column_width * F64(columns)
+pub const deck_right = deck_left + deck_width
+pub const deck_top = 66.0
+pub const deck_height = 504.0
+
+pub fn thickness(cards: Int) -> F64 { deck_height / F64(cards) }
+pub fn left_of(column: Int) -> F64 { deck_left + F64(column) * column_width }
+pub fn top_of(place: Int, cards: Int) -> F64 { deck_top + F64(place) * thickness(cards) }
+pub fn middle_of(place: Int, cards: Int) -> F64 { top_of(place, cards) + thickness(cards) / 2.0 }
+
+// A number from 0 to 1 that looks random, but is always the same for the same card and purpose.
+pub fn grain(card: Int, purpose: Int) -> F64 {
+  wave = (F64(card) * 12.9898 + F64(purpose) * 78.233).sin() * 43758.5453
+  wave - wave.floor()
+}

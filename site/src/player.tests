@@ -1,0 +1,36 @@
+// What the page tests share: ways to act as a player, and to read the canvas.
+import test_tabs { BrowserTab, css, open_blank_tab }
+import ./paint/stage
+import ./rules/strokes { Cell, at }
+
+pub fn open_game() -> BrowserTab {
+  tab = open_blank_tab()
+  tab.resize(1280, 800)
+  tab.visit("/")
+  tab
+}
+
+// The middle of a cell, in pixels from the canvas's corner.
+pub fn pixel_of(tab: BrowserTab, cell: Cell, cards: Int = 48) -> (F64, F64) {
+  scale = tab.bounding_box(css("#deck")).width / stage.width
+  ((stage.left_of(cell.column) + 7.5) * scale, stage.middle_of(cell.card, cards) * scale)
+}
+
+// The first columns of one row of the canvas: r and b are ink, ~ is coffee, a dot is bare card, and
+// ? is anything else.
+pub fn read_row(tab: BrowserTab, place: Int, columns: Int, cards: Int = 48) -> Text {
+  var row = ""
+  for column in 0..columns {
+    (x, y) = pixel_of(tab, at(column, place), cards: cards)
+    color = tab.color_at(css("#deck"), x, y)
+    row.add(match (color.r, color.g, color.b) {
+      (200..=230, 40..=70, 30..=60) => "r"
+      (20..=50, 70..=100, 170..=200) => "b"
+      (95..=120, 50..=80, 20..=45) => "~"
+      (225..=245, 205..=230, 160..=195) => "."
+      else => "?"
+    })
+  }
+
+  row
+}

@@ -1,0 +1,15 @@
+.ticket {
+  display: grid;
+  gap: 0.4rem;
+  padding: 1rem 1.1rem 0.8rem;
+  border-radius: 0 10px 10px 10px;
+  clip-path: polygon(14px 0, 100% 0, 100% 100%, 0 100%, 0 20px);
+  background: var(--manila);
+  color: #33291a;
+}
+
+h2 { font-size: 1.35rem }
+.eyebrow { color: #6d5a33 }
+details { padding: 0; border: 0; background: none }
+summary { width: fit-content; padding: 0; color: #6d5a33 }
+details p { margin: 0.3rem 0 0 }

@@ -1,0 +1,18 @@
+// The job's ticket, which says what's wanted.
+import ../rules/jobs
+import ../state/desk
+
+pub view Ticket() {
+  <section class="ticket light" aria-label="The job">
+    <p class="eyebrow">
+      "Job {desk.job.number()} · {desk.job.cards} cards · "
+      {desk.job.supplies().markers.size.with_noun("marker", "markers")}
+    </p>
+    <h2>{desk.job.title}</h2>
+    <p>{jobs.brief(desk.job)}</p>
+    <details key={desk.job.number()}>
+      <summary>"Hint"</summary>
+      <p>{jobs.hint(desk.job)}</p>
+    </details>
+  </section>
+}
