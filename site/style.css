@@ -87,7 +87,15 @@ h1::before {
   background: radial-gradient(ellipse at 38% 35%, #2a4a4a, var(--desk) 75%);
 }
 
-canvas { display: block; width: 100%; height: auto }
+canvas {
+  display: block;
+  width: 100%;
+  height: auto;
+  outline-offset: -4px;
+  cursor: crosshair;
+  touch-action: none;
+  user-select: none;
+}
 
 .paperwork { display: grid; gap: 1rem }
 

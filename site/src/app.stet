@@ -1,4 +1,6 @@
 import widgets/tabs
+import widgets/toasts
+import ./views/toolbar { Toolbar }
 import ./rules/jobs { Job }
 import ./state/desk
 import ./views/bench { Bench }
@@ -19,8 +21,12 @@ view Page() {
       </tabs.Tabs>
     </header>
     <tabs.Panel id="jobs" class="room">
-      <div class="worktop"><Bench/></div>
+      <div class="worktop">
+        <Toolbar/>
+        <Bench/>
+      </div>
       <div class="paperwork"><Ticket/></div>
     </tabs.Panel>
+    <toasts.ToastList/>
   </main>
 }

@@ -16,6 +16,21 @@ pub fn pixel_of(tab: BrowserTab, cell: Cell, cards: Int = 48) -> (F64, F64) {
   ((stage.left_of(cell.column) + 7.5) * scale, stage.middle_of(cell.card, cards) * scale)
 }
 
+pub fn point(tab: BrowserTab, cell: Cell, cards: Int = 48) {
+  (x, y) = pixel_of(tab, cell, cards: cards)
+  tab.point_at(css("#deck"), x, y)
+}
+
+// Presses at the first cell, drags through the rest, and lets go.
+pub fn drag(tab: BrowserTab, cells: [Cell], cards: Int = 48) {
+  point(tab, cells[0], cards: cards)
+  tab.pointer_down()
+  for cell in cells[1..] { point(tab, cell, cards: cards) }
+  tab.pointer_up()
+}
+
+pub fn supplies(tab: BrowserTab) -> Text { tab.texts(css(".inkwell > span")).join(", ") }
+
 // The first columns of one row of the canvas: r and b are ink, ~ is coffee, a dot is bare card, and
 // ? is anything else.
 pub fn read_row(tab: BrowserTab, place: Int, columns: Int, cards: Int = 48) -> Text {

@@ -1,5 +1,6 @@
 import ../rules/slices { Spot }
 
+pub const dark = "#10201f"
 pub const label = "#93a9a6"
 
 pub table of_spot(spot: Spot) -> Literal {

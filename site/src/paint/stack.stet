@@ -82,6 +82,22 @@ fn paint_top_face(pen: CanvasRenderingContext2D) {
   }
 }
 
+// Gives one card's number in the margin.
+pub fn paint_tag(pen: CanvasRenderingContext2D, card: Int, y: F64, color: Str) {
+  pen.fill_style = color
+  pen.begin_path()
+  for (x, rise) in [(-38.0, 8.0), (-11.0, 8.0), (-3.0, 0.0), (-11.0, -8.0), (-38.0, -8.0)] {
+    pen.line_to(deck_left + x, y - rise)
+  }
+
+  pen.fill()
+  pen.font = colors.font(14)
+  pen.text_align = :right
+  pen.text_baseline = :middle
+  pen.fill_style = colors.dark
+  pen.fill_text("{card + 1}", deck_left - 15.0, y + 1.0)
+}
+
 // People count cards from 1.
 fn paint_numbers(pen: CanvasRenderingContext2D, order: [Int], cards: Int) {
   pen.font = colors.font(14)

@@ -1,5 +1,6 @@
 // Where things are on the canvas, in units that don't depend on how large it's shown.
 import ../rules/slices { columns }
+import ../rules/strokes { Cell }
 
 pub const width = 720.0
 pub const height = 630.0
@@ -15,6 +16,14 @@ pub fn thickness(cards: Int) -> F64 { deck_height / F64(cards) }
 pub fn left_of(column: Int) -> F64 { deck_left + F64(column) * column_width }
 pub fn top_of(place: Int, cards: Int) -> F64 { deck_top + F64(place) * thickness(cards) }
 pub fn middle_of(place: Int, cards: Int) -> F64 { top_of(place, cards) + thickness(cards) / 2.0 }
+
+// The nearest cell, so that a line can start or end a little off the deck.
+pub fn cell_at(x: F64, y: F64, cards: Int) -> Cell {
+  Cell {
+    column: ((x - deck_left) / column_width).floor().to_int_clamped(0, columns - 1),
+    card: ((y - deck_top) / thickness(cards)).floor().to_int_clamped(0, cards - 1),
+  }
+}
 
 // A number from 0 to 1 that looks random, but is always the same for the same card and purpose.
 pub fn grain(card: Int, purpose: Int) -> F64 {

@@ -1,32 +1,36 @@
-// The canvas with the deck on it.
-import browser
-import ../paint/stack
+// Turns what the player does on the canvas into moves of their hand.
 import ../paint/stage
+import ../rules/strokes { Cell }
 import ../state/desk
-
-// Canvas pixels for each unit of the stage.
-const sharpness = 2.0
+import ../state/hand
+import ./scene { Scene }
 
 pub view Bench() {
-  task repaint {
-    restart on desk.blank_deck
+  // Only the pointer that began a line can move or end it, so a second finger does no harm.
+  var holder: Int? = none
 
-    await next_draw()
-    pen = document.element("canvas#deck").get_context("2d") else return
-    pen.set_transform(sharpness, 0, 0, sharpness, 0, 0)
-    pen.clear_rect(0, 0, stage.width, stage.height)
-    paint(pen)
+  fn is_intruder(event: PointerEvent) -> Bool {
+    hand.wet_stroke is not none and @holder != event.id
   }
 
-  <canvas
-    id="deck"
-    width={stage.width * sharpness}
-    height={stage.height * sharpness}
+  fn press(event: PointerEvent) {
+    if event.button != 0 or is_intruder(event) { return }
+    @holder = event.id
+    hand.press(cell_under(event))
+  }
+
+  <Scene
     role="img"
     aria-label="The edge of a deck of {desk.job.cards} cards"
-  ></canvas>
+    on.pointerdown={press(event)}
+    on.pointermove={if not is_intruder(event) { hand.move_to(cell_under(event)) }}
+    on.pointerup={if not is_intruder(event) { hand.release() }}
+    on.pointercancel={if not is_intruder(event) { hand.withdraw() }}
+    on.pointerleave={if not is_intruder(event) { hand.withdraw() }}
+  />
 }
 
-fn paint(pen: CanvasRenderingContext2D) {
-  stack.paint(pen, desk.blank_deck, List.filled_by(desk.job.cards, card => card))
+fn cell_under(event: PointerEvent) -> Cell {
+  scale = stage.width / event.width
+  stage.cell_at(event.x * scale, event.y * scale, desk.job.cards)
 }

@@ -1,0 +1,45 @@
+// Paints what the player's hand is about to do.
+import browser
+import ../rules/drawing { Drawing }
+import ../rules/slices { Marker, columns }
+import ../rules/strokes { Cell, nib_reach }
+import ./colors
+import ./stage
+
+pub fn paint_marker(pen: CanvasRenderingContext2D, cell: Cell, marker: Marker, cards: Int) {
+  left = stage.left_of(max(0, cell.column - nib_reach))
+  right = stage.left_of(min(columns, cell.column + nib_reach + 1))
+  (top, thickness) = (stage.top_of(cell.card, cards), stage.thickness(cards))
+  pen.stroke_style = "white"
+  pen.line_width = 4
+  pen.stroke_rect(left, top, right - left, thickness)
+  pen.stroke_style = colors.of_spot(:ink(marker))
+  pen.line_width = 2
+  pen.stroke_rect(left, top, right - left, thickness)
+}
+
+// Traces every line, even under coffee, and picks out the one that the eraser would take.
+pub fn paint_eraser(pen: CanvasRenderingContext2D, nib: Cell?, drawn: Drawing, cards: Int) {
+  aimed_at = if nib is some(cell) { drawn.stroke_at(cell) } else { none }
+  for index, stroke in drawn.strokes {
+    trace_path(pen, stroke.path, if aimed_at == index { 9.0 } else { 2.0 }, "white", cards)
+  }
+
+  if nib is some(cell) { trace_path(pen, [cell, cell], 12.0, colors.dark, cards) }
+}
+
+fn trace_path(pen: CanvasRenderingContext2D, path: [Cell], width: F64, color: Str, cards: Int) {
+  pen.stroke_style = color
+  pen.line_width = width
+  pen.line_cap = :round
+  pen.line_join = :round
+  pen.begin_path()
+  for cell in path {
+    pen.line_to(
+      stage.left_of(cell.column) + stage.column_width / 2.0,
+      stage.middle_of(cell.card, cards),
+    )
+  }
+
+  pen.stroke()
+}

@@ -1,0 +1,78 @@
+// What the player is holding, and the line that they're in the middle of.
+import widgets/toasts
+import ../rules/deck
+import ../rules/drawing { Drawing }
+import ../rules/slices { Marker }
+import ../rules/strokes { Cell, Stroke }
+import ./desk
+
+pub type Tool = ruler | freehand | eraser
+
+pub var tool = Tool.ruler
+pub var nib: Cell? = none
+pub var wet_stroke: Stroke? = none
+var chosen_marker = Marker.red
+
+pub live marker: Marker = if desk.job.has_blue { @chosen_marker } else { :red }
+
+// The drawing as it would be if the player let go now.
+pub live preview = with_stroke(desk.drawn, @wet_stroke)
+pub live marked_deck = deck.marked(desk.blank_deck, @preview.strokes)
+
+fn with_stroke(take drawn: Drawing, stroke: Stroke?) -> Drawing {
+  if stroke is some(wet) { drawn.add(wet) }
+  drawn
+}
+
+pub fn pick_tool(chosen: Tool) {
+  cancel()
+  @tool = chosen
+}
+
+pub fn pick_marker(chosen: Marker) {
+  @chosen_marker = chosen
+  if @tool == :eraser { @tool = :ruler }
+  color = @marker
+  if edit @wet_stroke is some(stroke) { stroke.marker = color }
+}
+
+pub fn press(cell: Cell) {
+  @nib = cell
+  if @tool == :eraser {
+    desk.erase_at(cell)
+  } else {
+    @wet_stroke = Stroke { marker: @marker, path: [cell] }
+  }
+}
+
+pub fn move_to(cell: Cell) {
+  if @nib == cell { return }
+  @nib = cell
+  if edit @wet_stroke is some(stroke) {
+    if @tool == :ruler {
+      stroke = Stroke.ruled(stroke.marker, stroke.path[0], cell)
+    } else {
+      stroke.drag_to(cell)
+    }
+  }
+}
+
+// A press that goes nowhere draws nothing, so that a stray click doesn't use up a line.
+pub fn release() {
+  stroke = @wet_stroke.take() else return
+  if stroke.path.size == 1 { return }
+  if desk.drawn.lines_left() == 0 {
+    toasts.show("You've drawn all {drawing.max_lines} lines. Erase one to draw another.")
+  } else if desk.drawn.ink_left() < stroke.path.size {
+    toasts.show("The ink ran out. Erase a line to get its ink back.")
+  }
+
+  desk.add(stroke)
+}
+
+pub fn cancel() { @wet_stroke = none }
+
+pub fn withdraw() {
+  cancel()
+  @nib = none
+}

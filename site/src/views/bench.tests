@@ -1,0 +1,82 @@
+import test_tabs { css, open_blank_tab }
+import ../player { drag, open_game, pixel_of, point, read_row, supplies }
+import ../rules/strokes { at }
+
+with test_tabs
+
+test "a ruled line ignores the way that the pointer took, and inks each card's slice" {
+  tab = open_game()
+  drag(tab, [at(2, 0), at(30, 5), at(11, 9)])
+  tab.click("Blue")
+  drag(tab, [at(8, 2), at(8, 4)])
+  expect supplies(tab) == "Ink 13/130, Lines 2/8"
+  expect read_row(tab, 0, 12) == "rrrrr......."
+  expect read_row(tab, 3, 12) == "...rrrbbbbb."
+}
+
+test "a freehand line follows the pointer" {
+  tab = open_game()
+  tab.click("Freehand")
+  drag(tab, [at(2, 0), at(7, 5), at(2, 10)])
+  expect supplies(tab) == "Ink 11/130, Lines 1/8"
+  expect read_row(tab, 5, 11) == ".....rrrrr."
+}
+
+test "a line stops where the ink runs out, and the page says so" {
+  tab = open_game()
+  for column in [20, 30, 2] { drag(tab, [at(column, 0), at(column, 47)]) }
+  expect supplies(tab) == "Ink 130/130, Lines 3/8"
+  expect read_row(tab, 33, 2) == "rr" and read_row(tab, 34, 2) == ".."
+  expect tab.is_visible("The ink ran out. Erase a line to get its ink back.")
+}
+
+test "a ninth line is refused until one is erased" {
+  tab = open_game()
+  for card in 0..9 { drag(tab, [at(2, card), at(3, card)]) }
+  expect supplies(tab) == "Ink 16/130, Lines 8/8"
+  expect tab.is_visible("You've drawn all 8 lines. Erase one to draw another.")
+  tab.click("Eraser")
+  drag(tab, [at(4, 2)])
+  tab.click("Blue")
+  drag(tab, [at(2, 20), at(6, 20)])
+  expect supplies(tab) == "Ink 19/130, Lines 8/8"
+  expect [1, 2, 3].map(card => read_row(tab, card, 1)) == ["r", ".", "r"]
+}
+
+test "a click draws nothing, and a line that's let go off the canvas ends at the deck's side" {
+  tab = open_game()
+  drag(tab, [at(5, 5)])
+  expect supplies(tab) == "Ink 0/130, Lines 0/8"
+  point(tab, at(30, 40))
+  tab.pointer_down()
+  tab.point_at(css("#deck"), 800.0, 620.0)
+  tab.pointer_up()
+  expect supplies(tab) == "Ink 10/130, Lines 1/8"
+}
+
+test "a second finger is ignored, and an interrupted touch draws nothing" {
+  tab = open_blank_tab()
+  tab.add_touch_screen()
+  tab.visit("/")
+  [start, end, other] =
+    [at(2, 0), at(11, 9), at(30, 20)].map(cell => pixel_of(tab, cell)) else panic("three cells")
+  tab.finger_down(css("#deck"), start.0, start.1)
+  tab.finger_down(css("#deck"), other.0, other.1, finger: 2)
+  tab.finger_up(finger: 2)
+  tab.finger_move(css("#deck"), end.0, end.1)
+  tab.finger_up()
+  expect supplies(tab) == "Ink 10/130, Lines 1/8"
+  tab.finger_down(css("#deck"), other.0, other.1)
+  tab.finger_move(css("#deck"), end.0, end.1)
+  expect supplies(tab) == "Ink 30/130, Lines 2/8"
+  tab.cancel_touch()
+  expect supplies(tab) == "Ink 10/130, Lines 1/8"
+}
+
+test "a job with no blue marker is drawn in red" {
+  tab = open_game()
+  tab.click("Blue")
+  tab.click(css("[role=tab]", showing: "Job 4"))
+  drag(tab, [at(2, 0), at(2, 5)])
+  expect tab.is_disabled("Blue") and read_row(tab, 1, 6) == "rrrrr."
+}

@@ -1,0 +1,35 @@
+// Keeps the canvas up to date with the game.
+import browser
+import ../paint/nib
+import ../paint/stack
+import ../paint/stage
+import ../state/desk
+import ../state/hand
+
+// Canvas pixels for each unit of the stage.
+const sharpness = 2.0
+
+pub view Scene(...canvas) {
+  task repaint {
+    restart on hand.marked_deck, desk.drawn, hand.nib, hand.tool, hand.marker
+
+    await next_draw()
+    pen = document.element("canvas#deck").get_context("2d") else return
+    pen.set_transform(sharpness, 0, 0, sharpness, 0, 0)
+    pen.clear_rect(0, 0, stage.width, stage.height)
+    paint_drawing(pen)
+  }
+
+  <canvas id="deck" width={stage.width * sharpness} height={stage.height * sharpness} ...></canvas>
+}
+
+fn paint_drawing(pen: CanvasRenderingContext2D) {
+  cards = desk.job.cards
+  stack.paint(pen, hand.marked_deck, List.filled_by(cards, card => card))
+  if hand.tool == :eraser {
+    nib.paint_eraser(pen, hand.nib, desk.drawn, cards)
+  } else if hand.nib is some(cell) {
+    nib.paint_marker(pen, cell, hand.marker, cards)
+    stack.paint_tag(pen, cell.card, stage.middle_of(cell.card, cards), "white")
+  }
+}

@@ -1,0 +1,38 @@
+.toolbar {
+  grid-column: 1 / -1;
+  display: flex;
+  flex-flow: row wrap;
+  align-items: center;
+  gap: 0.5rem 0.7rem;
+  min-width: 0;
+  margin: 0;
+  padding: 0.6rem 0.8rem;
+  border: 0;
+  border-radius: 0;
+  background: var(--panel);
+  container-type: inline-size;
+}
+
+.group { display: flex; gap: 2px; padding: 3px; border-radius: 10px; background: #0f1d20 }
+button { color: var(--faint) }
+button[aria-pressed="true"] { background: var(--edge); color: white }
+
+.cap { width: 0.95rem; height: 0.95rem; border-radius: 50% }
+.red { background: var(--red) }
+.blue { background: var(--blue) }
+
+.inkwell {
+  flex: 1 1 11rem;
+  display: flex;
+  flex-wrap: wrap;
+  justify-content: space-between;
+  gap: 0.3rem;
+  font: bold 0.8rem var(--font-mono);
+}
+
+.gauge { position: relative; width: 100%; height: 9px; border-radius: 5px; background: #091314 }
+.used { height: 100%; border-radius: inherit; background: var(--manila) }
+
+@container (width < 53rem) {
+  .name { display: none }
+}
