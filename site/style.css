@@ -13,6 +13,8 @@
   --faint: #a3b8b5;
   --red: #d8352a;
   --blue: #3a72dd;
+  --alarm: #ff8577;
+  --calm: #8fdcae;
   --gold: #f2b544;
 }
 

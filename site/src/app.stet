@@ -3,6 +3,8 @@ import widgets/toasts
 import ./views/toolbar { Toolbar }
 import ./rules/jobs { Job }
 import ./state/desk
+import ./state/game
+import ./views/office { Office }
 import ./views/bench { Bench }
 import ./views/ticket { Ticket }
 
@@ -15,7 +17,7 @@ view Page() {
         aria-label="Jobs"
         items={Job.all}
         selected={desk.job}
-        on.select={desk.open(value)}
+        on.select={game.open(value)}
       >
         view label(job) { "Job {job.number()}" }
       </tabs.Tabs>
@@ -25,7 +27,7 @@ view Page() {
         <Toolbar/>
         <Bench/>
       </div>
-      <div class="paperwork"><Ticket/></div>
+      <div class="paperwork"><Ticket/><Office/></div>
     </tabs.Panel>
     <toasts.ToastList/>
   </main>

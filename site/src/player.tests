@@ -29,6 +29,17 @@ pub fn drag(tab: BrowserTab, cells: [Cell], cards: Int = 48) {
   tab.pointer_up()
 }
 
+pub fn solve_first_job(tab: BrowserTab) {
+  tab.click("Red")
+  drag(tab, [at(2, 0), at(37, 35)])
+  tab.click("Blue")
+  drag(tab, [at(37, 36), at(26, 47)])
+}
+
+pub fn drop(tab: BrowserTab) { tab.click("Drop the deck") }
+
+pub fn verdict(tab: BrowserTab) -> List<Text> { tab.texts(css(".verdict > *")) }
+
 pub fn supplies(tab: BrowserTab) -> Text { tab.texts(css(".inkwell > span")).join(", ") }
 
 // The first columns of one row of the canvas: r and b are ink, ~ is coffee, a dot is bare card, and

@@ -1,4 +1,5 @@
 import ../rules/slices { Spot }
+import ../rules/verdict { Fault }
 
 pub const dark = "#10201f"
 pub const label = "#93a9a6"
@@ -8,6 +9,12 @@ pub table of_spot(spot: Spot) -> Literal {
   :ink(:red)  => "#d8352a"
   :ink(:blue) => "#2356b8"
   :coffee     => "#6b4020"
+}
+
+pub table of_fault(fault: Fault?) -> Literal {
+  none              => "#8fdcae"
+  some(:tie)        => "#f2b544"
+  some(:wrong_card) => "#ff8577"
 }
 
 pub fn font(size: Int) -> Text { "bold {size}px ui-monospace, Menlo, Consolas, monospace" }

@@ -82,12 +82,13 @@ fn paint_top_face(pen: CanvasRenderingContext2D) {
   }
 }
 
-// Gives one card's number in the margin.
-pub fn paint_tag(pen: CanvasRenderingContext2D, card: Int, y: F64, color: Str) {
+// Gives one card's number in the margin. The tag points at `y`, and hangs `drop` below it.
+pub fn paint_tag(pen: CanvasRenderingContext2D, card: Int, y: F64, color: Str, drop: F64 = 0.0) {
   pen.fill_style = color
   pen.begin_path()
-  for (x, rise) in [(-38.0, 8.0), (-11.0, 8.0), (-3.0, 0.0), (-11.0, -8.0), (-38.0, -8.0)] {
-    pen.line_to(deck_left + x, y - rise)
+  pen.move_to(deck_left - 3.0, y)
+  for (x, rise) in [(-12.0, -8.0), (-38.0, -8.0), (-38.0, 8.0), (-12.0, 8.0)] {
+    pen.line_to(deck_left + x, y + drop - rise)
   }
 
   pen.fill()
@@ -95,7 +96,7 @@ pub fn paint_tag(pen: CanvasRenderingContext2D, card: Int, y: F64, color: Str) {
   pen.text_align = :right
   pen.text_baseline = :middle
   pen.fill_style = colors.dark
-  pen.fill_text("{card + 1}", deck_left - 15.0, y + 1.0)
+  pen.fill_text("{card + 1}", deck_left - 15.0, y + drop + 1.0)
 }
 
 // People count cards from 1.

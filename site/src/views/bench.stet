@@ -2,6 +2,7 @@
 import ../paint/stage
 import ../rules/strokes { Cell }
 import ../state/desk
+import ../state/game
 import ../state/hand
 import ./scene { Scene }
 
@@ -16,7 +17,7 @@ pub view Bench() {
   fn press(event: PointerEvent) {
     if event.button != 0 or is_intruder(event) { return }
     @holder = event.id
-    hand.press(cell_under(event))
+    game.press(cell_under(event))
   }
 
   <Scene

@@ -1,23 +1,26 @@
 // Keeps the canvas up to date with the game.
 import browser
+import ../paint/flags
+import ../rules/report { Report }
 import ../paint/nib
 import ../paint/stack
 import ../paint/stage
 import ../state/desk
 import ../state/hand
+import ../state/trial
 
 // Canvas pixels for each unit of the stage.
 const sharpness = 2.0
 
 pub view Scene(...canvas) {
   task repaint {
-    restart on hand.marked_deck, desk.drawn, hand.nib, hand.tool, hand.marker
+    restart on hand.marked_deck, desk.drawn, hand.nib, hand.tool, hand.marker, trial.comparison
 
     await next_draw()
     pen = document.element("canvas#deck").get_context("2d") else return
     pen.set_transform(sharpness, 0, 0, sharpness, 0, 0)
     pen.clear_rect(0, 0, stage.width, stage.height)
-    paint_drawing(pen)
+    if trial.outcome is some(outcome) { paint_trial(pen, outcome) } else { paint_drawing(pen) }
   }
 
   <canvas id="deck" width={stage.width * sharpness} height={stage.height * sharpness} ...></canvas>
@@ -32,4 +35,14 @@ fn paint_drawing(pen: CanvasRenderingContext2D) {
     nib.paint_marker(pen, cell, hand.marker, cards)
     stack.paint_tag(pen, cell.card, stage.middle_of(cell.card, cards), "white")
   }
+}
+
+fn paint_trial(pen: CanvasRenderingContext2D, outcome: Report) {
+  order = outcome.rebuilt.order
+  stack.paint(pen, outcome.rebuilt.deck, order)
+  for place, fault in outcome.faults {
+    if fault is some(kind) { flags.paint_flag(pen, place, kind, order.size) }
+  }
+
+  if trial.comparison is some(comparison) { flags.paint_comparison(pen, comparison, order) }
 }

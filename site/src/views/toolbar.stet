@@ -2,10 +2,11 @@
 import icons { Icon }
 import ../rules/drawing
 import ../state/desk
+import ../state/game
 import ../state/hand
 
 pub view Toolbar() {
-  <fieldset class="toolbar" aria-label="Drawing tools">
+  <fieldset class="toolbar" aria-label="Drawing tools" disabled={not game.is_drawing}>
     <div class="group">
       <Choice label="Red" is_chosen={hand.marker == :red} on.click={hand.pick_marker(:red)}>
         <span class="cap red"></span>

@@ -1,0 +1,24 @@
+// The moves that concern more than one of the desk, the hand and the trial.
+import ../rules/jobs { Job }
+import ../rules/strokes { Cell }
+import ./desk
+import ./hand
+import ./trial
+
+pub live is_drawing = trial.outcome is none
+
+pub fn open(job: Job) {
+  if job == desk.job { return }
+  hand.withdraw()
+  trial.dismiss()
+  desk.open(job)
+}
+
+pub fn drop_deck() {
+  hand.withdraw()
+  trial.start(hand.marked_deck)
+}
+
+pub fn press(cell: Cell) {
+  if @is_drawing { hand.press(cell) } else { trial.inspect(cell.card) }
+}

@@ -1,0 +1,58 @@
+import test_tabs { css }
+import ../player { drag, drop, open_game, point, read_row, solve_first_job, supplies, verdict }
+import ../rules/strokes { at }
+
+with test_tabs
+
+test "a good drawing is restored, and leads to the next job" {
+  tab = open_game()
+  solve_first_job(tab)
+  drop(tab)
+  expect verdict(tab) == ["Restored!", "0 ties, 0 cards out of place"]
+
+  // The first blue card lies right under the last red one, and the next is a column to the left.
+  tab.type("Place in the stack", "37")
+  expect tab.texts(css(".loupe b")) == ["Card 36", "Card 37", "Card 38"]
+  expect tab.texts(css(".loupe .score")) == ["5 differences", "6 differences"]
+  expect tab.count(css(".loupe circle")) == 11
+  tab.click("Next job")
+  expect tab.is_visible("Bright Idea") and supplies(tab) == "Ink 0/140, Lines 0/8"
+}
+
+test "one diagonal fails on a tie" {
+  tab = open_game()
+  drag(tab, [at(0, 0), at(39, 47)])
+  drop(tab)
+
+  // The 48 cards share 40 columns, so eight have a twin. The first twins are both in column 2.
+  expect verdict(tab)[0] == "Failed on a tie"
+  expect tab.texts(css(".remark"))
+    == ["After card 2, cards 3 and 4 match equally well. I had to guess."]
+  expect verdict(tab)[1].starts_with("8 ties") and not tab.is_visible("Next job")
+}
+
+test "the canvas shows the clerk's order, and then the true one again" {
+  tab = open_game()
+
+  // The blue line runs toward the end of the red one, so the clerk stacks it from the bottom up.
+  drag(tab, [at(37, 0), at(2, 35)])
+  tab.click("Blue")
+  drag(tab, [at(13, 36), at(2, 47)])
+  drop(tab)
+  expect verdict(tab) == ["Out of order", "0 ties, 12 cards out of place"]
+  expect tab.texts(css(".remark")) == ["After card 36, card 48 looks closer than card 37."]
+  expect read_row(tab, 38, 15) == "..bbbbb........"
+  tab.click("Keep drawing")
+  expect read_row(tab, 38, 15) == ".........bbbbb."
+}
+
+test "pressing a rebuilt deck inspects it, and draws nothing" {
+  tab = open_game()
+  solve_first_job(tab)
+  drop(tab)
+  drag(tab, [at(5, 20), at(15, 30)])
+  expect tab.texts(css(".remark")) == ["After card 20, card 21 was the closest match."]
+  drag(tab, [at(5, 0)])
+  expect tab.texts(css(".remark")) == ["After card 1, card 2 was the closest match."]
+  expect supplies(tab) == "Ink 48/130, Lines 2/8" and tab.is_disabled("Eraser")
+}
