@@ -36,7 +36,10 @@ pub fn solve_first_job(tab: BrowserTab) {
   drag(tab, [at(37, 36), at(26, 47)])
 }
 
-pub fn drop(tab: BrowserTab) { tab.click("Drop the deck") }
+pub fn drop(tab: BrowserTab) {
+  tab.click("Drop the deck")
+  tab.click("Skip to the end")
+}
 
 pub fn verdict(tab: BrowserTab) -> List<Text> { tab.texts(css(".verdict > *")) }
 

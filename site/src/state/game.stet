@@ -5,7 +5,8 @@ import ./desk
 import ./hand
 import ./trial
 
-pub live is_drawing = trial.outcome is none
+pub live is_drawing = trial.phase == :drawing
+pub live is_won = trial.phase == :done and trial.outcome?.is_restored() == true
 
 pub fn open(job: Job) {
   if job == desk.job { return }
@@ -14,7 +15,15 @@ pub fn open(job: Job) {
   desk.open(job)
 }
 
-pub fn drop_deck() {
+pub fn move_on() {
+  match trial.phase {
+    :drawing => drop_deck()
+    :falling | :stacking => trial.skip_to_end()
+    :done => trial.dismiss()
+  }
+}
+
+fn drop_deck() {
   hand.withdraw()
   trial.start(hand.marked_deck)
 }

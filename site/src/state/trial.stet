@@ -1,25 +1,70 @@
-// The deck that was dropped, until the player goes back to drawing.
+// The deck that was dropped, until the player goes back to drawing. The clerk's work is settled at
+// once, and then played out.
 import ../rules/rebuild { rebuild }
 import ../rules/report { Report }
 import ../rules/slices { Slice }
 
-pub var outcome: Report? = none
+pub type Phase = drawing | falling | stacking | done
 
-// The place in the stack that's under the clerk's glass.
+pub var outcome: Report? = none
+pub var seed = 0
+
+// How many cards are on the stack. While it goes from 0 to 1, the others are falling.
+pub var progress = 0.0
+
+// The place in the stack that's under the clerk's glass, once he has finished.
 pub var inspected = 1
 
-pub live comparison = @outcome.map(found => found.explain(@inspected))
+live cards = @outcome?.rebuilt.order.size else 1
+pub live stacked = @progress.floor().to_int_clamped(1, @cards)
+
+pub live phase: Phase = if @outcome is none {
+  :drawing
+} else if @progress < 1.0 {
+  :falling
+} else if @stacked < @cards {
+  :stacking
+} else {
+  :done
+}
+
+live place_in_view = if @phase == :done { @inspected } else { max(1, @stacked - 1) }
+pub live comparison = if @phase == :falling { none } else { @outcome?.explain(@place_in_view) }
 
 pub fn start(deck: [Slice]) {
-  found = Report(rebuild(deck, Random.below(1_000_000_000)))
+  @seed = Random.below(1_000_000)
+  found = Report(rebuild(deck, @seed))
   @inspected = found.first_fault else 1
   @outcome = found
+  @progress = 0.0
+  if Window.matches_media("(prefers-reduced-motion: reduce)") { skip_to_end() }
 }
+
+task play {
+  run while @phase is :falling | :stacking
+
+  var last_frame = await Window.next_frame()
+  loop {
+    now = await Window.next_frame()
+
+    // A hidden tab gets no frames, so a long gap counts as a short one.
+    seconds = min(now - last_frame, 100.0) / 1000.0
+    @progress = min(@progress + cards_per_second() * seconds, F64(@cards))
+    last_frame = now
+  }
+}
+
+// The clerk starts slowly enough to follow, and stops to frown at his first fault.
+fn cards_per_second() -> F64 {
+  if @phase == :falling or @outcome?.first_fault == @stacked - 1 { return 0.7 }
+  min(1.5 * @progress, 11.0)
+}
+
+pub fn skip_to_end() { @progress = F64(@cards) }
 
 // The top card isn't chosen, so it has nothing to explain.
 pub fn inspect(place: Int) {
-  found = @outcome else return
-  @inspected = place.clamp(1, found.rebuilt.order.size - 1)
+  if @phase == :done { @inspected = place.clamp(1, @cards - 1) }
 }
 
 pub fn dismiss() { @outcome = none }

@@ -8,7 +8,7 @@ pub view Loupe(deck: [Slice], comparison: Comparison) {
 
   <div class="loupe">
     <div class="held">
-      <p><b>"Card {comparison.card + 1}"</b>" "<span>"last on the stack"</span></p>
+      <p><b>"Card {comparison.card + 1}"</b>" "<span>"the one to match"</span></p>
       <Strip slice={held} against={held}/>
     </div>
     for rank, card in comparison.candidates key rank {

@@ -1,5 +1,10 @@
 .office { display: grid; gap: 0.7rem; padding: 1rem; border-radius: 14px; background: var(--panel) }
 .buttons { display: flex; gap: 0.5rem }
 .buttons button { flex: 1; min-height: 2.8rem; font: bold 1rem var(--font-mono) }
+.speaker { display: grid; grid-template-columns: auto 1fr; align-items: center; gap: 0.75rem }
+.verdict h2 { font-size: 1.2rem }
+.verdict p { color: var(--faint); font-size: 0.92rem }
+.pleased h2 { color: var(--calm) }
+.puzzled h2 { color: var(--gold) }
 .remark { min-height: 2lh }
 input[type="range"] { width: 100% }

@@ -2,56 +2,89 @@
 import ../rules/report { Report }
 import ../state/desk
 import ../state/game
-import ../state/trial
+import ../state/trial { Phase }
 import ./loupe { Loupe }
+import ./portrait { Mood, Portrait }
+
+data Headline { mood: Mood, title: Text, detail: Text }
+
+live headline = if trial.outcome is some(outcome) { on_trial(outcome) } else { on_drawing() }
+
+fn on_drawing() -> Headline {
+  Headline { mood: :calm, title: "The clerk", detail: "Ready when you are." }
+}
+
+fn on_trial(outcome: Report) -> Headline {
+  match trial.phase {
+    :falling => Headline { mood: :startled, title: "Whoops!", detail: "There goes the deck." }
+    :stacking => Headline {
+      mood: if trial.comparison?.fault is none { :calm } else { :puzzled },
+      title: "Sorting…",
+      detail: "Looking for the closest match.",
+    }
+    else => on_verdict(outcome)
+  }
+}
+
+fn on_verdict(outcome: Report) -> Headline {
+  detail = "{outcome.ties().with_noun("tie", "ties")}, {outcome.misplaced()} cards out of place"
+  if outcome.is_restored() {
+    return Headline { mood: :pleased, title: "Restored!", detail }
+  }
+
+  title = if outcome.ties() > 0 { "Failed on a tie" } else { "Out of order" }
+  Headline { mood: :puzzled, title, detail }
+}
+
+table button_label(phase: Phase) -> Str {
+  :drawing              => "Drop the deck"
+  :falling or :stacking => "Skip to the end"
+  :done                 => "Keep drawing"
+}
 
 pub view Office() {
   <section class="office" aria-label="The clerk">
     <Buttons/>
+    <div class="speaker">
+      <Portrait mood={@headline.mood}/>
+      <div class="verdict {@headline.mood.name}" role="status">
+        <h2>{@headline.title}</h2>
+        <p>{@headline.detail}</p>
+      </div>
+    </div>
     if trial.outcome is some(outcome) { <Findings outcome={outcome}/> } else { <Welcome/> }
   </section>
 }
 
-// The first button stays in place, so that it keeps the focus from one drop to the next.
+// The first button stays in place, so that it keeps the focus from one drop to the next. A double
+// click on it counts once, or it would skip what it had just started.
 view Buttons() {
-  next_job = if trial.outcome?.is_restored() == true { desk.job.next() } else { none }
+  next_job = if game.is_won { desk.job.next() } else { none }
 
   <div class="buttons">
-    <button
-      class.primary={next_job is none}
-      on.click={if game.is_drawing { game.drop_deck() } else { trial.dismiss() }}
-    >
-      if game.is_drawing { "Drop the deck" } else { "Keep drawing" }
+    <button class.primary={next_job is none} on.click={if event.click_count < 2 { game.move_on() }}>
+      {button_label(trial.phase)}
     </button>
     if next_job is some(job) {
-      <button class="primary" on.click={game.open(job)}>"Next job"</button>
+      <button class="primary" on.click={if event.click_count < 2 { game.open(job) }}>
+        "Next job"
+      </button>
     }
   </div>
 }
 
 view Welcome() {
   <p>
-    "I start from the top card, and take whichever card's edge looks most like it, again and again."
+    "I start from the top card, and keep taking whichever card's edge looks most like the last."
   </p>
   <p>"If two match equally well, your drawing has failed."</p>
 }
 
 view Findings(outcome: Report) {
-  <div class="verdict">
-    <h2>
-      if outcome.is_restored() {
-        "Restored!"
-      } else if outcome.ties() > 0 {
-        "Failed on a tie"
-      } else {
-        "Out of order"
-      }
-    </h2>
-    <p>"{outcome.ties().with_noun("tie", "ties")}, {outcome.misplaced()} cards out of place"</p>
-  </div>
-  if trial.comparison is some(comparison) {
-    <p class="remark">{comparison.remark}</p>
-    <Loupe deck={outcome.rebuilt.deck} comparison={comparison}/>
+  comparison = trial.comparison else return
+
+  <Loupe deck={outcome.rebuilt.deck} comparison={comparison}/>
+  if trial.phase == :done {
     <input
       type="range"
       aria-label="Place in the stack"
@@ -61,4 +94,5 @@ view Findings(outcome: Report) {
       on.input={trial.inspect(value - 1)}
     />
   }
+  <p class="remark">{comparison.remark}</p>
 }

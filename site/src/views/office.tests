@@ -1,4 +1,4 @@
-import test_tabs { css }
+import test_tabs { css, wait }
 import ../player { drag, drop, open_game, point, read_row, solve_first_job, supplies, verdict }
 import ../rules/strokes { at }
 
@@ -55,4 +55,37 @@ test "pressing a rebuilt deck inspects it, and draws nothing" {
   drag(tab, [at(5, 0)])
   expect tab.texts(css(".remark")) == ["After card 1, card 2 was the closest match."]
   expect supplies(tab) == "Ink 48/130, Lines 2/8" and tab.is_disabled("Eraser")
+}
+
+test "the drop plays out by itself, and gives no verdict until it's over" {
+  tab = open_game()
+  tab.set_frame_rate(10)
+  solve_first_job(tab)
+  tab.double_click("Drop the deck")
+  expect verdict(tab)[0] == "Whoops!"
+  wait(4s)
+  expect verdict(tab)[0] == "Sorting…" and not tab.is_visible("Next job")
+  expect read_row(tab, 1, 7) == ".rrrrr."
+  wait(5s)
+  expect verdict(tab)[0] == "Restored!" and tab.is_visible("Next job")
+}
+
+test "opening another job in the middle of a drop ends the drop" {
+  tab = open_game()
+  tab.set_frame_rate(10)
+  tab.click(css("[role=tab]", showing: "Job 7"))
+  tab.click("Drop the deck")
+  wait(2s)
+  tab.click(css("[role=tab]", showing: "Job 1"))
+  wait(20s)
+  expect verdict(tab)[0] == "The clerk" and read_row(tab, 47, 3) == "..."
+}
+
+test "someone who asks for less motion gets the verdict at once" {
+  tab = open_game()
+  tab.set_reduced_motion(true)
+  tab.click("Drop the deck")
+
+  // With no lines, every choice but the last is a tie.
+  expect verdict(tab)[1].starts_with("46 ties")
 }

@@ -3,6 +3,7 @@ import browser
 import ../paint/flags
 import ../rules/report { Report }
 import ../paint/nib
+import ../paint/spill
 import ../paint/stack
 import ../paint/stage
 import ../state/desk
@@ -14,7 +15,14 @@ const sharpness = 2.0
 
 pub view Scene(...canvas) {
   task repaint {
-    restart on hand.marked_deck, desk.drawn, hand.nib, hand.tool, hand.marker, trial.comparison
+    restart on hand.marked_deck,
+      desk.drawn,
+      hand.nib,
+      hand.tool,
+      hand.marker,
+      trial.comparison,
+      trial.phase,
+      trial.progress
 
     await next_draw()
     pen = document.element("canvas#deck").get_context("2d") else return
@@ -39,10 +47,13 @@ fn paint_drawing(pen: CanvasRenderingContext2D) {
 
 fn paint_trial(pen: CanvasRenderingContext2D, outcome: Report) {
   order = outcome.rebuilt.order
-  stack.paint(pen, outcome.rebuilt.deck, order)
-  for place, fault in outcome.faults {
+  spill.paint(pen, outcome.rebuilt, trial.progress, trial.seed)
+  stack.paint(pen, outcome.rebuilt.deck, order[..trial.stacked])
+  for place, fault in outcome.faults[..trial.stacked] {
     if fault is some(kind) { flags.paint_flag(pen, place, kind, order.size) }
   }
 
-  if trial.comparison is some(comparison) { flags.paint_comparison(pen, comparison, order) }
+  if trial.phase == :done and trial.comparison is some(comparison) {
+    flags.paint_comparison(pen, comparison, order)
+  }
 }
