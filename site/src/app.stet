@@ -6,6 +6,7 @@ import ./state/desk
 import ./state/game
 import ./views/office { Office }
 import ./views/bench { Bench }
+import ./views/printout { Printout }
 import ./views/ticket { Ticket }
 
 view Page() {
@@ -26,6 +27,7 @@ view Page() {
       <div class="worktop">
         <Toolbar/>
         <Bench/>
+        <Printout/>
       </div>
       <div class="paperwork"><Ticket/><Office/></div>
     </tabs.Panel>

@@ -5,6 +5,7 @@ import ../rules/strokes { Cell, Stroke }
 
 pub var job = Job.rocket
 pub var drawn = Drawing(Job.rocket.supplies())
+pub live true_order: List<Int> = List.filled_by(@job.cards, card => card)
 pub live blank_deck = @job.blank_deck()
 
 pub fn open(chosen: Job) {

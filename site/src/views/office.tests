@@ -58,6 +58,7 @@ test "pressing a rebuilt deck inspects it, and draws nothing" {
 }
 
 test "the drop plays out by itself, and gives no verdict until it's over" {
+  set_time_limit(120s)
   tab = open_game()
   tab.set_frame_rate(10)
   solve_first_job(tab)

@@ -36,7 +36,7 @@ pub view Scene(...canvas) {
 
 fn paint_drawing(pen: CanvasRenderingContext2D) {
   cards = desk.job.cards
-  stack.paint(pen, hand.marked_deck, List.filled_by(cards, card => card))
+  stack.paint(pen, hand.marked_deck, desk.true_order)
   if hand.tool == :eraser {
     nib.paint_eraser(pen, hand.nib, desk.drawn, cards)
   } else if hand.nib is some(cell) {
