@@ -41,7 +41,7 @@ pub fn drop(tab: BrowserTab) {
   tab.click("Skip to the end")
 }
 
-pub fn verdict(tab: BrowserTab) -> List<Text> { tab.texts(css(".verdict > *")) }
+pub fn headline(tab: BrowserTab) -> List<Text> { tab.texts(css(".verdict > *")) }
 
 pub fn supplies(tab: BrowserTab) -> Text { tab.texts(css(".inkwell > span")).join(", ") }
 

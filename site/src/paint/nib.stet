@@ -43,3 +43,27 @@ fn trace_path(pen: CanvasRenderingContext2D, path: [Cell], width: F64, color: St
 
   pen.stroke()
 }
+
+// Shows a newcomer what to do with a blank deck.
+pub fn paint_invitation(pen: CanvasRenderingContext2D) {
+  (x, y) = (stage.deck_left + stage.deck_width / 2.0, stage.deck_top + stage.deck_height / 2.0)
+  pen.save()
+  pen.stroke_style = "rgb(216 53 42 / 0.4)"
+  pen.line_width = 9
+  pen.line_cap = :round
+  pen.set_line_dash([14.0, 22.0])
+  pen.begin_path()
+  pen.move_to(x - 275.0, y - 230.0)
+  pen.line_to(x + 275.0, y + 230.0)
+  pen.stroke()
+  pen.fill_style = colors.dark
+  pen.begin_path()
+  pen.round_rect(x - 205.0, y - 27.0, 410, 54, 27.0)
+  pen.fill()
+  pen.fill_style = "white"
+  pen.font = colors.font(21)
+  pen.text_align = :center
+  pen.text_baseline = :middle
+  pen.fill_text("Drag across the edge to draw", x, y + 1.0)
+  pen.restore()
+}

@@ -1,6 +1,6 @@
 // What the clerk has to say about his work. He counts cards from 1, as people do.
 import ./rebuild { Rebuilt, gap }
-import ./verdict { Fault }
+import ./verdict { Doubt, Fault }
 
 pub data Report { rebuilt: Rebuilt, first_fault: Int?, faults: List<Fault?> }
 
@@ -49,6 +49,20 @@ pub fn Report.explain(self, place: Int) -> Comparison {
     candidates,
     fault: @faults[place],
     remark: "After card {card + 1}, {finding}.",
+  }
+}
+
+pub fn explain_doubt(doubt: Doubt) -> Comparison {
+  finding = match doubt.fault {
+    :tie => equally_good(doubt.rival, doubt.card + 1)
+    :wrong_card => closer_than(doubt.rival, doubt.card + 1)
+  }
+
+  Comparison {
+    card: doubt.card,
+    candidates: [doubt.card + 1, doubt.rival],
+    fault: doubt.fault,
+    remark: "After card {doubt.card + 1}, {finding}.",
   }
 }
 

@@ -4,7 +4,10 @@ import ./rebuild { Rebuilt, gap }
 import ./slices { Slice }
 
 // Looking for what follows `card`, the clerk finds `rival` at least as close as the true next card.
-pub data Doubt { card: Int, rival: Int, is_tie: Bool }
+pub data Doubt { card: Int, rival: Int, fault: Fault }
+
+// The place in the stack that he can't be trusted to fill.
+pub fn Doubt.place(self) -> Int { @card + 1 }
 
 // The next card is a strictly better match than any card below it.
 pub spec fn is_clear(deck: [Slice], card: Int) -> Bool {
@@ -77,7 +80,7 @@ pub fn doubt_after(deck: [Slice], card: Int) -> Doubt? {
   rival = card + 2 + clerk.closest(deck[card], deck[card + 2..])
   (to_next, to_rival) = (gap(deck, card, card + 1), gap(deck, card, rival))
   if to_next < to_rival { return none }
-  Doubt { card, rival, is_tie: to_next == to_rival }
+  Doubt { card, rival, fault: if to_next == to_rival { :tie } else { :wrong_card } }
 }
 
 // One mistake leads to others in a rebuilt deck. These are just the places that need mending.

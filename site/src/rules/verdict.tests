@@ -17,7 +17,7 @@ test "a tie fails the drawing, even when the clerk guesses right" {
   }
 
   expect lucky_guesses > 0
-  expect doubts(deck) == [Doubt { card: 1, rival: 3, is_tie: true }]
+  expect doubts(deck) == [Doubt { card: 1, rival: 3, fault: :tie }]
 }
 
 test "cards that look different can still tie" (seed: Int) {
@@ -30,6 +30,8 @@ test "a closer card further down leads the clerk astray" (seed: Int) {
   rebuilt = rebuild(deck, seed)
   expect first_fault(rebuilt) == 1
   expect fault_at(rebuilt, 1) == :wrong_card and fault_at(rebuilt, 2) is none
-  expect doubts(deck)
-    == [Doubt { card: 0, rival: 2, is_tie: false }, Doubt { card: 1, rival: 3, is_tie: false }]
+  expect doubts(deck) == [
+    Doubt { card: 0, rival: 2, fault: :wrong_card },
+    Doubt { card: 1, rival: 3, fault: :wrong_card },
+  ]
 }

@@ -3,6 +3,7 @@ import ../rules/jobs { Job }
 import ../rules/strokes { Cell }
 import ./desk
 import ./hand
+import ./margin
 import ./trial
 
 pub live is_drawing = trial.phase == :drawing
@@ -25,9 +26,15 @@ pub fn move_on() {
 
 fn drop_deck() {
   hand.withdraw()
+  margin.start_watching()
   trial.start(hand.marked_deck)
 }
 
 pub fn press(cell: Cell) {
-  if @is_drawing { hand.press(cell) } else { trial.inspect(cell.card) }
+  if @is_drawing {
+    margin.look_at(cell.card)
+    hand.press(cell)
+  } else {
+    trial.inspect(cell.card)
+  }
 }

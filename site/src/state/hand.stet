@@ -20,9 +20,12 @@ pub live preview = with_stroke(desk.drawn, @wet_stroke)
 pub live marked_deck = deck.marked(desk.blank_deck, @preview.strokes)
 
 fn with_stroke(take drawn: Drawing, stroke: Stroke?) -> Drawing {
-  if stroke is some(wet) { drawn.add(wet) }
+  if stroke is some(wet) and has_moved(wet) { drawn.add(wet) }
   drawn
 }
+
+// A press that goes nowhere draws nothing, so that a stray click doesn't use up a line.
+fn has_moved(stroke: Stroke) -> Bool { stroke.path.size > 1 }
 
 pub fn pick_tool(chosen: Tool) {
   cancel()
@@ -57,10 +60,9 @@ pub fn move_to(cell: Cell) {
   }
 }
 
-// A press that goes nowhere draws nothing, so that a stray click doesn't use up a line.
 pub fn release() {
   stroke = @wet_stroke.take() else return
-  if stroke.path.size == 1 { return }
+  if not has_moved(stroke) { return }
   if desk.drawn.lines_left() == 0 {
     toasts.show("You've drawn all {drawing.max_lines} lines. Erase one to draw another.")
   } else if desk.drawn.ink_left() < stroke.path.size {

@@ -8,3 +8,4 @@
 .puzzled h2 { color: var(--gold) }
 .remark { min-height: 2lh }
 input[type="range"] { width: 100% }
+.stepper { display: flex; align-items: center; justify-content: space-between; margin: -0.3rem 0 }

@@ -1,5 +1,8 @@
 // The clerk's corner of the page: what he says, and the button that moves the game on.
-import ../rules/report { Report }
+import icons { Icon }
+import ../rules/report { Comparison, Report }
+import ../state/hand
+import ../state/margin
 import ../state/desk
 import ../state/game
 import ../state/trial { Phase }
@@ -8,10 +11,17 @@ import ./portrait { Mood, Portrait }
 
 data Headline { mood: Mood, title: Text, detail: Text }
 
-live headline = if trial.outcome is some(outcome) { on_trial(outcome) } else { on_drawing() }
+live saying = if trial.outcome is some(outcome) { on_trial(outcome) } else { on_drawing() }
 
 fn on_drawing() -> Headline {
-  Headline { mood: :calm, title: "The clerk", detail: "Ready when you are." }
+  if not margin.is_in_use {
+    Headline { mood: :calm, title: "The clerk", detail: "Ready when you are." }
+  } else if margin.doubts.is_empty() {
+    Headline { mood: :pleased, title: "No doubts", detail: "I can sort that. Drop it!" }
+  } else {
+    title = margin.doubts.size.with_noun("doubt", "doubts")
+    Headline { mood: :puzzled, title, detail: "See my marks in the margin." }
+  }
 }
 
 fn on_trial(outcome: Report) -> Headline {
@@ -46,13 +56,19 @@ pub view Office() {
   <section class="office" aria-label="The clerk">
     <Buttons/>
     <div class="speaker">
-      <Portrait mood={@headline.mood}/>
-      <div class="verdict {@headline.mood.name}" role="status">
-        <h2>{@headline.title}</h2>
-        <p>{@headline.detail}</p>
+      <Portrait mood={@saying.mood}/>
+      <div class="verdict {@saying.mood.name}" role="status">
+        <h2>{@saying.title}</h2>
+        <p>{@saying.detail}</p>
       </div>
     </div>
-    if trial.outcome is some(outcome) { <Findings outcome={outcome}/> } else { <Welcome/> }
+    if trial.outcome is some(outcome) {
+      <Findings outcome={outcome}/>
+    } else if margin.comparison is some(comparison) and margin.position is some(position) {
+      <Doubts comparison={comparison} position={position}/>
+    } else {
+      <Welcome/>
+    }
   </section>
 }
 
@@ -94,5 +110,19 @@ view Findings(outcome: Report) {
       on.input={trial.inspect(value - 1)}
     />
   }
+  <p class="remark">{comparison.remark}</p>
+}
+
+view Doubts(comparison: Comparison, position: Int) {
+  <Loupe deck={hand.marked_deck} comparison={comparison}/>
+  <div class="stepper">
+    <button class="ghost icon small" aria-label="Previous doubt" on.click={margin.step(-1)}>
+      <Icon name={icons.chevron_up}/>
+    </button>
+    <span class="eyebrow">"Doubt {position + 1} of {margin.doubts.size}"</span>
+    <button class="ghost icon small" aria-label="Next doubt" on.click={margin.step(1)}>
+      <Icon name={icons.chevron_down}/>
+    </button>
+  </div>
   <p class="remark">{comparison.remark}</p>
 }

@@ -1,5 +1,5 @@
 import test_tabs { css, wait }
-import ../player { drag, drop, open_game, point, read_row, solve_first_job, supplies, verdict }
+import ../player { drag, drop, open_game, point, read_row, solve_first_job, supplies, headline }
 import ../rules/strokes { at }
 
 with test_tabs
@@ -8,7 +8,7 @@ test "a good drawing is restored, and leads to the next job" {
   tab = open_game()
   solve_first_job(tab)
   drop(tab)
-  expect verdict(tab) == ["Restored!", "0 ties, 0 cards out of place"]
+  expect headline(tab) == ["Restored!", "0 ties, 0 cards out of place"]
 
   // The first blue card lies right under the last red one, and the next is a column to the left.
   tab.type("Place in the stack", "37")
@@ -25,10 +25,10 @@ test "one diagonal fails on a tie" {
   drop(tab)
 
   // The 48 cards share 40 columns, so eight have a twin. The first twins are both in column 2.
-  expect verdict(tab)[0] == "Failed on a tie"
+  expect headline(tab)[0] == "Failed on a tie"
   expect tab.texts(css(".remark"))
     == ["After card 2, cards 3 and 4 match equally well. I had to guess."]
-  expect verdict(tab)[1].starts_with("8 ties") and not tab.is_visible("Next job")
+  expect headline(tab)[1].starts_with("8 ties") and not tab.is_visible("Next job")
 }
 
 test "the canvas shows the clerk's order, and then the true one again" {
@@ -39,7 +39,7 @@ test "the canvas shows the clerk's order, and then the true one again" {
   tab.click("Blue")
   drag(tab, [at(13, 36), at(2, 47)])
   drop(tab)
-  expect verdict(tab) == ["Out of order", "0 ties, 12 cards out of place"]
+  expect headline(tab) == ["Out of order", "0 ties, 12 cards out of place"]
   expect tab.texts(css(".remark")) == ["After card 36, card 48 looks closer than card 37."]
   expect read_row(tab, 38, 15) == "..bbbbb........"
   tab.click("Keep drawing")
@@ -63,12 +63,12 @@ test "the drop plays out by itself, and gives no verdict until it's over" {
   tab.set_frame_rate(10)
   solve_first_job(tab)
   tab.double_click("Drop the deck")
-  expect verdict(tab)[0] == "Whoops!"
+  expect headline(tab)[0] == "Whoops!"
   wait(4s)
-  expect verdict(tab)[0] == "Sorting…" and not tab.is_visible("Next job")
+  expect headline(tab)[0] == "Sorting…" and not tab.is_visible("Next job")
   expect read_row(tab, 1, 7) == ".rrrrr."
   wait(5s)
-  expect verdict(tab)[0] == "Restored!" and tab.is_visible("Next job")
+  expect headline(tab)[0] == "Restored!" and tab.is_visible("Next job")
 }
 
 test "opening another job in the middle of a drop ends the drop" {
@@ -79,7 +79,7 @@ test "opening another job in the middle of a drop ends the drop" {
   wait(2s)
   tab.click(css("[role=tab]", showing: "Job 1"))
   wait(20s)
-  expect verdict(tab)[0] == "The clerk" and read_row(tab, 47, 3) == "..."
+  expect headline(tab)[0] == "The clerk" and read_row(tab, 47, 3) == "..."
 }
 
 test "someone who asks for less motion gets the verdict at once" {
@@ -88,5 +88,5 @@ test "someone who asks for less motion gets the verdict at once" {
   tab.click("Drop the deck")
 
   // With no lines, every choice but the last is a tie.
-  expect verdict(tab)[1].starts_with("46 ties")
+  expect headline(tab)[1].starts_with("46 ties")
 }

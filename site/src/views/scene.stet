@@ -8,6 +8,7 @@ import ../paint/stack
 import ../paint/stage
 import ../state/desk
 import ../state/hand
+import ../state/margin
 import ../state/trial
 
 // Canvas pixels for each unit of the stage.
@@ -21,6 +22,8 @@ pub view Scene(...canvas) {
       hand.tool,
       hand.marker,
       trial.comparison,
+      margin.doubts,
+      margin.comparison,
       trial.phase,
       trial.progress
 
@@ -35,8 +38,21 @@ pub view Scene(...canvas) {
 }
 
 fn paint_drawing(pen: CanvasRenderingContext2D) {
-  cards = desk.job.cards
   stack.paint(pen, hand.marked_deck, desk.true_order)
+  if desk.job.number() == 1 and hand.preview.strokes.is_empty() { nib.paint_invitation(pen) }
+  for doubt in margin.doubts {
+    flags.paint_flag(pen, doubt.place(), doubt.fault, desk.job.cards)
+  }
+
+  if margin.comparison is some(comparison) {
+    flags.paint_comparison(pen, comparison, desk.true_order)
+  }
+
+  paint_hand(pen)
+}
+
+fn paint_hand(pen: CanvasRenderingContext2D) {
+  cards = desk.job.cards
   if hand.tool == :eraser {
     nib.paint_eraser(pen, hand.nib, desk.drawn, cards)
   } else if hand.nib is some(cell) {

@@ -1,0 +1,69 @@
+import test_tabs { BrowserTab, css }
+import ../player { drag, drop, open_game, point, headline }
+import ../rules/strokes { at }
+
+with test_tabs
+
+// The cards, counted from 1, that have a tie's dot or a wrong card's wedge beside them.
+fn flagged(tab: BrowserTab) -> List<Text> {
+  var found = List<Text>()
+  for place in 0..48 {
+    (x, y) = player.pixel_of(tab, at(39, place))
+    color = tab.color_at(css("#deck"), x + 19.0, y)
+    if color.r > 230 and color.a > 200 {
+      found.push("{place + 1} {if color.g > 160 { "tie" } else { "wrong" }}")
+    }
+  }
+
+  found
+}
+
+fn after_one_diagonal() -> BrowserTab {
+  tab = open_game()
+  drag(tab, [at(0, 0), at(39, 47)])
+  expect headline(tab)[0] == "The clerk"
+  drop(tab)
+  tab.click("Keep drawing")
+  tab
+}
+
+test "after a drop, each pair of twins is flagged, and can be looked at" {
+  tab = after_one_diagonal()
+  expect headline(tab)[0] == "8 doubts"
+  expect flagged(tab) == [3, 9, 15, 21, 27, 33, 39, 45].map(card => "{card} tie")
+  tab.click("Next doubt")
+  expect tab.is_visible("Doubt 2 of 8")
+  expect tab.texts(css(".remark")) == ["After card 8, cards 9 and 10 match equally well."]
+  tab.click("Previous doubt")
+  tab.click("Previous doubt")
+  expect tab.texts(css(".loupe b")) == ["Card 44", "Card 45", "Card 46"]
+  drag(tab, [at(5, 21)])
+  expect tab.is_visible("Doubt 4 of 8")
+}
+
+test "doubts clear while a line is still being drawn, and then the drop succeeds" {
+  tab = after_one_diagonal()
+  tab.click("Blue")
+  point(tab, at(39, 0))
+  tab.pointer_down()
+  point(tab, at(20, 22))
+  expect headline(tab)[0] == "4 doubts"
+  tab.pointer_up()
+  drag(tab, [at(0, 24), at(23, 47)])
+  expect headline(tab)[0] == "No doubts"
+  drop(tab)
+  expect headline(tab)[0] == "Restored!"
+}
+
+test "a closer card is flagged differently from a tie" {
+  tab = open_game()
+  drag(tab, [at(37, 0), at(2, 35)])
+  tab.click("Blue")
+  drag(tab, [at(13, 36), at(2, 47)])
+  drop(tab)
+  expect flagged(tab) == List.filled_by(12, i => "{37 + i} wrong")
+  tab.click("Keep drawing")
+  expect flagged(tab) == ["37 wrong"]
+  expect tab.texts(css(".remark")) == ["After card 36, card 48 looks closer than card 37."]
+  expect tab.texts(css(".loupe .score")) == ["10 differences", "5 differences"]
+}
