@@ -7,6 +7,7 @@ import ./state/game
 import ./views/office { Office }
 import ./views/bench { Bench }
 import ./views/printout { Printout }
+import ./views/stars { Stars }
 import ./views/ticket { Ticket }
 
 view Page() {
@@ -20,7 +21,10 @@ view Page() {
         selected={desk.job}
         on.select={game.open(value)}
       >
-        view label(job) { "Job {job.number()}" }
+        view label(job) {
+          <span>"Job {job.number()}"</span>
+          <Stars count={desk.progress.stars(job)}/>
+        }
       </tabs.Tabs>
     </header>
     <tabs.Panel id="jobs" class="room">

@@ -1,5 +1,5 @@
-import test_tabs { css, role }
-import ./player { open_game, read_row }
+import test_tabs { css }
+import ./player { open_game, open_job, read_row }
 
 with test_tabs
 
@@ -9,9 +9,9 @@ test "each job shows its own ticket and its own stains" {
 
   // Only the first job has a dashed line to invite a newcomer.
   expect read_row(tab, 13, 15) == "...........?..."
-  tab.click(role(:tab, "Job 4"))
+  open_job(tab, 4)
   expect read_row(tab, 13, 15) == "..............."
-  tab.click(role(:tab, "Job 6"))
+  open_job(tab, 6)
   expect tab.texts(css(".ticket .eyebrow")) == ["Job 6 · 54 cards · 1 marker"]
   expect read_row(tab, 15, 15, cards: 54) == "....~~~~~~~~~.."
 }

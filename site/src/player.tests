@@ -10,6 +10,8 @@ pub fn open_game() -> BrowserTab {
   tab
 }
 
+pub fn open_job(tab: BrowserTab, number: Int) { tab.click(css("[role=tab]:nth-child({number})")) }
+
 // The middle of a cell, in pixels from the canvas's corner.
 pub fn pixel_of(tab: BrowserTab, cell: Cell, cards: Int = 48) -> (F64, F64) {
   scale = tab.bounding_box(css("#deck")).width / stage.width

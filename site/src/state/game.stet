@@ -9,6 +9,19 @@ import ./trial
 pub live is_drawing = trial.phase == :drawing
 pub live is_won = trial.phase == :done and trial.outcome?.is_restored() == true
 
+task award_stars {
+  run while @is_won
+
+  desk.note_win()
+}
+
+// Another tab can change the drawing, and a verdict is only good for the one that was dropped.
+task dismiss_stale_verdict {
+  restart on desk.drawn
+
+  trial.dismiss()
+}
+
 pub fn open(job: Job) {
   if job == desk.job { return }
   hand.withdraw()

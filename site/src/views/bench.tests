@@ -1,5 +1,5 @@
 import test_tabs { css, open_blank_tab }
-import ../player { drag, open_game, pixel_of, point, read_row, supplies }
+import ../player { drag, open_game, open_job, pixel_of, point, read_row, supplies }
 import ../rules/strokes { at }
 
 with test_tabs
@@ -76,7 +76,7 @@ test "a second finger is ignored, and an interrupted touch draws nothing" {
 test "a job with no blue marker is drawn in red" {
   tab = open_game()
   tab.click("Blue")
-  tab.click(css("[role=tab]", showing: "Job 4"))
+  open_job(tab, 4)
   drag(tab, [at(2, 0), at(2, 5)])
   expect tab.is_disabled("Blue") and read_row(tab, 1, 6) == "rrrrr."
 }

@@ -7,6 +7,7 @@ import ../state/desk
 import ../state/game
 import ../state/trial { Phase }
 import ./loupe { Loupe }
+import ./stars { Stars }
 import ./portrait { Mood, Portrait }
 
 data Headline { mood: Mood, title: Text, detail: Text }
@@ -62,6 +63,7 @@ pub view Office() {
         <p>{@saying.detail}</p>
       </div>
     </div>
+    if game.is_won { <Award/> }
     if trial.outcome is some(outcome) {
       <Findings outcome={outcome}/>
     } else if margin.comparison is some(comparison) and margin.position is some(position) {
@@ -125,4 +127,18 @@ view Doubts(comparison: Comparison, position: Int) {
     </button>
   </div>
   <p class="remark">{comparison.remark}</p>
+}
+
+view Award() {
+  ink = desk.drawn.ink_used()
+  stars = desk.job.stars(ink)
+  target = if stars == 1 { desk.job.tidy_ink } else { desk.job.thrifty_ink }
+
+  <div class="award">
+    <Stars count={stars}/>
+    <p>
+      "{ink} drops of ink. "
+      if stars == 3 { "Fine work." } else { "Save {ink - target} for another star." }
+    </p>
+  </div>
 }

@@ -1,5 +1,7 @@
 import test_tabs { css, wait }
-import ../player { drag, drop, open_game, point, read_row, solve_first_job, supplies, headline }
+import ../player {
+  drag, drop, open_game, open_job, point, read_row, solve_first_job, supplies, headline,
+}
 import ../rules/strokes { at }
 
 with test_tabs
@@ -74,10 +76,10 @@ test "the drop plays out by itself, and gives no verdict until it's over" {
 test "opening another job in the middle of a drop ends the drop" {
   tab = open_game()
   tab.set_frame_rate(10)
-  tab.click(css("[role=tab]", showing: "Job 7"))
+  open_job(tab, 7)
   tab.click("Drop the deck")
   wait(2s)
-  tab.click(css("[role=tab]", showing: "Job 1"))
+  open_job(tab, 1)
   wait(20s)
   expect headline(tab)[0] == "The clerk" and read_row(tab, 47, 3) == "..."
 }

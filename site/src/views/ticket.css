@@ -13,3 +13,13 @@ h2 { font-size: 1.35rem }
 details { padding: 0; border: 0; background: none }
 summary { width: fit-content; padding: 0; color: #6d5a33 }
 details p { margin: 0.3rem 0 0 }
+
+.targets {
+  display: flex;
+  flex-wrap: wrap;
+  justify-content: space-between;
+  gap: 0.2rem 0.6rem;
+  padding: 0.45rem 0;
+  border-block: 1px dashed #b9a570;
+  font: bold 0.75rem var(--font-mono);
+}

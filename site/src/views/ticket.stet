@@ -10,6 +10,11 @@ pub view Ticket() {
     </p>
     <h2>{desk.job.title}</h2>
     <p>{jobs.brief(desk.job)}</p>
+    <p class="targets">
+      <span>"★★ {desk.job.tidy_ink} drops"</span>
+      <span>"★★★ {desk.job.thrifty_ink} drops"</span>
+      if desk.progress.best(desk.job) is some(ink) { <span>"Best {ink}"</span> }
+    </p>
     <details key={desk.job.number()}>
       <summary>"Hint"</summary>
       <p>{jobs.hint(desk.job)}</p>

@@ -1,0 +1,80 @@
+import json
+import test_tabs { BrowserTab, css }
+import ../player { drag, drop, open_game, open_job, read_row, solve_first_job, supplies }
+import ../rules/strokes { at }
+
+with test_tabs
+
+fn first_jobs_stars(tab: BrowserTab) -> Int { tab.count(css("[role=tab]:first-child .earned")) }
+
+test "each job keeps its own drawing, even after a reload" {
+  tab = open_game()
+  drag(tab, [at(2, 0), at(11, 9)])
+  open_job(tab, 4)
+  expect supplies(tab) == "Ink 0/150, Lines 0/8"
+  drag(tab, [at(2, 0), at(2, 4)])
+  tab.reload()
+  expect supplies(tab) == "Ink 10/130, Lines 1/8" and read_row(tab, 1, 7) == ".rrrrr."
+  open_job(tab, 4)
+  expect supplies(tab) == "Ink 5/150, Lines 1/8"
+}
+
+test "stars come with the verdict, and a worse win doesn't take them away" {
+  set_time_limit(120s)
+  tab = open_game()
+  drop(tab)
+  expect first_jobs_stars(tab) == 0 and tab.count(css(".award")) == 0
+  tab.click("Keep drawing")
+  solve_first_job(tab)
+  tab.click("Drop the deck")
+  expect first_jobs_stars(tab) == 0
+  tab.click("Skip to the end")
+  expect tab.texts(css(".award p")) == ["48 drops of ink. Fine work."]
+  tab.click("Keep drawing")
+
+  // Going over the blue line again changes nothing but the ink.
+  drag(tab, [at(37, 36), at(26, 47)])
+  drop(tab)
+  expect tab.texts(css(".award p")) == ["60 drops of ink. Save 8 for another star."]
+  expect tab.count(css(".award .earned")) == 2
+  expect tab.texts(css(".targets > *")) == ["★★ 75 drops", "★★★ 52 drops", "Best 48"]
+  tab.reload()
+  expect first_jobs_stars(tab) == 3 and tab.is_visible("Bright Idea")
+}
+
+test "two tabs add to the same drawing" {
+  (first, second) = (open_game(), open_game())
+  player.point(first, at(2, 0))
+  first.pointer_down()
+  player.point(first, at(11, 9))
+  drag(second, [at(20, 0), at(20, 4)])
+  first.pointer_up()
+  expect [supplies(first), supplies(second)] == ["Ink 15/130, Lines 2/8"; 2]
+}
+
+test "an edited save gets no more ink, and a damaged one gives a blank deck" {
+  tab = open_game()
+  var greedy = Record {}
+  greedy.lines["rocket"] = List.filled(20, Stroke.ruled(:red, at(2, 0), at(2, 71)))
+  tab.store(:local, "stripe-the-deck", json.encode(greedy))
+  expect supplies(tab) == "Ink 130/130, Lines 2/8"
+  tab.store(:local, "stripe-the-deck", "coffee")
+  tab.reload()
+  expect supplies(tab) == "Ink 0/130, Lines 0/8"
+}
+
+test "the game can be played when nothing can be saved" {
+  tab = open_game()
+  tab.set_storage_full(true)
+  solve_first_job(tab)
+  expect supplies(tab) == "Ink 48/130, Lines 2/8"
+}
+
+test "erasing a line in another tab during a drop wins nothing" {
+  (first, second) = (open_game(), open_game())
+  solve_first_job(first)
+  first.click("Drop the deck")
+  second.click("Eraser")
+  drag(second, [at(2, 0)])
+  expect first.is_visible("Drop the deck") and first_jobs_stars(first) == 0
+}
