@@ -1,5 +1,8 @@
+import widgets/shortcuts
 import widgets/tabs
 import widgets/toasts
+import widgets/tooltips
+import ./state/commands
 import ./views/toolbar { Toolbar }
 import ./rules/jobs { Job }
 import ./state/desk
@@ -11,7 +14,12 @@ import ./views/stars { Stars }
 import ./views/ticket { Ticket }
 
 view Page() {
-  <main class="dark">
+  var listener = shortcuts.Listener()
+
+  <main
+    class="dark"
+    on.keydown={if @listener.press(event, commands.all) is some(move) { commands.run(move) }}
+  >
     <header class="masthead">
       <h1>"Stripe the Deck"</h1>
       <tabs.Tabs
@@ -36,5 +44,6 @@ view Page() {
       <div class="paperwork"><Ticket/><Office/></div>
     </tabs.Panel>
     <toasts.ToastList/>
+    <tooltips.Tooltips/>
   </main>
 }

@@ -1,11 +1,13 @@
 // The job that's on the desk, and the player's drawing for it.
 import storage
+import extra/undo
 import ../rules/drawing { Drawing }
 import ../rules/jobs { Job }
 import ../rules/record { Record }
 import ../rules/strokes { Cell, Stroke }
 
-live saved = storage.slot("stripe-the-deck", Record {})
+var history = undo.History<Drawing>.new()
+live saved = storage.slot("stripe-the-deck", Record {}, on.outside_change: @history.clear())
 pub live progress = @saved.value
 
 // A returning player starts at the first job that they haven't done.
@@ -14,11 +16,27 @@ pub var job: Job = Job.all.first_where(each_job => @saved.value.stars(each_job) 
 pub live drawn = @progress.drawing(@job)
 pub live true_order: List<Int> = List.filled_by(@job.cards, card => card)
 pub live blank_deck = @job.blank_deck()
+pub live can_undo = @history.can_undo()
+pub live can_redo = @history.can_redo()
 
-pub fn open(chosen: Job) { @job = chosen }
+pub fn open(chosen: Job) {
+  @job = chosen
+  @history.clear()
+}
 
 pub fn add(stroke: Stroke) { change(it => it.add(stroke)) }
 pub fn erase_at(cell: Cell) { change(it => it.erase_at(cell)) }
+pub fn clear() { change(it => it = Drawing(it.supplies)) }
+
+pub fn go_back() {
+  var earlier = copy @drawn
+  if @history.undo(edit earlier) { save(earlier) }
+}
+
+pub fn go_forward() {
+  var later = copy @drawn
+  if @history.redo(edit later) { save(later) }
+}
 
 pub fn note_win() {
   (won, ink) = (@job, @drawn.ink_used())
@@ -28,6 +46,8 @@ pub fn note_win() {
 fn change(make_change: fn(edit Drawing)) {
   var changed = copy @drawn
   make_change(edit changed)
+  if changed == @drawn { return }
+  @history.record(@drawn)
   save(changed)
 }
 

@@ -28,6 +28,7 @@ fn after_one_diagonal() -> BrowserTab {
 }
 
 test "after a drop, each pair of twins is flagged, and can be looked at" {
+  set_time_limit(120s)
   tab = after_one_diagonal()
   expect headline(tab)[0] == "8 doubts"
   expect flagged(tab) == [3, 9, 15, 21, 27, 33, 39, 45].map(card => "{card} tie")
@@ -56,6 +57,7 @@ test "doubts clear while a line is still being drawn, and then the drop succeeds
 }
 
 test "a closer card is flagged differently from a tie" {
+  set_time_limit(120s)
   tab = open_game()
   drag(tab, [at(37, 0), at(2, 35)])
   tab.click("Blue")

@@ -1,37 +1,70 @@
 // Turns what the player does on the canvas into moves of their hand.
 import ../paint/stage
+import ../rules/slices { columns }
 import ../rules/strokes { Cell }
 import ../state/desk
 import ../state/game
 import ../state/hand
 import ./scene { Scene }
 
+const top_left = Cell { column: 0, card: 0 }
+
+// The pointer that began the latest line, or none if a key did.
+var holder: Int? = none
+
 pub view Bench() {
-  // Only the pointer that began a line can move or end it, so a second finger does no harm.
-  var holder: Int? = none
-
-  fn is_intruder(event: PointerEvent) -> Bool {
-    hand.wet_stroke is not none and @holder != event.id
-  }
-
-  fn press(event: PointerEvent) {
-    if event.button != 0 or is_intruder(event) { return }
-    @holder = event.id
-    game.press(cell_under(event))
-  }
-
   <Scene
-    role="img"
-    aria-label="The edge of a deck of {desk.job.cards} cards"
+    role="application"
+    tabindex="0"
+    aria-label="The edge of a deck of {desk.job.cards} cards. Arrows move the marker, and Enter starts and ends a line."
     on.pointerdown={press(event)}
-    on.pointermove={if not is_intruder(event) { hand.move_to(cell_under(event)) }}
-    on.pointerup={if not is_intruder(event) { hand.release() }}
-    on.pointercancel={if not is_intruder(event) { hand.withdraw() }}
-    on.pointerleave={if not is_intruder(event) { hand.withdraw() }}
+    on.pointermove={if has_control(event) { hand.move_to(cell_under(event)) }}
+    on.pointerup={if has_control(event) { hand.release() }}
+    on.pointercancel={if has_control(event) { hand.withdraw() }}
+    on.pointerleave={if has_control(event) { hand.withdraw() }}
+    on.keydown={press_key(event)}
+    on.blur={if @holder is none { hand.withdraw() }}
   />
+}
+
+// Only the pointer that began a line can move or end it, so a second finger does no harm.
+fn has_control(event: PointerEvent) -> Bool { hand.wet_stroke is none or @holder == event.id }
+
+fn press(event: PointerEvent) {
+  if event.button != 0 or (@holder is not none and not has_control(event)) { return }
+  @holder = event.id
+  game.press(cell_under(event))
 }
 
 fn cell_under(event: PointerEvent) -> Cell {
   scale = stage.width / event.width
   stage.cell_at(event.x * scale, event.y * scale, desk.job.cards)
+}
+
+fn press_key(event: KeyEvent) {
+  if not game.is_drawing or event.ctrl or event.alt or event.meta { return }
+  stride = if event.shift { 5 } else { 1 }
+  match event.key {
+    "ArrowLeft" => nudge(-stride, 0)
+    "ArrowRight" => nudge(stride, 0)
+    "ArrowUp" => nudge(0, -stride)
+    "ArrowDown" => nudge(0, stride)
+    "Enter" | " " => if not event.repeat { start_or_end_line() }
+    else => return
+  }
+
+  event.prevent_default()
+}
+
+fn nudge(across: Int, down: Int) {
+  from = hand.nib else top_left
+  hand.move_to(Cell {
+    column: (from.column + across).clamp(0, columns - 1),
+    card: (from.card + down).clamp(0, desk.job.cards - 1),
+  })
+}
+
+fn start_or_end_line() {
+  @holder = none
+  if hand.wet_stroke is none { game.press(hand.nib else top_left) } else { hand.release() }
 }

@@ -33,6 +33,18 @@ button[aria-pressed="true"] { background: var(--edge); color: white }
 .gauge { position: relative; width: 100%; height: 9px; border-radius: 5px; background: #091314 }
 .used { height: 100%; border-radius: inherit; background: var(--manila) }
 
+.target {
+  position: absolute;
+  top: 50%;
+  translate: -50% -55%;
+  color: var(--gold);
+  font: 1.15rem/1 var(--font-sans);
+  -webkit-text-stroke: 4px var(--panel);
+  paint-order: stroke;
+}
+
+.target.lost { color: #53706e }
+
 @container (width < 53rem) {
   .name { display: none }
 }

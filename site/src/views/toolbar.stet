@@ -1,6 +1,7 @@
 // The markers, the tools and the ink that's left.
 import icons { Icon }
 import ../rules/drawing
+import ../state/commands
 import ../state/desk
 import ../state/game
 import ../state/hand
@@ -36,6 +37,16 @@ pub view Toolbar() {
       </Choice>
     </div>
     <Inkwell/>
+    <div class="group">
+      <Edit label="Undo" icon={icons.undo_2} move={:undo} disabled={not desk.can_undo}/>
+      <Edit label="Redo" icon={icons.redo_2} move={:redo} disabled={not desk.can_redo}/>
+      <Edit
+        label="Clear"
+        icon={icons.trash_2}
+        move={:clear}
+        disabled={desk.drawn.strokes.is_empty()}
+      />
+    </div>
   </fieldset>
 }
 
@@ -46,12 +57,33 @@ view Choice(label: Str, is_chosen: Bool, children: view(), ...button) {
   </button>
 }
 
+view Edit(label: Str, icon: icons.Drawing, move: commands.Move, ...button) {
+  <button
+    class="ghost icon small"
+    aria-label={label}
+    data-tip={label}
+    on.click={commands.run(move)}
+    ...
+  >
+    <Icon name={icon}/>
+  </button>
+}
+
 view Inkwell() {
   <div class="inkwell">
     <span>"Ink {hand.preview.ink_used()}/{desk.job.ink}"</span>
     <span>"Lines {hand.preview.strokes.size}/{drawing.max_lines}"</span>
-    <div class="gauge">
+    <div class="gauge" aria-hidden="true">
       <div class="used" style.width="{100 * hand.preview.ink_used() / desk.job.ink}%"></div>
+      for target in [desk.job.thrifty_ink, desk.job.tidy_ink] {
+        <span
+          class="target"
+          class.lost={hand.preview.ink_used() > target}
+          style.left="{100 * target / desk.job.ink}%"
+        >
+          "★"
+        </span>
+      }
     </div>
   </div>
 }

@@ -1,0 +1,61 @@
+import test_tabs { css }
+import ../player { drag, drop, headline, open_game, open_job, point, read_row, supplies }
+import ../rules/strokes { at }
+
+with test_tabs
+
+test "Undo takes back a clearing, and isn't spent on an eraser that missed" {
+  tab = open_game()
+  expect tab.is_disabled("Undo") and tab.is_disabled("Clear")
+  drag(tab, [at(2, 0), at(11, 9)])
+  tab.click("Clear")
+  tab.press("e")
+  drag(tab, [at(30, 30)])
+  tab.click("Undo")
+  expect supplies(tab) == "Ink 10/130, Lines 1/8"
+  tab.click("Redo")
+  expect supplies(tab) == "Ink 0/130, Lines 0/8"
+  open_job(tab, 2)
+  expect tab.is_disabled("Undo")
+}
+
+test "a key that interrupts a line abandons it, and leaves the others" {
+  tab = open_game()
+  drag(tab, [at(2, 0), at(11, 9)])
+  for key in ["escape", "ctrl+z", "f", "d"] {
+    point(tab, at(20, 0))
+    tab.pointer_down()
+    point(tab, at(20, 4))
+    expect supplies(tab) == "Ink 15/130, Lines 2/8"
+    tab.press(key)
+    tab.pointer_up()
+    expect supplies(tab) == "Ink 10/130, Lines 1/8"
+  }
+}
+
+test "the drawing can't be changed by a key while the clerk has the deck" {
+  tab = open_game()
+  drag(tab, [at(2, 0), at(11, 9)])
+  drop(tab)
+  tab.press("ctrl+z")
+  tab.press("c")
+  expect supplies(tab) == "Ink 10/130, Lines 1/8"
+}
+
+test "a job can be done with the keyboard alone" {
+  tab = open_game()
+  tab.press_in(css("#deck"), "enter")
+  for _ in 0..7 {
+    tab.press("shift+right")
+    tab.press("shift+down")
+  }
+
+  for key in ["enter", "b", "down", "space"] { tab.press(key) }
+  for key in ["shift+left", "shift+left", "left", "shift+down", "shift+down", "shift+down"] {
+    tab.press(key)
+  }
+
+  for key in ["space", "d", "d"] { tab.press(key) }
+  expect supplies(tab) == "Ink 48/130, Lines 2/8" and read_row(tab, 3, 7) == ".rrrrr."
+  expect headline(tab)[0] == "Restored!"
+}
