@@ -106,3 +106,16 @@ canvas {
   font: bold 0.75rem var(--font-mono);
   letter-spacing: 0.04em;
 }
+
+/* On a narrow screen everything is in one column, with the clerk right under the deck. */
+@media (width < 56rem) {
+  main { max-width: 42rem; padding: 0.5rem 0.5rem 1.5rem }
+  h1 { font-size: 1.25rem }
+  [role="tablist"] { order: 1; width: 100%; gap: 0 }
+  [role="tab"] { flex: 1; justify-content: center; padding-inline: 0; font-size: 0.78rem }
+  .room { grid-template-columns: minmax(0, 1fr); gap: 0 }
+  .worktop, .paperwork { display: contents }
+  canvas { background: var(--desk) }
+  .ticket { order: -1; margin-bottom: 0.75rem }
+  .printout { order: 1; max-width: 18rem; margin: 1rem auto 0 }
+}

@@ -7,6 +7,7 @@ import ./views/toolbar { Toolbar }
 import ./rules/jobs { Job }
 import ./state/desk
 import ./state/game
+import ./views/help { Help }
 import ./views/office { Office }
 import ./views/bench { Bench }
 import ./views/printout { Printout }
@@ -34,6 +35,7 @@ view Page() {
           <Stars count={desk.progress.stars(job)}/>
         }
       </tabs.Tabs>
+      <Help/>
     </header>
     <tabs.Panel id="jobs" class="room">
       <div class="worktop">

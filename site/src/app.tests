@@ -15,3 +15,20 @@ test "each job shows its own ticket and its own stains" {
   expect tab.texts(css(".ticket .eyebrow")) == ["Job 6 · 54 cards · 1 marker"]
   expect read_row(tab, 15, 15, cards: 54) == "....~~~~~~~~~.."
 }
+
+test "the help opens and closes, and keeps its keys from the game" {
+  tab = open_game()
+  tab.click("How to play")
+  expect tab.is_visible("How to stripe a deck")
+  tab.press("d")
+  tab.press("escape")
+  expect not tab.is_visible("How to stripe a deck") and tab.is_visible("Drop the deck")
+}
+
+test "a job can be done on a phone's screen, which it fits" {
+  tab = open_game()
+  tab.resize(360, 800)
+  player.solve_first_job(tab)
+  player.drop(tab)
+  expect tab.is_visible("Restored!") and not tab.overflows_horizontally(css("html"))
+}

@@ -14,7 +14,7 @@ pub type Drawing { pub readonly supplies: Supplies, pub readonly strokes: List<S
 
 fn drops(stroke: Stroke) -> Int { stroke.path.size }
 
-pub fn Drawing.new(supplies: Supplies) -> Drawing { Drawing { supplies, strokes: [] } }
+pub fn Drawing.new(take supplies: Supplies) -> Drawing { Drawing { supplies, strokes: [] } }
 
 pub fn Drawing.ink_used(self) -> Int { @strokes.sum(drops) }
 pub fn Drawing.ink_left(self) -> Int { @supplies.ink - @ink_used() }

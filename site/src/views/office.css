@@ -11,3 +11,7 @@ input[type="range"] { width: 100% }
 .stepper { display: flex; align-items: center; justify-content: space-between; margin: -0.3rem 0 }
 .award { display: flex; align-items: center; gap: 0.75rem; font-size: 2rem; line-height: 1 }
 .award p { font-size: 0.92rem; line-height: 1.3 }
+
+@media (width < 56rem) {
+  .office { border-radius: 0 0 14px 14px }
+}

@@ -48,3 +48,8 @@ button[aria-pressed="true"] { background: var(--edge); color: white }
 @container (width < 53rem) {
   .name { display: none }
 }
+
+@media (width < 56rem) {
+  .toolbar { justify-content: space-between; column-gap: 0.2rem; border-radius: 14px 14px 0 0 }
+  .inkwell { order: 1; flex-basis: 100% }
+}
