@@ -17,7 +17,7 @@ pub table Job | title: Str | cards: Size | has_blue: Bool | ink: Size | tidy_ink
 }
 
 pub table brief(job: Job) -> Str {
-  :rocket    => "Stripe the edge so that each card looks most like the one under it. One diagonal won't do."
+  :rocket    => "These cards are about to be dropped. Stripe their edge so that the clerk can put them back in order. One diagonal won't be enough."
   :bulb      => "Someone had an idea, and waved their mug about. The clerk can't see ink under coffee."
   :pawn      => "The chess club used this deck as a coaster."
   :fir       => "The office holiday card. The deck is clean, but the blue marker has dried out."
@@ -27,13 +27,13 @@ pub table brief(job: Job) -> Str {
 }
 
 pub table hint(job: Job) -> Str {
-  :rocket    => "Run a red line across so that it reaches the far side by card 38. Carry on from there in blue, back the other way."
-  :bulb      => "A line can start from either side. Pick the way that keeps it dry."
-  :pawn      => "The nib is wider than the ring, so a line can cross it. Change color each time you turn."
-  :fir       => "A line that doubles back repeats itself. Follow one stripe with a pair, since two never look like one."
-  :balloon   => "Cross the drips, and stay out of the puddle. Where a line gets lost, a second one can cover for it."
-  :hourglass => "Only one line of a pair has to move on every card. The other can be nearly upright."
-  :trophy    => "Where the rings hide one line, keep another going in the clear. Mend the doubts from the top down."
+  :rocket    => "Get a red line right across by card 30. Start a blue one back just before it ends."
+  :bulb      => "Start from the top right, to stay dry. Overlap the two colors at the turn."
+  :pawn      => "One line gets lost in the ring. Back it up with another, down the clean strip."
+  :fir       => "Two lines never look like one. Before your stripe ends, start a pair that close in."
+  :balloon   => "Start from the top right. Give the lower half two lines of the other color."
+  :hourglass => "Cross twice, left to right. An upright line beside the first tells the two apart."
+  :trophy    => "Where the rings hide one line, keep another going in the clear."
 }
 
 fn Job.stains(self) -> List<Stain> {

@@ -6,7 +6,7 @@ import ./verdict
 fn red(from: Cell, to: Cell) -> Stroke { Stroke.ruled(:red, from, to) }
 fn blue(from: Cell, to: Cell) -> Stroke { Stroke.ruled(:blue, from, to) }
 
-pub fn solution(job: Job) -> List<Stroke> {
+fn solution(job: Job) -> List<Stroke> {
   match job {
     :rocket => [red(at(2, 0), at(37, 35)), blue(at(37, 36), at(26, 47))]
     :bulb => [blue(at(2, 39), at(39, 2)), red(at(13, 51), at(2, 40))]
@@ -36,6 +36,23 @@ test "every job can be done for three stars, with its own supplies" {
     expect is_restored(job, drawn.strokes, 1)
     expect job.stars(drawn.ink_used()) == 3
   }
+}
+
+test "following a hint works" {
+  expect is_restored(:rocket, [red(at(0, 0), at(39, 29)), blue(at(39, 27), at(10, 47))], 1)
+  expect is_restored(:bulb, [red(at(39, 0), at(0, 37)), blue(at(3, 34), at(22, 51))], 1)
+
+  stripe = red(at(39, 0), at(0, 38))
+  expect is_restored(:pawn, [stripe, blue(at(0, 34), at(26, 55)), red(at(39, 0), at(29, 36))], 1)
+
+  closing_in = [red(at(0, 31), at(21, 46)), red(at(31, 29), at(36, 47))]
+  expect is_restored(:fir, [red(at(0, 1), at(39, 37))] + closing_in, 1)
+
+  lower_half = [blue(at(11, 37), at(39, 63)), blue(at(8, 34), at(20, 63))]
+  expect is_restored(:balloon, [red(at(38, 0), at(0, 36))] + lower_half, 1)
+
+  crossings = [red(at(10, 0), at(39, 27)), red(at(0, 24), at(31, 53))]
+  expect is_restored(:hourglass, crossings + [red(at(3, 0), at(0, 25))], 1)
 }
 
 test "the diagonal from corner to corner fails on every deck" {
