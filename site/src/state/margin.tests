@@ -1,5 +1,5 @@
 import test_tabs { BrowserTab, css }
-import ../player { drag, drop, open_game, point, headline }
+import ../player { drag, drop, open_game, point, supplies, headline }
 import ../rules/strokes { at }
 
 with test_tabs
@@ -68,4 +68,18 @@ test "a closer card is flagged differently from a tie" {
   expect flagged(tab) == ["37 wrong"]
   expect tab.texts(css(".remark")) == ["After card 36, card 48 looks closer than card 37."]
   expect tab.texts(css(".loupe .score")) == ["10 differences", "5 differences"]
+}
+
+test "clicking a mark neither draws nor erases" {
+  tab = after_one_diagonal()
+  (x, y) = player.pixel_of(tab, at(39, 44))
+  for tool in ["Ruler", "Eraser"] {
+    tab.click(tool)
+    tab.click("Next doubt")
+    tab.point_at(css("#deck"), x + 19.0, y)
+    tab.pointer_down()
+    tab.point_at(css("#deck"), x + 19.0, y + 9.0)
+    tab.pointer_up()
+    expect tab.is_visible("Doubt 8 of 8") and supplies(tab) == "Ink 48/130, Lines 1/8"
+  }
 }

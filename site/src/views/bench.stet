@@ -5,6 +5,7 @@ import ../rules/strokes { Cell }
 import ../state/desk
 import ../state/game
 import ../state/hand
+import ../state/margin
 import ./scene { Scene }
 
 const top_left = Cell { column: 0, card: 0 }
@@ -19,7 +20,7 @@ pub view Bench() {
     aria-label="The edge of a deck of {desk.job.cards} cards. Arrows move the marker, and Enter starts and ends a line."
     on.pointerdown={press(event)}
     on.pointermove={if has_control(event) { hand.move_to(cell_under(event)) }}
-    on.pointerup={if has_control(event) { hand.release() }}
+    on.pointerup={if has_control(event) { release(event) }}
     on.pointercancel={if has_control(event) { hand.withdraw() }}
     on.pointerleave={if has_control(event) { hand.withdraw() }}
     on.keydown={press_key(event)}
@@ -33,7 +34,24 @@ fn has_control(event: PointerEvent) -> Bool { hand.wet_stroke is none or @holder
 fn press(event: PointerEvent) {
   if event.button != 0 or (@holder is not none and not has_control(event)) { return }
   @holder = event.id
-  game.press(cell_under(event))
+  if game.is_drawing and hand.tool == :eraser and is_in_margin(event) {
+    margin.look_at(cell_under(event).card)
+  } else {
+    game.press(cell_under(event))
+  }
+}
+
+// A shaky click on one of the clerk's marks isn't meant as a line down the deck's side.
+fn release(event: PointerEvent) {
+  stroke = hand.wet_stroke else return
+  is_slip = is_in_margin(event)
+    and stroke.path.size <= 3
+    and stroke.path.all(cell => cell.column == columns - 1)
+  if is_slip { hand.cancel() } else { hand.release() }
+}
+
+fn is_in_margin(event: PointerEvent) -> Bool {
+  event.x / event.width > stage.deck_right / stage.width
 }
 
 fn cell_under(event: PointerEvent) -> Cell {
