@@ -108,7 +108,7 @@ canvas {
 }
 
 /* On a narrow screen everything is in one column, with the clerk right under the deck. */
-@media (width < 56rem) {
+@media (width < 64rem) {
   main { max-width: 42rem; padding: 0.5rem 0.5rem 1.5rem }
   h1 { font-size: 1.25rem }
   [role="tablist"] { order: 1; width: 100%; gap: 0 }

@@ -22,14 +22,22 @@ pub fn paint_marker(pen: CanvasRenderingContext2D, cell: Cell, marker: Marker, c
 pub fn paint_eraser(pen: CanvasRenderingContext2D, nib: Cell?, drawn: Drawing, cards: Int) {
   aimed_at = if nib is some(cell) { drawn.stroke_at(cell) } else { none }
   for index, stroke in drawn.strokes {
-    trace_path(pen, stroke.path, if aimed_at == index { 9.0 } else { 2.0 }, "white", cards)
+    trace_path(pen, stroke.path, if aimed_at == index { 9.0 } else { 2.0 }, cards)
   }
 
-  if nib is some(cell) { trace_path(pen, [cell, cell], 12.0, colors.dark, cards) }
+  if nib is some(cell) {
+    pen.fill_style = colors.dark
+    pen.fill_rect(
+      stage.left_of(cell.column),
+      stage.top_of(cell.card, cards),
+      stage.column_width,
+      stage.thickness(cards),
+    )
+  }
 }
 
-fn trace_path(pen: CanvasRenderingContext2D, path: [Cell], width: F64, color: Str, cards: Int) {
-  pen.stroke_style = color
+fn trace_path(pen: CanvasRenderingContext2D, path: [Cell], width: F64, cards: Int) {
+  pen.stroke_style = "white"
   pen.line_width = width
   pen.line_cap = :round
   pen.line_join = :round

@@ -15,8 +15,6 @@ pub fn paint(pen: CanvasRenderingContext2D, deck: [Slice], order: [Int]) {
     paint_edge(pen, deck[card], card, thickness)
     pen.restore()
   }
-
-  paint_numbers(pen, order, deck.size)
 }
 
 // The edge's top left corner is at the pen's origin.
@@ -99,15 +97,17 @@ pub fn paint_tag(pen: CanvasRenderingContext2D, card: Int, y: F64, color: Str, d
   pen.fill_text("{card + 1}", deck_left - 15.0, y + drop + 1.0)
 }
 
-// People count cards from 1.
-fn paint_numbers(pen: CanvasRenderingContext2D, order: [Int], cards: Int) {
+// People count cards from 1. A number is left out if the tag of one of `tagged` would overlap it.
+pub fn paint_numbers(pen: CanvasRenderingContext2D, order: [Int], cards: Int, tagged: [Int]) {
+  tags = tagged.filter_map(card => order.find(card)).map(place => stage.middle_of(place, cards))
   pen.font = colors.font(14)
   pen.text_align = :right
   pen.text_baseline = :middle
   pen.fill_style = colors.label
   for place, card in order {
-    if place == 0 or place % 5 == 4 {
-      pen.fill_text("{card + 1}-", deck_left - 7.0, stage.middle_of(place, cards))
+    y = stage.middle_of(place, cards)
+    if (place == 0 or place % 5 == 4) and tags.all(tag => (tag - y).abs() > 22.0) {
+      pen.fill_text("{card + 1}-", deck_left - 7.0, y)
     }
   }
 }

@@ -30,6 +30,7 @@ test "stars come with the verdict, and a worse win doesn't take them away" {
   expect first_jobs_stars(tab) == 0
   tab.click("Skip to the end")
   expect tab.texts(css(".award p")) == ["48 drops of ink. Fine work."]
+  expect tab.count(css(".finale")) == 0
   tab.click("Keep drawing")
 
   // Going over the blue line again changes nothing but the ink.
@@ -77,4 +78,17 @@ test "erasing a line in another tab during a drop wins nothing" {
   second.click("Eraser")
   drag(second, [at(2, 0)])
   expect first.is_visible("Drop the deck") and first_jobs_stars(first) == 0
+}
+
+test "winning the only job that's left gives the total of the stars" {
+  tab = open_game()
+  var nearly_done = Record {}
+
+  // With 100 drops, jobs 2 to 7 earn 1, 2, 1, 2, 2 and 3 stars.
+  for other in Job.all[1..] { nearly_done.note_win(other, 100) }
+  tab.store(:local, "stripe-the-deck", json.encode(nearly_done))
+  solve_first_job(tab)
+  drop(tab)
+  expect tab.texts(css(".finale"))
+    == ["Every deck in the building is safe! You have 14 of 21 stars."]
 }

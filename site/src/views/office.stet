@@ -1,5 +1,6 @@
 // The clerk's corner of the page: what he says, and the button that moves the game on.
 import icons { Icon }
+import ../rules/jobs { Job }
 import ../rules/report { Comparison, Report }
 import ../state/hand
 import ../state/margin
@@ -141,4 +142,10 @@ view Award() {
       if stars == 3 { "Fine work." } else { "Save {ink - target} for another star." }
     </p>
   </div>
+  if Job.all.all(job => desk.progress.stars(job) > 0) {
+    total = Job.all.sum(job => desk.progress.stars(job))
+    <p class="finale">
+      "Every deck in the building is safe! You have {total} of {3 * Job.all.size} stars."
+    </p>
+  }
 }

@@ -11,6 +11,7 @@ test "a good drawing is restored, and leads to the next job" {
   solve_first_job(tab)
   drop(tab)
   expect headline(tab) == ["Restored!", "0 ties, 0 cards out of place"]
+  expect tab.texts(css(".stamp")) == ["APPROVED"]
 
   // The first blue card lies right under the last red one, and the next is a column to the left.
   tab.type("Place in the stack", "37")

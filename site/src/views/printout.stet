@@ -2,6 +2,7 @@
 import ../paint/stage { deck_height, deck_top, height }
 import ../rules/printer
 import ../state/desk
+import ../state/game
 import ../state/trial
 
 live lines = printer.lines(desk.job)
@@ -23,7 +24,7 @@ pub view Printout() {
   >
     <Paper/>
     <text class="caption" x="135" y="42">
-      if trial.outcome is none { "IT SHOULD PRINT THIS" } else { "THE CLERK'S STACK PRINTS" }
+      if trial.outcome is none { "THE DECK SHOULD PRINT" } else { "THE CLERK'S STACK PRINTS" }
     </text>
     for place, card in @printed key place {
       <text
@@ -37,7 +38,17 @@ pub view Printout() {
       </text>
     }
     <text class="caption" x="135" y={height - 26.0}>"ONE LINE FROM EACH CARD"</text>
+    if trial.phase == :done { <Stamp/> }
   </svg>
+}
+
+view Stamp() {
+  <g class="stamp" class.passed={game.is_won}>
+    <rect x="45" y="14" width="180" height="44" rx="6"/>
+    <text x="135" y="46">
+      if game.is_won { "APPROVED" } else { "REJECTED" }
+    </text>
+  </g>
 }
 
 view Paper() {

@@ -14,4 +14,5 @@ test "the paper has the lines in the clerk's order, with the misplaced ones mark
   expect tab.texts(css(".printout .line")) == wanted[..36] + wanted[36..].reversed()
   expect tab.texts(css(".printout .line")) != wanted
   expect tab.texts(css(".printout .misplaced")) == wanted[36..].reversed()
+  expect tab.texts(css(".stamp")) == ["REJECTED"]
 }

@@ -39,6 +39,9 @@ pub view Scene(...canvas) {
 
 fn paint_drawing(pen: CanvasRenderingContext2D) {
   stack.paint(pen, hand.marked_deck, desk.true_order)
+  var tagged = copy (margin.comparison?.candidates else [])
+  if hand.nib is some(cell) { tagged.push(cell.card) }
+  stack.paint_numbers(pen, desk.true_order, desk.job.cards, tagged)
   if desk.job.number() == 1 and hand.preview.strokes.is_empty() { nib.paint_invitation(pen) }
   for doubt in margin.doubts {
     flags.paint_flag(pen, doubt.place(), doubt.fault, desk.job.cards)
@@ -69,7 +72,7 @@ fn paint_trial(pen: CanvasRenderingContext2D, outcome: Report) {
     if fault is some(kind) { flags.paint_flag(pen, place, kind, order.size) }
   }
 
-  if trial.phase == :done and trial.comparison is some(comparison) {
-    flags.paint_comparison(pen, comparison, order)
-  }
+  shown = if trial.phase == :done { trial.comparison } else { none }
+  stack.paint_numbers(pen, order[..trial.stacked], order.size, shown?.candidates else [])
+  if shown is some(comparison) { flags.paint_comparison(pen, comparison, order) }
 }

@@ -49,7 +49,7 @@ button[aria-pressed="true"] { background: var(--edge); color: white }
   .name { display: none }
 }
 
-@media (width < 56rem) {
+@media (width < 64rem) {
   .toolbar { justify-content: space-between; column-gap: 0.2rem; border-radius: 14px 14px 0 0 }
   .inkwell { order: 1; flex-basis: 100% }
 }
