@@ -32,3 +32,11 @@ test "a job can be done on a phone's screen, which it fits" {
   player.drop(tab)
   expect tab.is_visible("Restored!") and not tab.overflows_horizontally(css("html"))
 }
+
+test "random clicks and keys don't break the page" {
+  set_time_limit(120s)
+  tab = open_game()
+  tab.set_frame_rate(4)
+  player.solve_first_job(tab)
+  tab.run_random_steps(40)
+}

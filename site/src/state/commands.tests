@@ -59,3 +59,15 @@ test "a job can be done with the keyboard alone" {
   expect supplies(tab) == "Ink 48/130, Lines 2/8" and read_row(tab, 3, 7) == ".rrrrr."
   expect headline(tab)[0] == "Restored!"
 }
+
+test "a line that isn't finished when the deck is dropped doesn't help the clerk" {
+  tab = open_game()
+  drag(tab, [at(2, 0), at(37, 35)])
+  tab.press("b")
+  point(tab, at(37, 36))
+  tab.pointer_down()
+  point(tab, at(26, 47))
+  tab.press("d")
+  tab.press("d")
+  expect headline(tab)[0] == "Failed on a tie"
+}

@@ -40,12 +40,13 @@ fn on_trial(outcome: Report) -> Headline {
 
 fn on_verdict(outcome: Report) -> Headline {
   detail = "{outcome.ties().with_noun("tie", "ties")}, {outcome.misplaced()} cards out of place"
-  if outcome.is_restored() {
-    return Headline { mood: :pleased, title: "Restored!", detail }
+  match outcome.first_fault {
+    none => Headline { mood: :pleased, title: "Restored!", detail }
+    some(place) => {
+      title = if outcome.faults[place] == :tie { "Failed on a tie" } else { "Out of order" }
+      Headline { mood: :puzzled, title, detail }
+    }
   }
-
-  title = if outcome.ties() > 0 { "Failed on a tie" } else { "Out of order" }
-  Headline { mood: :puzzled, title, detail }
 }
 
 table button_label(phase: Phase) -> Str {

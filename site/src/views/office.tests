@@ -93,3 +93,15 @@ test "someone who asks for less motion gets the verdict at once" {
   // With no lines, every choice but the last is a tie.
   expect headline(tab)[1].starts_with("46 ties")
 }
+
+test "the verdict names the first fault, and still counts the ties after it" {
+  tab = open_game()
+
+  // Cards 37 and 38 are twins, which the clerk comes to last.
+  drag(tab, [at(37, 0), at(2, 35)])
+  tab.click("Blue")
+  drag(tab, [at(12, 36), at(12, 37)])
+  drag(tab, [at(11, 38), at(2, 47)])
+  drop(tab)
+  expect headline(tab) == ["Out of order", "1 tie, 12 cards out of place"]
+}
