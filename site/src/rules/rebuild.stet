@@ -34,14 +34,10 @@ pub fn rebuild(deck: [Slice], seed: Int) -> Rebuilt {
   var order: List<Int> = [0]
   var floor = spill(deck.size, seed)
   while not floor.is_empty() {
-    invariant order.size > 0 and order[0] == 0 and order.size + floor.size == deck.size
-    invariant every card in order { 0 <= card < deck.size }
-    invariant every card in floor { 0 <= card < deck.size }
+    // Each card is either on the stack or on the floor.
     invariant every card in 0..deck.size { order.count_of(card) + floor.count_of(card) == 1 }
-    invariant every place in 1..order.size {
-      every later in place..order.size { is_no_closer(deck, order, place, order[later]) }
-    }
 
+    // A card that's still on the floor was there for every choice so far, and was no closer.
     invariant every place in 1..order.size {
       every card in floor { is_no_closer(deck, order, place, card) }
     }

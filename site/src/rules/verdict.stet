@@ -41,7 +41,6 @@ pub fn first_fault(rebuilt: Rebuilt) -> Int? {
 
   for place in 1..rebuilt.order.size {
     invariant every done in 0..place { rebuilt.order[done] == done }
-    invariant every done in 1..place { rebuilt.tied_with(done) is none }
     invariant every card in 0..place - 1 { is_clear(rebuilt.deck, card) }
 
     if fault_at(rebuilt, place) is not none {
@@ -68,6 +67,8 @@ proof fn fault_is_unclear(rebuilt: Rebuilt, place: Int) {
   }
 
   prove rebuilt.order.count_of(place) == 1
+
+  // So the true next card was among those that the clerk compared.
   prove any later in place..rebuilt.order.size { rebuilt.order[later] == place }
 }
 
