@@ -2,17 +2,17 @@ import widgets/shortcuts
 import widgets/tabs
 import widgets/toasts
 import widgets/tooltips
-import ./state/commands
-import ./views/toolbar { Toolbar }
 import ./rules/jobs { Job }
+import ./state/commands
 import ./state/desk
 import ./state/game
+import ./views/bench { Bench }
 import ./views/help { Help }
 import ./views/office { Office }
-import ./views/bench { Bench }
 import ./views/printout { Printout }
 import ./views/stars { Stars }
 import ./views/ticket { Ticket }
+import ./views/toolbar { Toolbar }
 
 view Page() {
   var listener = shortcuts.Listener()

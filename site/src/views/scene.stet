@@ -1,11 +1,11 @@
 // Keeps the canvas up to date with the game.
 import browser
 import ../paint/flags
-import ../rules/report { Report }
 import ../paint/nib
 import ../paint/spill
 import ../paint/stack
 import ../paint/stage
+import ../rules/report { Report }
 import ../state/desk
 import ../state/hand
 import ../state/margin
