@@ -38,6 +38,11 @@ test "stars come with the verdict, and a worse win doesn't take them away" {
   drop(tab)
   expect tab.texts(css(".award p")) == ["60 drops of ink. Save 8 for another star."]
   expect tab.count(css(".award .earned")) == 2
+  tab.click("Keep drawing")
+  drag(tab, [at(37, 36), at(26, 47)])
+  drag(tab, [at(37, 36), at(26, 47)])
+  drop(tab)
+  expect tab.texts(css(".award p")) == ["84 drops of ink. Save 9 for another star."]
   expect tab.texts(css(".targets > *")) == ["★★ 75 drops", "★★★ 52 drops", "Best 48"]
   tab.reload()
   expect first_jobs_stars(tab) == 3 and tab.is_visible("Bright Idea")
@@ -91,4 +96,31 @@ test "winning the only job that's left gives the total of the stars" {
   drop(tab)
   expect tab.texts(css(".finale"))
     == ["Every deck in the building is safe! You have 14 of 21 stars."]
+}
+
+test "Undo can't take back another tab's line" {
+  (first, second) = (open_game(), open_game())
+  drag(first, [at(2, 0), at(11, 9)])
+  expect first.is_enabled("Undo")
+  drag(second, [at(20, 0), at(20, 4)])
+  expect first.is_disabled("Undo")
+}
+
+test "a lucky guess earns no stars" {
+  set_time_limit(120s)
+  tab = open_game()
+
+  // The last two cards are twins, so the clerk gets them right half of the time.
+  drag(tab, [at(2, 0), at(37, 35)])
+  tab.click("Blue")
+  drag(tab, [at(37, 36), at(28, 45)])
+  drag(tab, [at(27, 46), at(27, 47)])
+  for _ in 0..12 {
+    drop(tab)
+    if tab.is_visible("1 tie, 0 cards out of place") { break }
+    tab.click("Keep drawing")
+  }
+
+  expect player.headline(tab) == ["Failed on a tie", "1 tie, 0 cards out of place"]
+  expect tab.texts(css(".stamp")) == ["REJECTED"] and first_jobs_stars(tab) == 0
 }

@@ -10,6 +10,8 @@ test "a ruled line ignores the way that the pointer took, and inks each card's s
   tab.click("Blue")
   drag(tab, [at(8, 2), at(8, 4)])
   expect supplies(tab) == "Ink 13/130, Lines 2/8"
+  share = tab.bounding_box(css(".gauge .used")).width / tab.bounding_box(css(".gauge")).width
+  expect share.to_fixed(2) == "0.10"
   expect read_row(tab, 0, 12) == "rrrrr......."
   expect read_row(tab, 3, 12) == "...rrrbbbbb."
 }

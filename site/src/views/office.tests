@@ -18,6 +18,8 @@ test "a good drawing is restored, and leads to the next job" {
   expect tab.texts(css(".loupe b")) == ["Card 36", "Card 37", "Card 38"]
   expect tab.texts(css(".loupe .score")) == ["5 differences", "6 differences"]
   expect tab.count(css(".loupe circle")) == 11
+  expect tab.count(css(".loupe rect[fill='#d8352a']")) == 5
+  expect tab.count(css(".loupe rect[fill='#2356b8']")) == 10
   tab.click("Next job")
   expect tab.is_visible("Bright Idea") and supplies(tab) == "Ink 0/140, Lines 0/8"
 }
