@@ -11,6 +11,10 @@ pub fn closest(last: Slice, pile: [Slice]) -> Int {
     difference(last, pile[result]) <= difference(last, pile[other])
   }
 
+  claim every earlier in 0..result {
+    difference(last, pile[result]) < difference(last, pile[earlier])
+  }
+
   var best = 0, least = difference(last, pile[0])
   for place in 1..pile.size {
     found = difference(last, pile[place])
