@@ -6,6 +6,8 @@ import random
 import ./clerk
 import ./slices { Slice, difference }
 
+part proofs/rebuild
+
 pub type Rebuilt { pub readonly deck: List<Slice>, pub readonly order: List<Int> }
   // The rebuilt deck has every card exactly once, and nothing else.
   claim @order.size == @deck.size
@@ -26,13 +28,36 @@ spec fn is_no_closer(deck: [Slice], order: [Int], place: Int, card: Int) -> Bool
   gap(deck, order[place - 1], order[place]) <= gap(deck, order[place - 1], card)
 }
 
+// Where a card lies in the heap. The top card isn't in it, and comes before them all.
+spec fn position_in(heap: [Int], card: Int) -> Int { heap.find(card) else -1 }
+
+// Each tie went to the card that lies first in the heap.
+spec fn ties_go_by(heap: [Int], deck: [Slice], order: [Int]) -> Bool {
+  every place in 1..order.size {
+    every later in place + 1..order.size { loses_a_tie(heap, deck, order, place, order[later]) }
+  }
+}
+
+spec fn loses_a_tie(heap: [Int], deck: [Slice], order: [Int], place: Int, card: Int) -> Bool {
+  gap(deck, order[place - 1], order[place]) != gap(deck, order[place - 1], card)
+    or position_in(heap, order[place]) < position_in(heap, card)
+}
+
 // The seed decides how the cards fall.
 pub fn rebuild(deck: [Slice], seed: Int) -> Rebuilt {
   require deck.size > 0
+  claim never panics
+  claim terminates
   claim result.deck == deck
+  claim ties_go_by(spill(deck.size, seed), deck, result.order)
 
   var order: List<Int> = [0]
   var floor = spill(deck.size, seed)
+  spec heap = floor
+  prove every position in 0..heap.size { position_in(heap, heap[position]) == position } by {
+    card_has_position(heap, position)
+  }
+
   while not floor.is_empty() {
     // Each card is either on the stack or on the floor.
     invariant every card in 0..deck.size { order.count_of(card) + floor.count_of(card) == 1 }
@@ -40,6 +65,18 @@ pub fn rebuild(deck: [Slice], seed: Int) -> Rebuilt {
     // A card that's still on the floor was there for every choice so far, and was no closer.
     invariant every place in 1..order.size {
       every card in floor { is_no_closer(deck, order, place, card) }
+    }
+
+    // The floor stays in the order in which it fell.
+    invariant every later in 0..floor.size {
+      every earlier in 0..later {
+        position_in(heap, floor[earlier]) < position_in(heap, floor[later])
+      }
+    }
+
+    invariant ties_go_by(heap, deck, order)
+    invariant every place in 1..order.size {
+      every card in floor { loses_a_tie(heap, deck, order, place, card) }
     }
 
     last = order[order.size - 1]
@@ -78,4 +115,25 @@ pub fn Rebuilt.tied_with(self, place: Int) -> Int? {
   }
 
   none
+}
+
+// The clerk doesn't know the true order. If two decks have fallen so that they look the same, he
+// picks up the same positions of the heap in the same order, whichever cards those really are.
+pub proof fn clerk_is_blind(a: [Slice], seed_a: Int, b: [Slice], seed_b: Int) {
+  require a.size == b.size > 0
+  require look_alike(a, spill(a.size, seed_a), b, spill(b.size, seed_b))
+  claim if rebuild(a, seed_a) returns first and rebuild(b, seed_b) returns second {
+    every place in 0..a.size {
+      position_in(spill(a.size, seed_a), first.order[place])
+        == position_in(spill(b.size, seed_b), second.order[place])
+    }
+  }
+
+  if rebuild(a, seed_a) returns first and rebuild(b, seed_b) returns second {
+    picks_agree(first, spill(a.size, seed_a), second, spill(b.size, seed_b), a.size)
+  }
+}
+
+spec fn look_alike(a: [Slice], heap_a: [Int], b: [Slice], heap_b: [Int]) -> Bool {
+  a[0] == b[0] and every position in 0..heap_a.size { a[heap_a[position]] == b[heap_b[position]] }
 }
