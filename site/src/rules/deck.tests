@@ -24,3 +24,11 @@ test "a ring is clean inside" {
 test "a line that goes on below the deck marks only the deck" {
   expect marked(stained(1, []), [Stroke.ruled(:red, at(2, 0), at(2, 9))]) == [slice("rrrrr")]
 }
+
+test "all eight lines reach the cards, down to the last card of the thickest deck" {
+  lines = List.filled_by(8, i => {
+    Stroke.ruled(if i % 2 == 0 { :red } else { :blue }, at(5 * i + 2, 0), at(5 * i + 2, 71))
+  })
+
+  expect marked(stained(72, []), lines) == List.filled(72, slice("rrrrrbbbbb".repeat(4)))
+}
