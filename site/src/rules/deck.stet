@@ -101,3 +101,8 @@ fn dab(edit slice: Slice, middle: strokes.Column, marker: slices.Marker) {
     if slice[column] != :coffee { slice[column] = :ink(marker) }
   }
 }
+
+// The eraser finds a line just where that line leaves ink on a clean deck.
+pub proof fn ink_can_be_erased(stroke: Stroke, cell: Cell) {
+  claim stroke.covers(cell) == (shown(:bare, [stroke], cell.column, cell.card) != :bare)
+}

@@ -33,3 +33,12 @@ test "erasing takes the top line where two cross, and gives its ink back" {
   drawing.erase_at(at(5, 5))
   expect drawing.strokes.map(stroke => stroke.marker) == [:red] and drawing.ink_used() == 11
 }
+
+test "erasing takes just the line under the eraser, however many there are" {
+  lines = List.filled_by(each(1..=8), i => Stroke.ruled(:red, at(5 * i, 0), at(5 * i, i + 1)))
+  var drawing = with_ink(100)
+  for line in lines { drawing.add(line) }
+  target = each(0..lines.size)
+  drawing.erase_at(at(5 * target, 1))
+  expect drawing.strokes == lines.filter(line => line != lines[target])
+}
