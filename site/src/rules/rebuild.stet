@@ -108,6 +108,11 @@ pub fn Rebuilt.tied_with(self, place: Int) -> Int? {
     gap(@deck, @order[place - 1], @order[place]) < gap(@deck, @order[place - 1], @order[later])
   }
 
+  claim if result is some(rival) {
+    @order[place + 1..].has(rival)
+      and gap(@deck, @order[place - 1], rival) == gap(@deck, @order[place - 1], @order[place])
+  }
+
   last = @order[place - 1]
   least = gap(@deck, last, @order[place])
   for later in place + 1..@order.size {

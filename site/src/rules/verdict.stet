@@ -17,8 +17,19 @@ pub spec fn is_clear(deck: [Slice], card: Int) -> Bool {
 // What went wrong when the clerk filled a place in the stack.
 pub type Fault = tie | wrong_card
 
+// Another card on the floor matched just as well as the one that he took for this place.
+pub spec fn was_guessed(rebuilt: Rebuilt, place: Int) -> Bool {
+  last = rebuilt.order[place - 1]
+  any later in place + 1..rebuilt.order.size {
+    gap(rebuilt.deck, last, rebuilt.order[later]) == gap(rebuilt.deck, last, rebuilt.order[place])
+  }
+}
+
 pub fn fault_at(rebuilt: Rebuilt, place: Int) -> Fault? {
   require 1 <= place < rebuilt.order.size
+  claim (result == :tie) == was_guessed(rebuilt, place)
+  claim (result == :wrong_card)
+    == (not was_guessed(rebuilt, place) and rebuilt.order[place] != rebuilt.order[place - 1] + 1)
 
   if rebuilt.tied_with(place) is not none { return :tie }
   if rebuilt.order[place] != rebuilt.order[place - 1] + 1 { return :wrong_card }
@@ -38,6 +49,21 @@ pub fn first_fault(rebuilt: Rebuilt) -> Int? {
 
   // The verdict depends on the drawing alone, and not on how the cards fell.
   claim (result is none) == every card in 0..rebuilt.deck.size - 1 { is_clear(rebuilt.deck, card) }
+
+  // It's a fault, and all went well above it.
+  claim if result is some(place) {
+    1 <= place < rebuilt.order.size
+      and fault_at(rebuilt, place) is not none
+      and every above in 1..place {
+        fault_at(rebuilt, above) is none and rebuilt.order[above] == above
+      }
+  }
+
+  // It's just after the first card that isn't clear, so that doesn't depend on the fall either.
+  claim if result is some(place) {
+    not is_clear(rebuilt.deck, place - 1)
+      and every card in 0..place - 1 { is_clear(rebuilt.deck, card) }
+  }
 
   for place in 1..rebuilt.order.size {
     invariant every done in 0..place { rebuilt.order[done] == done }
@@ -72,10 +98,26 @@ proof fn fault_is_unclear(rebuilt: Rebuilt, place: Int) {
   prove any later in place..rebuilt.order.size { rebuilt.order[later] == place }
 }
 
+// The rival is the best match below the true next card, and the highest if there are several. It's
+// as close as the next card in a tie, and closer in a wrong card.
+pub spec fn is_founded(deck: [Slice], doubt: Doubt) -> Bool {
+  if not (0 <= doubt.card and doubt.card + 2 <= doubt.rival < deck.size) { return false }
+  (to_next, to_rival) = (gap(deck, doubt.card, doubt.card + 1), gap(deck, doubt.card, doubt.rival))
+  (if doubt.fault == :tie { to_rival == to_next } else { to_rival < to_next })
+    and every other in doubt.card + 2..deck.size {
+      if other < doubt.rival {
+        to_rival < gap(deck, doubt.card, other)
+      } else {
+        to_rival <= gap(deck, doubt.card, other)
+      }
+    }
+}
+
 // What would go wrong after this card, if the clerk got that far.
 pub fn doubt_after(deck: [Slice], card: Int) -> Doubt? {
   require 0 <= card < deck.size - 1
   claim (result is none) == is_clear(deck, card)
+  claim if result is some(doubt) { doubt.card == card and is_founded(deck, doubt) }
 
   if card + 2 == deck.size { return none }
   rival = card + 2 + clerk.closest(deck[card], deck[card + 2..])
@@ -88,10 +130,27 @@ pub fn doubt_after(deck: [Slice], card: Int) -> Doubt? {
 pub fn doubts(deck: [Slice]) -> List<Doubt> {
   claim result.is_empty() == every card in 0..deck.size - 1 { is_clear(deck, card) }
 
+  // Each card that isn't clear has just one, and they go from the top down.
+  claim every doubt in result { is_founded(deck, doubt) }
+  claim every card in 0..deck.size - 1 {
+    is_clear(deck, card) == every doubt in result { doubt.card != card }
+  }
+
+  claim every later in 0..result.size {
+    every earlier in 0..later { result[earlier].card < result[later].card }
+  }
+
   var found = List<Doubt>()
   for card in 0..deck.size - 1 {
     if doubt_after(deck, card) is some(doubt) { found.push(doubt) }
   }
 
   found
+}
+
+// The first mark in the margin is where a drop would first go wrong.
+pub proof fn first_doubt_is_first_fault(rebuilt: Rebuilt) {
+  claim if doubts(rebuilt.deck) returns found {
+    first_fault(rebuilt) == found.first().map(doubt => doubt.place())
+  }
 }

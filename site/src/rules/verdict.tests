@@ -35,3 +35,11 @@ test "a closer card further down leads the clerk astray" (seed: Int) {
     Doubt { card: 1, rival: 3, fault: :wrong_card },
   ]
 }
+
+test "two rivals that beat the next card are a wrong card in the margin, and a tie in a drop" (
+  seed: Int,
+) {
+  deck = ["rrr", "....bbb", ".rrr", ".rrr"].map(slice)
+  expect doubts(deck)[0] == Doubt { card: 0, rival: 2, fault: :wrong_card }
+  expect fault_at(rebuild(deck, seed), 1) == :tie
+}
