@@ -23,6 +23,16 @@ It's written in Stet. Stet's pages are experimental, and this one has been tried
 
 The **?** button lists the keys. The game can be played by mouse, touch or keyboard.
 
+| Job | Cards | Markers | Drops of ink | Two stars within | Three stars within |
+|-|-|-|-|-|-|
+| 1 | 48 | red, blue | 130 | 75 | 52 |
+| 2 | 52 | red, blue | 140 | 85 | 56 |
+| 3 | 56 | red, blue | 160 | 100 | 64 |
+| 4 | 48 | red | 150 | 90 | 62 |
+| 5 | 64 | red, blue | 180 | 115 | 74 |
+| 6 | 54 | red | 180 | 115 | 78 |
+| 7 | 72 | red, blue | 240 | 165 | 120 |
+
 ## The rules that it keeps
 
 The clerk reads an edge in 40 columns, each of them bare, red, blue or hidden by coffee. Two cards

@@ -3,6 +3,7 @@ import ./coffee { Stain, blot, ring }
 import ./deck
 import ./drawing { Supplies }
 import ./slices { Slice }
+import ./strokes
 
 // A restored deck earns one star, two within `tidy_ink` drops, and three within `thrifty_ink`.
 pub table Job | title: Str | cards: Size | has_blue: Bool | ink: Size | tidy_ink: Int
@@ -15,6 +16,15 @@ pub table Job | title: Str | cards: Size | has_blue: Bool | ink: Size | tidy_ink
   hourglass | "Night Shift"       | 54 | false | 180 | 115 | 78
   trophy    | "The Whole Pot"     | 72 | true  | 240 | 165 | 120
 }
+
+// Each deck has more cards than a diagonal has columns, and the marker can reach them all.
+claim every job: Job { slices.columns < job.cards <= strokes.max_cards }
+
+// Each number of stars has its own range of ink.
+claim every job: Job { 0 < job.thrifty_ink < job.tidy_ink < job.ink }
+
+// Ink is scarce: it lasts for two lines down the whole deck, and never for four.
+claim every job: Job { 2 * job.cards <= job.ink < 4 * job.cards }
 
 pub table brief(job: Job) -> Str {
   :rocket    => "These cards are about to be dropped. Stripe their edge so that the clerk can put them back in order. One diagonal won't be enough."
@@ -59,6 +69,11 @@ pub fn Job.supplies(self) -> Supplies {
 // What a drawing earns, if it restored the deck with this much ink.
 pub fn Job.stars(self, ink_used: Int) -> Int {
   if ink_used <= @thrifty_ink { 3 } else if ink_used <= @tidy_ink { 2 } else { 1 }
+}
+
+pub proof fn saving_ink_never_costs_a_star(job: Job, less: Int, more: Int) {
+  require less <= more
+  claim 1 <= job.stars(more) <= job.stars(less) <= 3
 }
 
 pub fn Job.number(self) -> Int { Int(self) + 1 }

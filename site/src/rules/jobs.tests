@@ -69,3 +69,50 @@ test "so does any other straight line" (job: Job, from: Cell, to: Cell, seed: In
 test "a drop too many costs a star" {
   expect [52, 53, 75, 76].map(ink => Job.rocket.stars(ink)) == [3, 2, 2, 1]
 }
+
+// The cards, markers and ink that a job hands out, and the most ink that earns two and three stars.
+fn terms(job: Job) -> (Int, Text, Int, Int, Int) {
+  given = job.supplies()
+  stars = List.filled_by(given.ink, drops => job.stars(drops + 1))
+  markers = given.markers.map(marker => marker.name).join(" ")
+  (job.blank_deck().size, markers, given.ink, stars.count(n => n >= 2), stars.count(n => n == 3))
+}
+
+// This is the table in README.md.
+test terms {
+  :rocket    => (48, "red blue", 130, 75, 52)
+  :bulb      => (52, "red blue", 140, 85, 56)
+  :pawn      => (56, "red blue", 160, 100, 64)
+  :fir       => (48, "red", 150, 90, 62)
+  :balloon   => (64, "red blue", 180, 115, 74)
+  :hourglass => (54, "red", 180, 115, 78)
+  :trophy    => (72, "red blue", 240, 165, 120)
+}
+
+// How many spots have coffee, and the sums of their columns and cards, which move if a stain does.
+fn coffee_totals(job: Job) -> (Int, Int, Int) {
+  var totals = (0, 0, 0)
+  for card, slice in job.blank_deck() {
+    for column, spot in slice {
+      if spot == :coffee { totals = (totals.0 + 1, totals.1 + column, totals.2 + card) }
+    }
+  }
+
+  totals
+}
+
+// A changed stain could spoil a drawing that a player has saved. These totals were worked out apart
+// from the code, from each oval's equation in exact fractions.
+test coffee_totals {
+  :rocket    => (0, 0, 0)
+  :bulb      => (167, 4662, 5533)
+  :pawn      => (229, 4389, 6605)
+  :fir       => (0, 0, 0)
+  :balloon   => (330, 6295, 6730)
+  :hourglass => (214, 4371, 5887)
+  :trophy    => (542, 10569, 18849)
+}
+
+test "each job leads to the next, and the last to none" {
+  expect Job.all.map(job => job.next()?.number() else 0) == [2, 3, 4, 5, 6, 7, 0]
+}
