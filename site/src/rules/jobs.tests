@@ -25,16 +25,22 @@ fn solution(job: Job) -> List<Stroke> {
   }
 }
 
+fn drawn(job: Job, lines: [Stroke]) -> Drawing {
+  var drawing = Drawing(job.supplies())
+  for stroke in lines { drawing.add(stroke) }
+  if drawing.strokes != lines { panic("these lines need more than the job's supplies") }
+  drawing
+}
+
 fn is_restored(job: Job, lines: [Stroke], seed: Int) -> Bool {
-  verdict.first_fault(rebuild(deck.marked(job.blank_deck(), lines), seed)) is none
+  marked = deck.marked(job.blank_deck(), drawn(job, lines).strokes)
+  verdict.first_fault(rebuild(marked, seed)) is none
 }
 
 test "every job can be done for three stars, with its own supplies" {
   for job in Job.all {
-    var drawn = Drawing(job.supplies())
-    for stroke in solution(job) { drawn.add(stroke) }
-    expect is_restored(job, drawn.strokes, 1)
-    expect job.stars(drawn.ink_used()) == 3
+    expect is_restored(job, solution(job), 1)
+    expect job.stars(drawn(job, solution(job)).ink_used()) == 3
   }
 }
 
@@ -53,6 +59,22 @@ test "following a hint works" {
 
   crossings = [red(at(10, 0), at(39, 27)), red(at(0, 24), at(31, 53))]
   expect is_restored(:hourglass, crossings + [red(at(3, 0), at(0, 25))], 1)
+}
+
+test "following the last job's hint works" {
+  blank = Job.trophy.blank_deck()
+  stripes = [red(at(0, 0), at(39, 37)), blue(at(0, 34), at(39, 71))]
+  backups = [red(at(0, 2), at(1, 26)), red(at(39, 35), at(39, 58)), red(at(1, 46), at(23, 71))]
+
+  // A backup crosses each card where the middle of a stripe is hidden, and its own never is.
+  backed_up = backups.flat_map(stroke => stroke.path)
+  expect backed_up.all(cell => blank[cell.card][cell.column] == :bare)
+  for cell in stripes.flat_map(stroke => stroke.path) {
+    expect blank[cell.card][cell.column] == :bare or backed_up.any(other => other.card == cell.card)
+  }
+
+  expect not is_restored(:trophy, stripes, 1) and not is_restored(:trophy, backups, 1)
+  expect is_restored(:trophy, stripes[..] + backups, 1)
 }
 
 test "the diagonal from corner to corner fails on every deck" {
