@@ -14,14 +14,42 @@ pub data Cell { column: Column, card: Card }
 // The path has each cell that the middle of the nib passed over. Each costs one drop of ink.
 pub data Stroke { marker: Marker, path: List<Cell> }
 
+// The fewest moves from one cell to another, where a move may be diagonal.
+spec fn distance(a: Cell, b: Cell) -> Int {
+  max((a.column - b.column).abs(), (a.card - b.card).abs())
+}
+
+spec fn has_no_gaps(path: [Cell]) -> Bool {
+  every i in 1..path.size { distance(path[i - 1], path[i]) <= 1 }
+}
+
 pub fn Stroke.ruled(marker: Marker, from: Cell, to: Cell) -> Stroke {
+  claim result.marker == marker
+  claim result.path.first() == from and result.path.last() == to and has_no_gaps(result.path)
+
+  // It takes no more ink than it has to, and marks no card beyond its ends.
+  claim result.path.size == distance(from, to) + 1
+  claim every cell in result.path {
+    min(from.card, to.card) <= cell.card <= max(from.card, to.card)
+  }
+
   Stroke { marker, path: line(from, to) }
 }
 
 // Goes on by hand to another cell.
 pub fn Stroke.drag_to(edit self, to: Cell) {
-  from = @path.last() else to
-  for cell in line(from, to)[1..] {
+  claim @marker == old @marker
+  claim if old @path.size > 0 { @path.first() == (old @path).first() and @path.last() == to }
+  claim if has_no_gaps(old @path) { has_no_gaps(@path) }
+
+  way = line(@path.last() else to, to)
+  for done, cell in way[1..] {
+    invariant if old @path.size > 0 {
+      @path.first() == (old @path).first() and @path.last() == way[done]
+    }
+
+    invariant if has_no_gaps(old @path) { has_no_gaps(@path) }
+
     // A hand makes a diagonal out of little corners. Cutting them keeps it as cheap as a ruler.
     if @path.size >= 2 and are_diagonal(@path[@path.size - 2], cell) { _ = @path.pop() }
     @path.push(cell)
@@ -37,8 +65,12 @@ fn are_diagonal(a: Cell, b: Cell) -> Bool {
 }
 
 fn line(from: Cell, to: Cell) -> List<Cell> {
+  claim result.first() == from and result.last() == to and has_no_gaps(result)
+
   steps = max((to.column - from.column).abs(), (to.card - from.card).abs())
   if steps == 0 { return [from] }
+  proof moves_by_one(from.column, to.column, steps)
+  proof moves_by_one(from.card, to.card, steps)
   List.filled_by(steps + 1, step => Cell {
     column: between(from.column, to.column, step, steps),
     card: between(from.card, to.card, step, steps),
@@ -48,4 +80,11 @@ fn line(from: Cell, to: Cell) -> List<Cell> {
 // Halves are rounded up, so that a line is the same whichever end it's drawn from.
 fn between(from: Int, to: Int, step: Int, steps: Int) -> Int {
   from + (2 * (to - from) * step + steps).floor_div(2 * steps)
+}
+
+proof fn moves_by_one(from: Card, to: Card, steps: Card) {
+  require (to - from).abs() <= steps
+  claim every step in 1..=steps {
+    (between(from, to, step - 1, steps) - between(from, to, step, steps)).abs() <= 1
+  }
 }

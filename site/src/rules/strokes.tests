@@ -28,3 +28,17 @@ test "the nib is five columns wide and one card thin" {
   expect dab.covers(at(each(8..=12), 3))
   expect not dab.covers(each(at(7, 3), at(13, 3), at(10, 2), at(10, 4)))
 }
+
+test "a ruled line is never more than half a cell from straight" (from: Cell, to: Cell) {
+  (across, down) = (to.column - from.column, to.card - from.card)
+  for cell in line(from, to) {
+    astray = (cell.column - from.column) * down - (cell.card - from.card) * across
+    expect 2 * astray.abs() <= max(across.abs(), down.abs())
+  }
+}
+
+test "a hand that turns back pays for both ways" {
+  var stroke = Stroke { marker: :red, path: [at(0, 0)] }
+  for cell in [at(0, 2), at(0, 0)] { stroke.drag_to(cell) }
+  expect stroke.path == [0, 1, 2, 1, 0].map(card => at(0, card))
+}
