@@ -106,3 +106,17 @@ fn dab(edit slice: Slice, middle: strokes.Column, marker: slices.Marker) {
 pub proof fn ink_can_be_erased(stroke: Stroke, cell: Cell) {
   claim stroke.covers(cell) == (shown(:bare, [stroke], cell.column, cell.card) != :bare)
 }
+
+// A card that's above or below a ruled line is left as it was.
+pub proof fn ruled_line_spares(
+  blank: [Slice],
+  marker: slices.Marker,
+  from: Cell,
+  to: Cell,
+  card: Size,
+) {
+  require card < blank.size and (card < min(from.card, to.card) or card > max(from.card, to.card))
+  claim if Stroke.ruled(marker, from, to) returns line and marked(blank, [line]) returns deck {
+    deck[card] == blank[card]
+  }
+}

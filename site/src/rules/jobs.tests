@@ -88,6 +88,42 @@ test "so does any other straight line" (job: Job, from: Cell, to: Cell, seed: In
   expect not is_restored(job, [red(from, to)], seed)
 }
 
+// A line that goes only from `top` to `bottom` leaves two cards looking the same. Such a line is
+// proved to fail, by deck.ruled_line_spares and verdict.twins_fail.
+fn leaves_twins(blank: [Slice], top: Int, bottom: Int) -> Bool {
+  spared = blank[1..max(1, top)] + blank[bottom + 1..]
+  spared.any(slice => spared.count(other => other == slice) > 1)
+}
+
+// This is proved to be the verdict after any fall, and is far quicker than a rebuild.
+fn would_pass(marked: [Slice]) -> Bool {
+  every card in 0..marked.size - 1 { verdict.doubt_after(marked, card) is none }
+}
+
+test "every straight line that's long enough to have a chance fails" {
+  set_time_limit(120s)
+  job = Job.all[each(0..Job.all.size)]
+  blank = job.blank_deck()
+  expect not leaves_twins(blank, 0, job.cards - 1) and would_pass(deck.marked(blank, solution(job)))
+  for top in 0..job.cards {
+    for bottom in top..job.cards {
+      if not leaves_twins(blank, top, bottom) { expect passing_lines(blank, top, bottom) == [] }
+    }
+  }
+}
+
+fn passing_lines(blank: [Slice], top: Int, bottom: Int) -> List<Stroke> {
+  var lines = List<Stroke>()
+  for start in 0..slices.columns {
+    for end in 0..slices.columns {
+      (from, to) = (at(start, top), at(end, bottom))
+      lines.extend([red(from, to), blue(from, to)])
+    }
+  }
+
+  lines.filter(line => would_pass(deck.marked(blank, [line])))
+}
+
 test "a drop too many costs a star" {
   expect [52, 53, 75, 76].map(ink => Job.rocket.stars(ink)) == [3, 2, 2, 1]
 }

@@ -154,3 +154,9 @@ pub proof fn first_doubt_is_first_fault(rebuilt: Rebuilt) {
     first_fault(rebuilt) == found.first().map(doubt => doubt.place())
   }
 }
+
+// Below the top card, two that look the same can never be told apart.
+pub proof fn twins_fail(deck: [Slice], upper: Int, lower: Int) {
+  require 1 <= upper < lower < deck.size and deck[upper] == deck[lower]
+  claim not is_clear(deck, upper - 1)
+}
