@@ -11,6 +11,8 @@ pub type Drawing { pub readonly supplies: Supplies, pub readonly strokes: List<S
   claim @strokes.sum(drops) <= @supplies.ink
   claim @strokes.size <= 8
   claim every stroke in @strokes { @supplies.markers.has(stroke.marker) }
+  // An empty line would count as one of the eight, and could never be erased.
+  claim every stroke in @strokes { stroke.path.size > 0 }
 
 fn drops(stroke: Stroke) -> Int { stroke.path.size }
 
@@ -73,4 +75,11 @@ pub fn Drawing.erase_at(edit self, cell: Cell) {
   claim every stroke in old @strokes { stroke.covers(cell) or @strokes.has(stroke) }
 
   if @stroke_at(cell) is some(index) { _ = @strokes.remove(index) }
+}
+
+// Partway through copying a drawing, there's ink enough for its next line.
+pub proof fn next_line_fits(part: Drawing, whole: Drawing) {
+  require part.supplies == whole.supplies and part.strokes.size < whole.strokes.size
+  require part.strokes == whole.strokes[..part.strokes.size]
+  claim whole.strokes[part.strokes.size].path.size <= part.ink_left()
 }

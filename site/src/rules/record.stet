@@ -11,14 +11,46 @@ Record is Json
 // The lines are drawn again one by one, so that an edited record can't get around the limits.
 pub fn Record.drawing(self, job: Job) -> Drawing {
   claim result.supplies == job.supplies()
+  claim if not @lines.has(job.name) { result.strokes.is_empty() }
+
+  // A drawing that was kept for this job comes back just as it was.
+  claim every kept: Drawing {
+    if kept.supplies == job.supplies() and @lines.get(job.name) == kept.strokes { result == kept }
+  }
 
   var drawn = Drawing(job.supplies())
   saved = @lines.get(job.name) else return drawn
-  for stroke in saved { drawn.add(stroke) }
+  for done, stroke in saved {
+    invariant every kept: Drawing {
+      if kept.supplies == job.supplies() and saved == kept.strokes {
+        drawn.strokes == saved[..done]
+      }
+    }
+
+    prove every kept: Drawing {
+      if kept.supplies == job.supplies() and saved == kept.strokes {
+        stroke.path.size <= drawn.ink_left()
+      }
+    } by {
+      drawing.next_line_fits(drawn, kept)
+    }
+
+    drawn.add(stroke)
+  }
+
   drawn
 }
 
-pub fn Record.keep(edit self, job: Job, drawn: Drawing) { @lines[job.name] = drawn.strokes }
+pub fn Record.keep(edit self, job: Job, drawn: Drawing) {
+  claim @lines.get(job.name) == drawn.strokes
+  claim every other: Job {
+    other == job or @lines.get(other.name) == (old @lines).get(other.name)
+  }
+
+  claim @least_ink == old @least_ink
+
+  @lines[job.name] = drawn.strokes
+}
 
 pub fn Record.best(self, job: Job) -> Size? { @least_ink.get(job.name) }
 
@@ -28,6 +60,8 @@ pub fn Record.note_win(edit self, job: Job, ink: Size) {
   // A win earns its stars, and never takes away any that were earned before.
   claim @stars(job) == max(old @stars(job), job.stars(ink))
   claim every other: Job { other == job or @stars(other) == old @stars(other) }
+  claim @best(job) == if (old self).best(job) is some(best) and best < ink { best } else { ink }
+  claim @lines == old @lines
 
   @least_ink[job.name] = min(ink, @best(job) else ink)
 }
