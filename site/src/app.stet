@@ -3,6 +3,7 @@ import widgets/tabs
 import widgets/toasts
 import widgets/tooltips
 import ./rules/jobs { Job }
+import ./rules/record
 import ./state/commands
 import ./state/desk
 import ./state/game
@@ -13,6 +14,10 @@ import ./views/printout { Printout }
 import ./views/stars { Stars }
 import ./views/ticket { Ticket }
 import ./views/toolbar { Toolbar }
+
+// Only the desk records a win, and it's only asked to by the task that awards stars.
+claim never uses record.Record.note_win except [desk.note_win]
+claim never uses desk.note_win except [game.award_stars]
 
 view Page() {
   var listener = shortcuts.Listener()

@@ -1,4 +1,5 @@
 // The moves that concern more than one of the desk, the hand and the trial.
+import ../rules/deck
 import ../rules/jobs { Job }
 import ../rules/strokes { Cell }
 import ./desk
@@ -8,6 +9,15 @@ import ./trial
 
 pub live is_drawing = trial.phase == :drawing
 pub live is_won = trial.phase == :done and trial.outcome?.is_restored() == true
+
+// A verdict is always about the finished lines on the desk, and this job's stains.
+tested claim if trial.outcome is some(outcome) {
+  outcome.rebuilt.deck == deck.marked(desk.job.blank_deck(), desk.drawn.strokes)
+}
+
+tested claim if @is_won {
+  desk.progress.stars(desk.job) >= desk.job.stars(desk.drawn.ink_used())
+}
 
 task award_stars {
   run while @is_won
