@@ -1,7 +1,7 @@
 // What the page tests share: ways to act as a player, and to read the canvas.
 import test_tabs { BrowserTab, css, open_blank_tab }
 import ./paint/stage
-import ./rules/strokes { Cell, at }
+import ./rules/strokes { Cell, Stroke, at }
 
 pub fn open_game() -> BrowserTab {
   tab = open_blank_tab()
@@ -29,6 +29,14 @@ pub fn drag(tab: BrowserTab, cells: [Cell], cards: Int = 48) {
   tab.pointer_down()
   for cell in cells[1..] { point(tab, cell, cards: cards) }
   tab.pointer_up()
+}
+
+// Picks each line's marker, and drags from its start to its end.
+pub fn rule(tab: BrowserTab, lines: [Stroke], cards: Int) {
+  for line in lines {
+    tab.click(if line.marker == :red { "Red" } else { "Blue" })
+    drag(tab, [line.path[0], line.path[line.path.size - 1]], cards: cards)
+  }
 }
 
 pub fn solve_first_job(tab: BrowserTab) {

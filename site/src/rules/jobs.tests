@@ -6,7 +6,7 @@ import ./verdict
 fn red(from: Cell, to: Cell) -> Stroke { Stroke.ruled(:red, from, to) }
 fn blue(from: Cell, to: Cell) -> Stroke { Stroke.ruled(:blue, from, to) }
 
-fn solution(job: Job) -> List<Stroke> {
+pub fn solution(job: Job) -> List<Stroke> {
   match job {
     :rocket => [red(at(2, 0), at(37, 35)), blue(at(37, 36), at(26, 47))]
     :bulb => [blue(at(2, 39), at(39, 2)), red(at(13, 51), at(2, 40))]
