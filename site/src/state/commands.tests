@@ -71,3 +71,22 @@ test "a line that isn't finished when the deck is dropped doesn't help the clerk
   tab.press("d")
   expect headline(tab)[0] == "Failed on a tie"
 }
+
+test "the arrows reach the last card of the thickest deck, and stop there" {
+  tab = open_game()
+  open_job(tab, 7)
+  tab.press_in(css("#deck"), "enter")
+  for _ in 0..15 { tab.press("shift+down") }
+  tab.press("enter")
+  expect supplies(tab) == "Ink 72/240, Lines 1/8"
+}
+
+test "a marker that's picked in the middle of a line colors all of it" {
+  tab = open_game()
+  point(tab, at(2, 0))
+  tab.pointer_down()
+  point(tab, at(2, 9))
+  tab.press("b")
+  tab.pointer_up()
+  expect read_row(tab, 1, 6) == "bbbbb."
+}

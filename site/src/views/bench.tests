@@ -1,6 +1,6 @@
 import test_tabs { css, open_blank_tab }
 import ../player { drag, open_game, open_job, pixel_of, point, read_row, supplies }
-import ../rules/strokes { at }
+import ../rules/strokes { Stroke, at }
 
 with test_tabs
 
@@ -81,4 +81,40 @@ test "a job with no blue marker is drawn in red" {
   open_job(tab, 4)
   drag(tab, [at(2, 0), at(2, 5)])
   expect tab.is_disabled("Blue") and read_row(tab, 1, 6) == "rrrrr."
+}
+
+test "eight lines show from side to side, and the eraser picks out the one that it will take" {
+  set_time_limit(120s)
+  tab = open_game()
+  open_job(tab, 7)
+  lines = List.filled_by(8, i => {
+    Stroke.ruled(if i % 2 == 0 { :red } else { :blue }, at(5 * i + 2, 69), at(5 * i + 2, 71))
+  })
+
+  player.rule(tab, lines, 72)
+  point(tab, at(0, 0))
+  expect read_row(tab, 71, 40, cards: 72) == "rrrrrbbbbb".repeat(4)
+
+  // Only the thick trace reaches three pixels from the middle of its line.
+  tab.click("Eraser")
+  point(tab, at(15, 69), cards: 72)
+  for index, line in lines {
+    (x, y) = pixel_of(tab, line.path[1], cards: 72)
+    expect (tab.color_at(css("#deck"), x + 3.0, y).g == 255) == (index == 3)
+  }
+
+  for column in [15, 29] { drag(tab, [at(column, 69)], cards: 72) }
+  tab.click("Ruler")
+  expect read_row(tab, 71, 40, cards: 72) == "rrrrrbbbbbrrrrr.....rrrrr.....rrrrrbbbbb"
+  expect supplies(tab) == "Ink 18/240, Lines 6/8"
+}
+
+test "a right click erases nothing" {
+  tab = open_game()
+  drag(tab, [at(20, 0), at(20, 47)])
+  tab.click("Eraser")
+  tab.right_click(css("#deck"))
+  expect supplies(tab) == "Ink 48/130, Lines 1/8"
+  tab.click(css("#deck"))
+  expect supplies(tab) == "Ink 0/130, Lines 0/8"
 }
