@@ -45,3 +45,9 @@ test "the thickest deck is shuffled all the way through" {
   for counts in landings[1..] { expect counts.all(count => 300 <= count <= 500) }
   expect 27_160 <= pairs_kept <= 28_840
 }
+
+test "at every size, any card can land on top of the heap" {
+  for cards in 2..=72 {
+    expect Set.of(List.filled_by(20 * cards, seed => spill(cards, seed)[0])).size == cards - 1
+  }
+}

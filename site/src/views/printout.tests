@@ -16,3 +16,16 @@ test "the paper has the lines in the clerk's order, with the misplaced ones mark
   expect tab.texts(css(".printout .misplaced")) == wanted[36..].reversed()
   expect tab.texts(css(".stamp")) == ["REJECTED"]
 }
+
+test "a blank deck comes out differently on each drop" with test_tabs {
+  set_time_limit(120s)
+  tab = open_game()
+  var papers = Set<List<Text>>()
+  for _ in 0..5 {
+    drop(tab)
+    papers.add(tab.texts(css(".printout .line")))
+    tab.click("Keep drawing")
+  }
+
+  expect papers.size == 5
+}
