@@ -90,3 +90,25 @@ test "a marker that's picked in the middle of a line colors all of it" {
   tab.pointer_up()
   expect read_row(tab, 1, 6) == "bbbbb."
 }
+
+test "Undo and Redo go through every change, and a new line ends the Redo" {
+  tab = open_game()
+  drag(tab, [at(2, 0), at(2, 9)])
+  drag(tab, [at(12, 0), at(12, 4)])
+  drag(tab, [at(22, 0), at(22, 1)])
+  tab.press("e")
+  drag(tab, [at(12, 0)])
+  for (ink, lines) in [(17, 3), (15, 2), (10, 1), (0, 0)] {
+    tab.press("ctrl+z")
+    expect supplies(tab) == "Ink {ink}/130, Lines {lines}/8"
+  }
+
+  for (ink, lines) in [(10, 1), (15, 2), (17, 3), (12, 2)] {
+    tab.press("ctrl+shift+z")
+    expect supplies(tab) == "Ink {ink}/130, Lines {lines}/8"
+  }
+
+  for key in ["ctrl+z", "l"] { tab.press(key) }
+  drag(tab, [at(32, 0), at(32, 2)])
+  expect supplies(tab) == "Ink 20/130, Lines 4/8" and tab.is_disabled("Redo")
+}
