@@ -63,6 +63,7 @@ pub fn Drawing.stroke_at(self, cell: Cell) -> Int? {
 
 // Takes away a whole line, and gives its ink back.
 pub fn Drawing.erase_at(edit self, cell: Cell) {
+  claim never panics
   claim @supplies == old @supplies
   claim if (old self).stroke_at(cell) is some(index) {
     @strokes == (old @strokes)[..index] + (old @strokes)[index + 1..]

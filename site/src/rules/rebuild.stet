@@ -90,6 +90,7 @@ pub fn rebuild(deck: [Slice], seed: Int) -> Rebuilt {
 // Every card but the top one, shuffled.
 fn spill(cards: Size, seed: Int) -> List<Int> {
   require cards > 0
+  claim never panics
   claim result.size == cards - 1
   claim every card in result { 1 <= card < cards }
   claim every card in 1..cards { result.count_of(card) == 1 }

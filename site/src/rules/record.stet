@@ -10,6 +10,7 @@ Record is Json
 
 // The lines are drawn again one by one, so that an edited record can't get around the limits.
 pub fn Record.drawing(self, job: Job) -> Drawing {
+  claim never panics
   claim result.supplies == job.supplies()
   claim if not @lines.has(job.name) { result.strokes.is_empty() }
 

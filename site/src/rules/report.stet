@@ -16,6 +16,7 @@ pub type Report {
 pub data Comparison { card: Int, candidates: List<Int>, fault: Fault?, remark: Text }
 
 pub fn Report.new(take rebuilt: Rebuilt) -> Report {
+  claim never panics
   claim result.rebuilt == old rebuilt
 
   var faults: List<Fault?> = [none]
@@ -65,6 +66,7 @@ pub fn Report.misplaced(self) -> Int {
 pub fn Report.explain(self, place: Int) -> Comparison {
   require 1 <= place < @rebuilt.order.size
   spec left = @rebuilt.order[place + 1..]
+  claim never panics
   claim result.card == @rebuilt.order[place - 1] and result.fault == @faults[place]
   claim result.candidates.first() == @rebuilt.order[place]
   claim result.candidates.size == if left.is_empty() { 1 } else { 2 }

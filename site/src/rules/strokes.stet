@@ -24,6 +24,7 @@ spec fn has_no_gaps(path: [Cell]) -> Bool {
 }
 
 pub fn Stroke.ruled(marker: Marker, from: Cell, to: Cell) -> Stroke {
+  claim never panics
   claim result.marker == marker
   claim result.path.first() == from and result.path.last() == to and has_no_gaps(result.path)
 
@@ -38,6 +39,7 @@ pub fn Stroke.ruled(marker: Marker, from: Cell, to: Cell) -> Stroke {
 
 // Goes on by hand to another cell.
 pub fn Stroke.drag_to(edit self, to: Cell) {
+  claim never panics
   claim @marker == old @marker
   claim if old @path.size > 0 { @path.first() == (old @path).first() and @path.last() == to }
   claim if has_no_gaps(old @path) { has_no_gaps(@path) }

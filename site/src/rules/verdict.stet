@@ -128,6 +128,7 @@ pub fn doubt_after(deck: [Slice], card: Int) -> Doubt? {
 
 // One mistake leads to others in a rebuilt deck. These are just the places that need mending.
 pub fn doubts(deck: [Slice]) -> List<Doubt> {
+  claim never panics
   claim result.is_empty() == every card in 0..deck.size - 1 { is_clear(deck, card) }
 
   // Each card that isn't clear has just one, and they go from the top down.
