@@ -68,6 +68,7 @@ pub fn marked(take deck: List<Slice>, lines: [Stroke]) -> List<Slice> {
   }
 
   for drawn, stroke in lines {
+    // The deck shows the lines that have been drawn so far.
     invariant every card in 0..deck.size {
       every column in 0..columns {
         deck[card][column] == shown((old deck)[card][column], lines[..drawn], column, card)

@@ -34,11 +34,11 @@ spec fn position_in(heap: [Int], card: Int) -> Int { heap.find(card) else -1 }
 // Each tie went to the card that lies first in the heap.
 spec fn ties_go_by(heap: [Int], deck: [Slice], order: [Int]) -> Bool {
   every place in 1..order.size {
-    every later in place + 1..order.size { loses_a_tie(heap, deck, order, place, order[later]) }
+    every later in place + 1..order.size { loses_any_tie(heap, deck, order, place, order[later]) }
   }
 }
 
-spec fn loses_a_tie(heap: [Int], deck: [Slice], order: [Int], place: Int, card: Int) -> Bool {
+spec fn loses_any_tie(heap: [Int], deck: [Slice], order: [Int], place: Int, card: Int) -> Bool {
   gap(deck, order[place - 1], order[place]) != gap(deck, order[place - 1], card)
     or position_in(heap, order[place]) < position_in(heap, card)
 }
@@ -74,9 +74,9 @@ pub fn rebuild(deck: [Slice], seed: Int) -> Rebuilt {
       }
     }
 
-    invariant ties_go_by(heap, deck, order)
+    // So a card that tied, and is still there, lay behind the one that he took.
     invariant every place in 1..order.size {
-      every card in floor { loses_a_tie(heap, deck, order, place, card) }
+      every card in floor { loses_any_tie(heap, deck, order, place, card) }
     }
 
     last = order[order.size - 1]

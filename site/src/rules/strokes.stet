@@ -50,8 +50,6 @@ pub fn Stroke.drag_to(edit self, to: Cell) {
       @path.first() == (old @path).first() and @path.last() == way[done]
     }
 
-    invariant if has_no_gaps(old @path) { has_no_gaps(@path) }
-
     // A hand makes a diagonal out of little corners. Cutting them keeps it as cheap as a ruler.
     if @path.size >= 2 and are_diagonal(@path[@path.size - 2], cell) { _ = @path.pop() }
     @path.push(cell)

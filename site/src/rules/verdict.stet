@@ -66,6 +66,7 @@ pub fn first_fault(rebuilt: Rebuilt) -> Int? {
   }
 
   for place in 1..rebuilt.order.size {
+    // So far the stack is in its true order, and each choice was clear.
     invariant every done in 0..place { rebuilt.order[done] == done }
     invariant every card in 0..place - 1 { is_clear(rebuilt.deck, card) }
 

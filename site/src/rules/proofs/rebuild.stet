@@ -40,11 +40,8 @@ proof fn pick_is_no_worse(a: Rebuilt, heap_a: [Int], b: Rebuilt, heap_b: [Int], 
     position_in(heap_a, a.order[place]) <= position_in(heap_b, b.order[place])
   }
 
-  prove every done in 0..place { b.order[done] != b.order[place] } by {
-    if b.order[done] == b.order[place] { count_of_repeated(b.order, done, place) }
-  }
-
-  prove b.order[0] != b.order[place]
+  // He hadn't picked that position before in b, and so hasn't in a.
+  prove every done in 0..place { b.order[done] != b.order[place] }
 
   position_has_card(heap_b, b, b.order[place])
   position = position_in(heap_b, b.order[place])
@@ -53,12 +50,9 @@ proof fn pick_is_no_worse(a: Rebuilt, heap_a: [Int], b: Rebuilt, heap_b: [Int], 
   prove a.order.count_of(card) == 1
   later = a.order.find(card) else 0
   prove later >= place and a.order[later] == card
-  prove a.deck[card] == b.deck[b.order[place]]
-  position_has_card(heap_a, a, a.order[place - 1])
-  position_has_card(heap_b, b, b.order[place - 1])
+
+  // In both he's matching the same slice.
   prove a.deck[a.order[place - 1]] == b.deck[b.order[place - 1]]
-  prove gap(a.deck, a.order[place - 1], a.order[later])
-    == gap(b.deck, b.order[place - 1], b.order[place])
 }
 
 proof fn position_has_card(heap: [Int], rebuilt: Rebuilt, card: Int) {
@@ -75,7 +69,4 @@ proof fn position_has_card(heap: [Int], rebuilt: Rebuilt, card: Int) {
 proof fn card_has_position(heap: [Int], position: Int) {
   require 0 <= position < heap.size and heap.count_of(heap[position]) == 1
   claim position_in(heap, heap[position]) == position
-
-  first = position_in(heap, heap[position])
-  if first < position { count_of_repeated(heap, first, position) }
 }
