@@ -39,36 +39,66 @@ The clerk reads an edge in 40 columns, each of them bare, red, blue or hidden by
 differ by the number of columns that are visible on both and don't look the same. In a tie he takes
 the card that he comes to first in the shuffled heap, and goes on, but the drawing has failed.
 
-These are proved, in site/src/rules, for every call that returns:
+A mark in the margin compares the true next card with its best rival. So where two rivals tie with
+each other and both beat the next card, the margin shows a wrong card, and a drop reports a tie.
+
+### Proved
+
+These hold for every input to the functions in site/src/rules, for calls that return.
 
 | Rule | File |
 |-|-|
 | The rebuilt deck has every card exactly once, and starts with the top card. | rebuild.stet |
-| No card left on the floor is ever a closer match than the one that the clerk takes. | rebuild.stet |
+| No card left on the floor is ever a closer match than the one that the clerk takes. A tie goes to the card that lies first in the heap. | rebuild.stet, clerk.stet |
+| The clerk doesn't know the true order: if two decks have fallen so that they look the same, he picks up the heap in the same order, whichever cards those really are. | rebuild.stet |
 | A match counts just the columns that differ and have coffee on neither card. | slices.stet |
-| A deck never passes if it's out of order, or if there was a tie, even one that was guessed right. | verdict.stet |
-| A deck passes exactly when each card is closer to the next than to any further down. So the shuffle can't change whether it passes. | verdict.stet |
-| The clerk has no doubts exactly when the deck would pass. | verdict.stet |
-| A drawing never has more ink than it was given, more than eight lines, or a marker that it wasn't given. | drawing.stet |
-| One touch of the nib inks just the columns under it, and never shows through coffee. | deck.stet |
-| Recording a win never takes away a star. | record.stet |
+| A deck passes exactly when it's in order and there was no tie, even one that was guessed right. | verdict.stet, report.stet |
+| That's exactly when each card is closer to the next than to any further down. The shuffle can't change whether a deck passes, or where it first fails. | verdict.stet |
+| After a drop, a place is flagged as a tie just if he had to guess, and otherwise as a wrong card just if it doesn't follow the card above. His counts of ties and misplaced cards are right. | verdict.stet, report.stet |
+| The glass is given the card that he took. Beside a wrong card goes the right one, if that was still on the floor, and otherwise the best of the rest. | report.stet |
+| He has one doubt for each card after which he could go wrong, and no others, from the top down. Each names the best rival and the right kind. The first is where a drop would first fail. | verdict.stet |
+| Every spot of the deck shows coffee if a stain hides it, or else the last line that passed within two columns on that card, or else nothing. | deck.stet |
+| A drawing never has more ink than it was given, more than eight lines, or a marker that it wasn't given. Within those limits a line is always added, as far as the ink lasts, and the others stay as they were. | drawing.stet |
+| The eraser takes just the topmost line that passed over its spot, and gives that line's ink back. | drawing.stet, deck.stet |
+| A ruled line joins its ends with no gaps, for the least ink that could. A freehand line keeps its start, reaches the hand, and gains no gaps. | strokes.stet |
+| Each deck has more cards than columns, and ink for two lines down its whole height but not for four. Saving ink never costs a star. | jobs.stet |
+| A drawing that's kept in the record comes back as it was, and changes no stars and no other job's drawing. Recording a win keeps the least ink, and never takes away a star. | record.stet |
 
-The clerk doesn't know the true order because the function that chooses, in clerk.stet, is given only
-the last slice and the shuffled slices, with no card numbers. That's its design, and not a claim.
+Drawing, erasing, marking the deck, rebuilding it, and working out the report and the doubts are
+also proved never to panic, and the rebuilding always to end.
 
-These are only tested:
+The compiler checks that only the task that awards stars can call for a win to be recorded (app.stet).
 
-- Every job can be done for three stars, and the first six hints lead to drawings that work.
-- One straight line fails on every deck. That's tried on both diagonals and on generated lines.
-- Which spots a line or a stain covers, and so how much ink a line takes.
-- Which cards the clerk flags and names, and his counts of ties and misplaced cards.
-- The page itself: that the canvas, the glass, the paper and the figures show what the rules worked
-  out, that only a restored deck earns stars, and the gestures, undo and saving.
+### Only tested
+
+The proofs stop at the functions' results. These feed them, or use what they return:
+
+- **The shuffle.** It's proved to keep every card, and is never shown the slices. That it really mixes
+  the cards, and differently on each drop, is only tested.
+- **One straight line fails on every deck.** It's proved that a ruled line leaves alone the cards
+  beyond its ends, and that two cards below the top that look the same always fail. A test tries every
+  line that this leaves, in both colors, which is about 16,000 for each deck. It draws them downward,
+  and generated lines test that a line is the same from either end.
+- **The jobs.** Tests hold each job to the table above, and to totals of where its coffee lies. Every
+  job can be done for three stars. Each of the seven hints has a drawing that follows it and works
+  within the job's supplies, though not every drawing that follows a hint does.
+- **Shapes.** That a ruled line is straight, which corners a freehand line cuts, and which spots a
+  stain hides.
+- **The clerk's remarks,** which are compared with the cards under the glass on generated decks.
+- **Stars on the page.** Only a restored deck earns them. After every event in the page tests, two
+  tested claims in state/game.stet check that the verdict is about the drawing on the desk, and that
+  a win has been given its stars.
+- **The rest of the page:** that the canvas, the glass, the paper and the figures show what the rules
+  worked out, and the gestures, undo and the browser's storage. One test plays all seven jobs.
+
+Nothing checks that a printed picture looks like its subject. A save that's been edited by hand is held
+to the limits on ink, lines and markers, but its scores are believed. Where the page calls the rules,
+the bounds on a cell or a place in the stack are checked at run time.
 
 ## The code
 
 In site/src, rules/ has plain functions and their claims, state/ has the vars, paint/ draws on the
-canvas, and views/ has the markup.
+canvas, and views/ has the markup. The lemmas that show that the clerk is blind are in rules/proofs.
 
 It uses Stet's look, icons, tabs, dialog, toasts, tooltips, shortcuts and extra/undo. It leaves out
 extra/zoomable, in which a drag pans the picture, because here a drag has to draw.
