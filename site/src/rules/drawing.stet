@@ -31,6 +31,7 @@ pub fn Drawing.lines_left(self) -> Int { max_lines - @strokes.size }
 pub fn Drawing.add(edit self, take stroke: Stroke) {
   spec length = min(old stroke.path.size, old @supplies.ink - old @ink_used())
   spec is_allowed = old @strokes.size < 8 and old @supplies.markers.has(stroke.marker)
+  claim never panics
   claim @supplies == old @supplies
   claim @ink_used() == old @ink_used() + (if is_allowed { length } else { 0 })
 
