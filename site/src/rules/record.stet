@@ -4,9 +4,15 @@ import ./drawing { Drawing }
 import ./jobs { Job }
 import ./strokes { Stroke }
 
-// Both maps go by the job's name.
-pub data Record { lines: Map<Text, List<Stroke>> = Map(), least_ink: Map<Text, Size> = Map() }
-Record is Json
+// Both maps go by the job's name. Only the functions here can change them.
+pub type Record {
+  pub readonly lines: Map<Text, List<Stroke>> = Map(),
+  pub readonly least_ink: Map<Text, Size> = Map(),
+}
+
+pub Record is Json
+
+pub fn Record.new() -> Record { Record {} }
 
 // The lines are drawn again one by one, so that an edited record can't get around the limits.
 pub fn Record.drawing(self, job: Job) -> Drawing {

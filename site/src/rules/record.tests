@@ -1,5 +1,12 @@
 import ./strokes { at }
 
+// A record that has been edited by hand.
+pub fn forged(job: Job, lines: List<Stroke>) -> Record {
+  var record = Record()
+  record.lines[job.name] = lines
+  record
+}
+
 test "a new record has no stars" { expect Job.all.all(job => Record {}.stars(job) == 0) }
 
 test "eight lines and a best score for each job come back from what's saved" {

@@ -7,7 +7,7 @@ import ../rules/record { Record }
 import ../rules/strokes { Cell, Stroke }
 
 var history = undo.History<Drawing>.new()
-live saved = storage.slot("stripe-the-deck", Record {}, on.outside_change: @history.clear())
+live saved = storage.slot("stripe-the-deck", Record(), on.outside_change: @history.clear())
 pub live progress = @saved.value
 
 // A returning player starts at the first job that they haven't done.

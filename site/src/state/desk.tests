@@ -60,8 +60,7 @@ test "two tabs add to the same drawing" {
 
 test "an edited save gets no more ink, and a damaged one gives a blank deck" {
   tab = open_game()
-  var greedy = Record {}
-  greedy.lines["rocket"] = List.filled(20, Stroke.ruled(:red, at(2, 0), at(2, 71)))
+  greedy = record.forged(:rocket, List.filled(20, Stroke.ruled(:red, at(2, 0), at(2, 71))))
   tab.store(:local, "stripe-the-deck", json.encode(greedy))
   expect supplies(tab) == "Ink 130/130, Lines 2/8"
   tab.store(:local, "stripe-the-deck", "coffee")
@@ -87,7 +86,7 @@ test "erasing a line in another tab during a drop wins nothing" {
 
 test "winning the only job that's left gives the total of the stars" {
   tab = open_game()
-  var nearly_done = Record {}
+  var nearly_done = Record()
 
   // With 100 drops, jobs 2 to 7 earn 1, 2, 1, 2, 2 and 3 stars.
   for other in Job.all[1..] { nearly_done.note_win(other, 100) }
