@@ -123,3 +123,22 @@ test "a lucky guess earns no stars" {
   expect player.headline(tab) == ["Failed on a tie", "1 tie, 0 cards out of place"]
   expect tab.texts(css(".stamp")) == ["REJECTED"] and first_jobs_stars(tab) == 0
 }
+
+// Another tab adds a line, which this one may not have heard of yet.
+fn draw_elsewhere(tab: BrowserTab, chosen: Job, line: Stroke, is_heard: Bool = true) {
+  var newest = stored_record(tab), longer = newest.drawing(chosen)
+  longer.add(line)
+  newest.keep(chosen, longer)
+  tab.store(:local, "stripe-the-deck", json.encode(newest), is_heard: is_heard)
+}
+
+fn stored_record(tab: BrowserTab) -> Record {
+  json.decode<Record>(tab.stored(:local, "stripe-the-deck") else return Record())
+}
+
+test "a tab that missed a save doesn't draw over it" {
+  tab = open_game()
+  draw_elsewhere(tab, :rocket, Stroke.ruled(:red, at(20, 0), at(20, 4)), is_heard: false)
+  drag(tab, [at(2, 0), at(11, 9)])
+  expect supplies(tab) == "Ink 15/130, Lines 2/8"
+}
