@@ -48,8 +48,11 @@ pub fn Record.drawing(self, job: Job) -> Drawing {
   drawn
 }
 
-pub fn Record.keep(edit self, job: Job, drawn: Drawing) {
-  claim @lines.get(job.name) == drawn.strokes
+// Keeps what the player has made of the drawing that they saw. It returns false if that's no longer
+// the job's drawing, so that nobody loses lines to a tab that never showed them.
+pub fn Record.keep(edit self, job: Job, seen: Drawing, drawn: Drawing) -> Bool {
+  claim result == ((old self).drawing(job) == seen)
+  claim if result { @lines.get(job.name) == drawn.strokes } else { identical(self, old self) }
   claim every other: Job {
     other == job or @lines.get(other.name) == (old @lines).get(other.name)
   }
@@ -57,6 +60,7 @@ pub fn Record.keep(edit self, job: Job, drawn: Drawing) {
   claim @least_ink == old @least_ink
 
   @lines[job.name] = drawn.strokes
+  true
 }
 
 pub fn Record.best(self, job: Job) -> Size? { @least_ink.get(job.name) }

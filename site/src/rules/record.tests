@@ -17,7 +17,7 @@ test "eight lines and a best score for each job come back from what's saved" {
       drawn.add(Stroke.ruled(:red, at(5 * i, 0), at(5 * i, job.number())))
     }
 
-    record.keep(job, drawn)
+    expect record.keep(job, Drawing(job.supplies()), drawn)
     for ink in [100, 90 + job.number(), 99] { record.note_win(job, ink) }
     drawings.push(drawn)
   }

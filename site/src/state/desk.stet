@@ -52,6 +52,6 @@ fn change(make_change: fn(edit Drawing)) {
 }
 
 fn save(changed: Drawing) {
-  current = @job
-  @saved.change(it => it.keep(current, changed))
+  (current, seen) = (@job, @drawn)
+  _ = @saved.change(it => it.keep(current, seen, changed))
 }

@@ -126,9 +126,11 @@ test "a lucky guess earns no stars" {
 
 // Another tab adds a line, which this one may not have heard of yet.
 fn draw_elsewhere(tab: BrowserTab, chosen: Job, line: Stroke, is_heard: Bool = true) {
-  var newest = stored_record(tab), longer = newest.drawing(chosen)
+  var newest = stored_record(tab)
+  seen = newest.drawing(chosen)
+  var longer = copy seen
   longer.add(line)
-  newest.keep(chosen, longer)
+  _ = newest.keep(chosen, seen, longer)
   tab.store(:local, "stripe-the-deck", json.encode(newest), is_heard: is_heard)
 }
 
@@ -141,4 +143,25 @@ test "a tab that missed a save doesn't draw over it" {
   draw_elsewhere(tab, :rocket, Stroke.ruled(:red, at(20, 0), at(20, 4)), is_heard: false)
   drag(tab, [at(2, 0), at(11, 9)])
   expect supplies(tab) == "Ink 15/130, Lines 2/8"
+}
+
+test "no move loses a line that this tab hadn't shown" {
+  set_time_limit(120s)
+  tab = open_game()
+  solve_first_job(tab)
+  drag(tab, [at(2, 40), at(2, 44)])
+  tab.click("Undo")
+  unseen = Stroke.ruled(:red, at(2, 0), at(6, 4))
+  draw_elsewhere(tab, :rocket, unseen, is_heard: false)
+  move = each("Ruler", "Eraser", "Clear", "Undo", "Redo", "Drop the deck")
+  tab.click(move)
+  if move is "Ruler" | "Eraser" { drag(tab, [at(2, 0), at(2, 4)]) }
+  if move == "Drop the deck" { tab.click("Skip to the end") }
+  kept = stored_record(tab).drawing(:rocket)
+  expect kept.strokes.has(unseen)
+  expect supplies(tab) == "Ink {kept.ink_used()}/130, Lines {kept.strokes.size}/8"
+
+  // Nor does going back over that move.
+  for _ in 0..3 { tab.press("ctrl+z") }
+  expect stored_record(tab).drawing(:rocket).strokes.has(unseen)
 }
