@@ -59,6 +59,7 @@ pub fn Record.keep(edit self, job: Job, seen: Drawing, drawn: Drawing) -> Bool {
 
   claim @least_ink == old @least_ink
 
+  if @drawing(job) != seen { return false }
   @lines[job.name] = drawn.strokes
   true
 }

@@ -24,7 +24,12 @@ pub fn open(chosen: Job) {
   @history.clear()
 }
 
-pub fn add(stroke: Stroke) { change(it => it.add(stroke)) }
+// A new line takes nothing away, so it can go on top of lines that the player hasn't seen.
+pub fn add(stroke: Stroke) {
+  @saved.read_again()
+  change(it => it.add(stroke))
+}
+
 pub fn erase_at(cell: Cell) { change(it => it.erase_at(cell)) }
 pub fn clear() { change(it => it = Drawing(it.supplies)) }
 
@@ -51,6 +56,7 @@ fn change(make_change: fn(edit Drawing)) {
   save(changed)
 }
 
+// If another tab has changed the drawing unheard, this only brings that change onto the desk.
 fn save(changed: Drawing) {
   (current, seen) = (@job, @drawn)
   _ = @saved.change(it => it.keep(current, seen, changed))
