@@ -165,3 +165,22 @@ test "no move loses a line that this tab hadn't shown" {
   for _ in 0..3 { tab.press("ctrl+z") }
   expect stored_record(tab).drawing(:rocket).strokes.has(unseen)
 }
+
+test "a cleared drawing can still be brought back after a look at another job" {
+  tab = open_game()
+  drag(tab, [at(2, 0), at(11, 9)])
+  tab.press("c")
+  open_job(tab, 2)
+  open_job(tab, 1)
+  tab.press("ctrl+z")
+  expect supplies(tab) == "Ink 10/130, Lines 1/8"
+}
+
+test "a cleared drawing can still be brought back after another tab draws on another job" {
+  tab = open_game()
+  drag(tab, [at(2, 0), at(11, 9)])
+  tab.press("c")
+  draw_elsewhere(tab, :fir, Stroke.ruled(:red, at(20, 0), at(20, 4)))
+  tab.press("ctrl+z")
+  expect supplies(tab) == "Ink 10/130, Lines 1/8"
+}
