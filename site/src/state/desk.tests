@@ -1,4 +1,5 @@
 import json
+import random
 import test_tabs { BrowserTab, css }
 import ../player { drag, drop, open_game, open_job, read_row, solve_first_job, supplies }
 import ../rules/strokes { at }
@@ -183,4 +184,56 @@ test "a cleared drawing can still be brought back after another tab draws on ano
   draw_elsewhere(tab, :fir, Stroke.ruled(:red, at(20, 0), at(20, 4)))
   tab.press("ctrl+z")
   expect supplies(tab) == "Ink 10/130, Lines 1/8"
+}
+
+type Step = draw | clear | undo | redo | switch_job | other_tab_here | other_tab_there
+
+// How many lines each version of one job's drawing has, and which version is on show.
+data Versions { line_counts: List<Int> = [0], current: Int = 0 }
+
+fn Versions.lines(self) -> Int { @line_counts[@current] }
+
+fn Versions.change_to(edit self, lines: Int) {
+  if lines == @lines() { return }
+  @current += 1
+  @line_counts = @line_counts[..@current] + [lines]
+}
+
+test "each job has its own Undo, which only another tab's change to that job ends" {
+  set_time_limit(300s)
+  tab = open_game()
+  var models = [Versions {}, Versions {}], here = 0, rng = random.new(1)
+  for _ in 0..80 {
+    step = Step.all[rng.below(Step.all.size)]
+    match step {
+      :draw => {
+        for key in ["enter", "down", "enter"] { tab.press_in(css("#deck"), key) }
+        models[here].change_to(min(8, models[here].lines() + 1))
+      }
+      :clear => {
+        tab.press("c")
+        models[here].change_to(0)
+      }
+      :undo | :redo => {
+        tab.press(if step == :undo { "ctrl+z" } else { "ctrl+shift+z" })
+        wanted = models[here].current + (if step == :undo { -1 } else { 1 })
+        models[here].current = wanted.clamp(0, models[here].line_counts.size - 1)
+      }
+      :switch_job => {
+        here = 1 - here
+        open_job(tab, here + 1)
+      }
+      :other_tab_here | :other_tab_there => {
+        which = if step == :other_tab_here { here } else { 1 - here }
+        if models[which].lines() == 8 { continue }
+        draw_elsewhere(tab, Job.all[which], Stroke.ruled(:red, at(20, 0), at(20, 1)))
+        models[which] = Versions { line_counts: [models[which].lines() + 1] }
+      }
+    }
+
+    model = models[here]
+    expect supplies(tab).ends_with("Lines {model.lines()}/8")
+    expect tab.is_enabled("Undo") == (model.current > 0)
+    expect tab.is_enabled("Redo") == (model.current < model.line_counts.size - 1)
+  }
 }
