@@ -1,13 +1,16 @@
 // The job that's on the desk, and the player's drawing for it.
 import storage
-import extra/undo
+import extra/undo { History }
 import ../rules/drawing { Drawing }
 import ../rules/jobs { Job }
 import ../rules/record { Record }
 import ../rules/strokes { Cell, Stroke }
 
-var history = undo.History<Drawing>.new()
-live saved = storage.slot("stripe-the-deck", Record(), on.outside_change: @history.clear())
+// This tab's changes to one job, and the drawing that they left.
+data Trail { history: History<Drawing>, latest: Drawing }
+
+var trails = Map<Job, Trail>()
+live saved = storage.slot("stripe-the-deck", Record())
 pub live progress = @saved.value
 
 // A returning player starts at the first job that they haven't done.
@@ -16,13 +19,18 @@ pub var job: Job = Job.all.first_where(each_job => @saved.value.stars(each_job) 
 pub live drawn = @progress.drawing(@job)
 pub live true_order: List<Int> = List.filled_by(@job.cards, card => card)
 pub live blank_deck = @job.blank_deck()
+
+// Once another tab has changed the drawing, going back would take away its work.
+live history = if @trails.get(@job) is some(trail) and trail.latest == @drawn {
+  trail.history
+} else {
+  History<Drawing>.new()
+}
+
 pub live can_undo = @history.can_undo()
 pub live can_redo = @history.can_redo()
 
-pub fn open(chosen: Job) {
-  @job = chosen
-  @history.clear()
-}
+pub fn open(chosen: Job) { @job = chosen }
 
 // A new line takes nothing away, so it can go on top of lines that the player hasn't seen.
 pub fn add(stroke: Stroke) {
@@ -33,15 +41,8 @@ pub fn add(stroke: Stroke) {
 pub fn erase_at(cell: Cell) { change(it => it.erase_at(cell)) }
 pub fn clear() { change(it => it = Drawing(it.supplies)) }
 
-pub fn go_back() {
-  var earlier = copy @drawn
-  if @history.undo(edit earlier) { save(earlier) }
-}
-
-pub fn go_forward() {
-  var later = copy @drawn
-  if @history.redo(edit later) { save(later) }
-}
+pub fn go_back() { take_step((history, it) => history.undo(edit it)) }
+pub fn go_forward() { take_step((history, it) => history.redo(edit it)) }
 
 pub fn note_win() {
   (won, ink) = (@job, @drawn.ink_used())
@@ -49,15 +50,15 @@ pub fn note_win() {
 }
 
 fn change(make_change: fn(edit Drawing)) {
-  var changed = copy @drawn
-  make_change(edit changed)
-  if changed == @drawn { return }
-  @history.record(@drawn)
-  save(changed)
+  take_step((history, it) => history.change(edit it, make_change))
 }
 
 // If another tab has changed the drawing unheard, this only brings that change onto the desk.
-fn save(changed: Drawing) {
+fn take_step(step: fn(edit History<Drawing>, edit Drawing)) {
   (current, seen) = (@job, @drawn)
-  _ = @saved.change(it => it.keep(current, seen, changed))
+  var steps = copy @history, latest = copy seen
+  step(edit steps, edit latest)
+  if latest == seen { return }
+  is_kept = @saved.change(it => it.keep(current, seen, latest))
+  if is_kept { @trails[current] = Trail { history: steps, latest } }
 }
