@@ -1,6 +1,6 @@
-import test_tabs { css, open_blank_tab }
+import test_tabs { BrowserTab, css, open_blank_tab }
 import ../player { drag, open_game, open_job, pixel_of, point, read_row, supplies }
-import ../rules/strokes { Stroke, at }
+import ../rules/strokes { Cell, Stroke, at }
 
 with test_tabs
 
@@ -117,4 +117,30 @@ test "a right click erases nothing" {
   expect supplies(tab) == "Ink 48/130, Lines 1/8"
   tab.click(css("#deck"))
   expect supplies(tab) == "Ink 0/130, Lines 0/8"
+}
+
+test "a click that slips by a pixel onto the next card draws nothing" {
+  tab = open_game()
+  (x, y) = corner_of(tab, at(20, 13))
+  tab.point_at(css("#deck"), x + 5.0, y - 0.5)
+  tab.pointer_down()
+  tab.point_at(css("#deck"), x + 5.0, y + 0.5)
+  tab.pointer_up()
+  expect supplies(tab) == "Ink 0/130, Lines 0/8"
+}
+
+test "a short line down the deck's side is kept, even if it's let go in the margin" {
+  tab = open_game()
+  point(tab, at(39, 10))
+  tab.pointer_down()
+  (x, y) = pixel_of(tab, at(39, 12))
+  tab.point_at(css("#deck"), x + 12.0, y)
+  tab.pointer_up()
+  expect supplies(tab) == "Ink 3/130, Lines 1/8"
+}
+
+// A cell's top left corner, where the least slip leads into another.
+fn corner_of(tab: BrowserTab, cell: Cell) -> (F64, F64) {
+  (own, other) = (pixel_of(tab, cell), pixel_of(tab, at(cell.column - 1, cell.card - 1)))
+  ((own.0 + other.0) / 2.0, (own.1 + other.1) / 2.0)
 }
