@@ -144,3 +144,37 @@ fn corner_of(tab: BrowserTab, cell: Cell) -> (F64, F64) {
   (own, other) = (pixel_of(tab, cell), pixel_of(tab, at(cell.column - 1, cell.card - 1)))
   ((own.0 + other.0) / 2.0, (own.1 + other.1) / 2.0)
 }
+
+// Presses, moves and lets go. It returns the supplies that showed just before letting go.
+fn swipe(tab: BrowserTab, from: (F64, F64), to: (F64, F64), is_finger: Bool) -> Text {
+  if is_finger {
+    tab.finger_down(css("#deck"), from.0, from.1)
+    tab.finger_move(css("#deck"), to.0, to.1)
+  } else {
+    tab.point_at(css("#deck"), from.0, from.1)
+    tab.pointer_down()
+    tab.point_at(css("#deck"), to.0, to.1)
+  }
+
+  shown = supplies(tab)
+  if is_finger { tab.finger_up() } else { tab.pointer_up() }
+  shown
+}
+
+test "a tremor never draws, a drag always does, and letting go keeps what showed" {
+  set_time_limit(300s)
+  is_finger = each(false, true)
+  tab = open_game()
+  if is_finger { tab.resize(360, 800) }
+  (blank, tremor) = ("Ink 0/130, Lines 0/8", if is_finger { 5.0 } else { 2.0 })
+  side = corner_of(tab, at(39, 20))
+  for (x, y) in [corner_of(tab, at(20, 20)), side, (side.0 + 20.0, side.1)] {
+    for reach in [tremor, -tremor, 15.0, -15.0, 25.0, -25.0] {
+      shown = swipe(tab, (x, y), (x + reach, y + reach), is_finger)
+      expect supplies(tab) == shown
+      if reach.abs() == tremor { expect shown == blank }
+      if reach.abs() == 25.0 { expect shown.ends_with("Lines 1/8") }
+      tab.press("c")
+    }
+  }
+}
