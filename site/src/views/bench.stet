@@ -13,14 +13,17 @@ const top_left = Cell { column: 0, card: 0 }
 // The pointer that began the latest line, or none if a key did.
 var holder: Int? = none
 
+// The latest press, for as long as its pointer has stayed near enough for it to be a click.
+var click: PointerEvent? = none
+
 pub view Bench() {
   <Scene
     role="application"
     tabindex="0"
     aria-label="The edge of a deck of {desk.job.cards} cards. Arrows move the marker, and Enter starts and ends a line."
     on.pointerdown={press(event)}
-    on.pointermove={if has_control(event) { hand.move_to(cell_under(event)) }}
-    on.pointerup={if has_control(event) { release(event) }}
+    on.pointermove={if has_control(event) { follow(event) }}
+    on.pointerup={if has_control(event) { hand.release() }}
     on.pointercancel={if has_control(event) { hand.withdraw() }}
     on.pointerleave={if has_control(event) { hand.withdraw() }}
     on.keydown={press_key(event)}
@@ -34,6 +37,7 @@ fn has_control(event: PointerEvent) -> Bool { hand.wet_stroke is none or @holder
 fn press(event: PointerEvent) {
   if event.button != 0 or (@holder is not none and not has_control(event)) { return }
   @holder = event.id
+  @click = event
   if game.is_drawing and hand.tool == :eraser and is_in_margin(event) {
     margin.look_at(cell_under(event).card)
   } else {
@@ -41,13 +45,18 @@ fn press(event: PointerEvent) {
   }
 }
 
-// A shaky click on one of the clerk's marks isn't meant as a line down the deck's side.
-fn release(event: PointerEvent) {
-  stroke = hand.wet_stroke else return
-  is_slip = is_in_margin(event)
-    and stroke.path.size <= 3
-    and stroke.path.all(cell => cell.column == columns - 1)
-  if is_slip { hand.cancel() } else { hand.release() }
+fn follow(event: PointerEvent) {
+  if hand.wet_stroke is not none and @click is some(start) and is_tremor(start, event) { return }
+  @click = none
+  hand.move_to(cell_under(event))
+}
+
+// A card is only a few pixels thick, so a click often strays onto the next. A press in the margin
+// gets the most room, since it's probably meant for one of the clerk's marks.
+fn is_tremor(start: PointerEvent, now: PointerEvent) -> Bool {
+  pixels = if is_in_margin(start) { 20.0 } else if start.touch { 8.0 } else { 4.0 }
+  (across, down) = (now.x - start.x, now.y - start.y)
+  across * across + down * down < pixels * pixels
 }
 
 fn is_in_margin(event: PointerEvent) -> Bool {
