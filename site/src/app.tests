@@ -40,3 +40,9 @@ test "random clicks and keys don't break the page" {
   player.solve_first_job(tab)
   tab.run_random_steps(40)
 }
+
+test "on a phone that's held sideways, the whole deck fits the screen" {
+  tab = open_game()
+  tab.resize(667, 375)
+  expect tab.bounding_box(css("#deck")).height < 375.0
+}
