@@ -46,3 +46,19 @@ test "on a phone that's held sideways, the whole deck fits the screen" {
   tab.resize(667, 375)
   expect tab.bounding_box(css("#deck")).height < 375.0
 }
+
+test "every screen, either way up, shows the whole deck and has room beside it to scroll by" {
+  set_time_limit(120s)
+  tab = open_game()
+  for (short, long) in [
+    (320, 568), (360, 800), (430, 932), (600, 1023), (600, 1024), (1080, 1920),
+  ] {
+    for (width, height) in [(short, long), (long, short)] {
+      tab.resize(width, height)
+      deck = tab.bounding_box(css("#deck"))
+      expect 300.0 <= deck.width <= F64(width) and deck.height <= F64(height)
+      expect max(F64(width) - deck.width, F64(height) - deck.height) >= 100.0
+      expect not tab.overflows_horizontally(css("html"))
+    }
+  }
+}
