@@ -107,9 +107,10 @@ canvas {
   letter-spacing: 0.04em;
 }
 
-/* On a narrow screen everything is in one column, with the clerk right under the deck. */
+/* On a narrow screen everything is in one column, with the clerk right under the deck. A finger
+   can't scroll by the deck, so the column is kept too narrow for that to fill a low screen. */
 @media (width < 64rem) {
-  main { max-width: 42rem; padding: 0.5rem 0.5rem 1.5rem }
+  main { max-width: clamp(22rem, 100svh, 42rem); padding: 0.5rem 0.5rem 1.5rem }
   h1 { font-size: 1.25rem }
   [role="tablist"] { order: 1; width: 100%; gap: 0 }
   [role="tab"] { flex: 1; justify-content: center; padding-inline: 0; font-size: 0.78rem }
