@@ -112,3 +112,11 @@ test "Undo and Redo go through every change, and a new line ends the Redo" {
   drag(tab, [at(32, 0), at(32, 2)])
   expect supplies(tab) == "Ink 20/130, Lines 4/8" and tab.is_disabled("Redo")
 }
+
+test "holding D drops the deck once" {
+  tab = open_game()
+  tab.key_down("d")
+  for _ in 0..2 { tab.key_repeat("d") }
+  tab.key_up("d")
+  expect headline(tab)[0] == "Whoops!"
+}
