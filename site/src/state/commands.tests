@@ -120,3 +120,17 @@ test "holding D drops the deck once" {
   tab.key_up("d")
   expect headline(tab)[0] == "Whoops!"
 }
+
+test "of all the shortcuts, only Undo and Redo go on while they're held" {
+  set_time_limit(120s)
+  tab = open_game()
+  for column in [2, 12] { drag(tab, [at(column, 0), at(column, 4)]) }
+  for command in all {
+    keys = command.keys.replace("mod", "ctrl").split('+').list().map(key => "{key}")
+    for key in keys { tab.key_down(key) }
+    pressed_once = tab.screen()
+    tab.key_repeat(keys[keys.size - 1])
+    expect (tab.screen() != pressed_once) == (command.id is :undo | :redo)
+    for key in keys.reversed() { tab.key_up(key) }
+  }
+}
