@@ -22,10 +22,12 @@ claim never uses desk.note_win except [game.award_stars]
 view Page() {
   var listener = shortcuts.Listener()
 
-  <main
-    class="dark"
-    on.keydown={if @listener.press(event, commands.all) is some(move) { commands.run(move) }}
-  >
+  fn press_key(event: KeyEvent) {
+    move = @listener.press(event, commands.all) else return
+    if not event.repeat or move is :undo | :redo { commands.run(move) }
+  }
+
+  <main class="dark" on.keydown={press_key(event)}>
     <header class="masthead">
       <h1>"Stripe the Deck"</h1>
       <tabs.Tabs
