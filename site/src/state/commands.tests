@@ -1,4 +1,4 @@
-import test_tabs { css }
+import test_tabs { BrowserTab, css }
 import ../player { drag, drop, headline, open_game, open_job, point, read_row, supplies }
 import ../rules/strokes { at }
 
@@ -134,3 +134,12 @@ test "of all the shortcuts, only Undo and Redo go on while they're held" {
     for key in keys.reversed() { tab.key_up(key) }
   }
 }
+
+test "B does nothing on a job with no blue marker" {
+  tab = open_game()
+  open_job(tab, 4)
+  for key in ["e", "b"] { tab.press(key) }
+  expect in_hand(tab) == ["Red", "Eraser"]
+}
+
+fn in_hand(tab: BrowserTab) -> List<Text> { tab.texts(css(".toolbar [aria-pressed=true]")) }
