@@ -143,3 +143,20 @@ test "B does nothing on a job with no blue marker" {
 }
 
 fn in_hand(tab: BrowserTab) -> List<Text> { tab.texts(css(".toolbar [aria-pressed=true]")) }
+
+test "each marker's and tool's key does just what its button does" {
+  set_time_limit(300s)
+  job = each(1, 4)
+  (by_key, by_button) = (open_game(), open_game())
+  for (key, button) in [
+    ("f", "Freehand"), ("e", "Eraser"), ("b", "Blue"), ("r", "Red"), ("l", "Ruler"),
+  ] {
+    for tab in [by_key, by_button] { open_job(tab, job) }
+    by_key.press(key)
+    if by_button.is_enabled(button) { by_button.click(button) }
+
+    // A job that has both markers shows which one was picked.
+    for tab in [by_key, by_button] { open_job(tab, 2) }
+    expect in_hand(by_key) == in_hand(by_button)
+  }
+}
