@@ -33,6 +33,7 @@ pub fn pick_tool(chosen: Tool) {
 }
 
 pub fn pick_marker(chosen: Marker) {
+  if not desk.job.supplies().markers.has(chosen) { return }
   @chosen_marker = chosen
   if @tool == :eraser { @tool = :ruler }
   color = @marker
