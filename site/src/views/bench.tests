@@ -178,3 +178,19 @@ test "a tremor never draws, a drag always does, and letting go keeps what showed
     }
   }
 }
+
+test "the eraser shows a line under coffee, even one that had ink for just a dot" {
+  set_time_limit(120s)
+  tab = open_game()
+  open_job(tab, 2)
+  for (column, bottom) in [(2, 51), (7, 51), (12, 34)] {
+    drag(tab, [at(column, 0), at(column, bottom)], cards: 52)
+  }
+
+  drag(tab, [at(28, 33), at(28, 50)], cards: 52)
+  expect supplies(tab) == "Ink 140/140, Lines 4/8"
+  (x, y) = pixel_of(tab, at(28, 33), cards: 52)
+  expect tab.color_at(css("#deck"), x, y).g < 100
+  tab.click("Eraser")
+  expect tab.color_at(css("#deck"), x, y).g > 200
+}
