@@ -42,11 +42,13 @@ fn trace_path(pen: CanvasRenderingContext2D, path: [Cell], width: F64, cards: In
   pen.line_cap = :round
   pen.line_join = :round
   pen.begin_path()
-  for cell in path {
-    pen.line_to(
-      stage.left_of(cell.column) + stage.column_width / 2.0,
-      stage.middle_of(cell.card, cards),
-    )
+  for step, cell in path {
+    x = stage.left_of(cell.column) + stage.column_width / 2.0
+    y = stage.middle_of(cell.card, cards)
+
+    // A canvas doesn't paint a path that has no length, so one cell needs a little to show.
+    if step == 0 { pen.move_to(x - 0.1, y) }
+    pen.line_to(x, y)
   }
 
   pen.stroke()
