@@ -157,6 +157,65 @@ pub proof fn first_doubt_is_first_fault(rebuilt: Rebuilt) {
   }
 }
 
+// There the drop names the same kind of fault, unless two rivals tie with each other.
+pub proof fn first_doubt_names_the_fault(rebuilt: Rebuilt, doubt: Doubt) {
+  require is_founded(rebuilt.deck, doubt) and first_fault(rebuilt) == doubt.place()
+
+  spec do_rivals_tie = any other in doubt.rival + 1..rebuilt.deck.size {
+    gap(rebuilt.deck, doubt.card, other) == gap(rebuilt.deck, doubt.card, doubt.rival)
+  }
+
+  claim fault_at(rebuilt, doubt.place()) == if do_rivals_tie { Fault.tie } else { doubt.fault }
+
+  // All went well above, so the floor had just the cards from this place down.
+  (deck, order, place) = (rebuilt.deck, rebuilt.order, doubt.place())
+  prove every done in 0..place { order[done] == done }
+  prove order[place - 1] == doubt.card
+  prove every later in place..order.size { order[later] >= place } by {
+    if order[later] < place { count_of_repeated(order, order[later], later) }
+  }
+
+  // So the card that he took matched just as well as the rival.
+  least = gap(deck, doubt.card, doubt.rival)
+  prove every card in place..deck.size { least <= gap(deck, doubt.card, card) }
+  was_on_floor(rebuilt, place, doubt.rival)
+  prove gap(deck, doubt.card, order[place]) == least
+
+  // He had to guess if a second card matched that well, and not otherwise.
+  prove every card in place..deck.size {
+    if card != doubt.rival and gap(deck, doubt.card, card) == least { was_guessed(rebuilt, place) }
+  } by {
+    was_on_floor(rebuilt, place, card)
+  }
+
+  if doubt.fault == :wrong_card and not do_rivals_tie {
+    prove every card in place..deck.size {
+      card == doubt.rival or least < gap(deck, doubt.card, card)
+    }
+
+    prove order[place] == doubt.rival
+    prove every later in place + 1..order.size { least < gap(deck, doubt.card, order[later]) } by {
+      if order[later] == order[place] { count_of_repeated(order, place, later) }
+    }
+  }
+}
+
+// If the stack is in order above a place, the clerk weighed each card that belongs further down.
+proof fn was_on_floor(rebuilt: Rebuilt, place: Int, card: Int) {
+  require 1 <= place <= card < rebuilt.order.size
+  require every done in 0..place { rebuilt.order[done] == done }
+
+  spec to_taken = gap(rebuilt.deck, place - 1, rebuilt.order[place])
+  claim to_taken <= gap(rebuilt.deck, place - 1, card)
+  claim if card != rebuilt.order[place] and to_taken == gap(rebuilt.deck, place - 1, card) {
+    was_guessed(rebuilt, place)
+  }
+
+  prove rebuilt.order[place - 1] == place - 1
+  prove rebuilt.order.count_of(card) == 1
+  prove any later in place..rebuilt.order.size { rebuilt.order[later] == card }
+}
+
 // Below the top card, two that look the same can never be told apart.
 pub proof fn twins_fail(deck: [Slice], upper: Int, lower: Int) {
   require 1 <= upper < lower < deck.size and deck[upper] == deck[lower]
