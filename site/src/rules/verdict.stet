@@ -169,15 +169,12 @@ pub proof fn first_doubt_names_the_fault(rebuilt: Rebuilt, doubt: Doubt) {
 
   // All went well above, so the floor had just the cards from this place down.
   (deck, order, place) = (rebuilt.deck, rebuilt.order, doubt.place())
-  prove every done in 0..place { order[done] == done }
-  prove order[place - 1] == doubt.card
   prove every later in place..order.size { order[later] >= place } by {
     if order[later] < place { count_of_repeated(order, order[later], later) }
   }
 
   // So the card that he took matched just as well as the rival.
   least = gap(deck, doubt.card, doubt.rival)
-  prove every card in place..deck.size { least <= gap(deck, doubt.card, card) }
   was_on_floor(rebuilt, place, doubt.rival)
   prove gap(deck, doubt.card, order[place]) == least
 
@@ -189,11 +186,6 @@ pub proof fn first_doubt_names_the_fault(rebuilt: Rebuilt, doubt: Doubt) {
   }
 
   if doubt.fault == :wrong_card and not do_rivals_tie {
-    prove every card in place..deck.size {
-      card == doubt.rival or least < gap(deck, doubt.card, card)
-    }
-
-    prove order[place] == doubt.rival
     prove every later in place + 1..order.size { least < gap(deck, doubt.card, order[later]) } by {
       if order[later] == order[place] { count_of_repeated(order, place, later) }
     }
@@ -211,9 +203,7 @@ proof fn was_on_floor(rebuilt: Rebuilt, place: Int, card: Int) {
     was_guessed(rebuilt, place)
   }
 
-  prove rebuilt.order[place - 1] == place - 1
   prove rebuilt.order.count_of(card) == 1
-  prove any later in place..rebuilt.order.size { rebuilt.order[later] == card }
 }
 
 // Below the top card, two that look the same can never be told apart.
