@@ -107,3 +107,34 @@ test "the verdict names the first fault, and still counts the ties after it" {
   drop(tab)
   expect headline(tab) == ["Out of order", "1 tie, 12 cards out of place"]
 }
+
+test "the cards under the glass are outlined where the clerk stacked them" {
+  set_time_limit(120s)
+  tab = open_game()
+  drag(tab, [at(37, 0), at(2, 35)])
+  tab.click("Blue")
+  drag(tab, [at(13, 36), at(2, 47)])
+  drop(tab)
+  tab.type("Place in the stack", "39")
+  expect tab.texts(css(".loupe b")) == ["Card 47", "Card 46", "Card 45"]
+
+  // Cards 46 and 45 lie 39th and 40th, so there's a line under 38, 39 and 40 cards.
+  var lines = List<Int>()
+  for cards_above in 36..48 {
+    (x, upper) = player.pixel_of(tab, at(30, cards_above - 1))
+    (_, lower) = player.pixel_of(tab, at(30, cards_above))
+    if tab.color_at(css("#deck"), x, (upper + lower) / 2.0).r < 60 { lines.push(cards_above) }
+  }
+
+  expect lines == [38, 39, 40]
+}
+
+test "the slider reaches the bottom of the thickest deck by keyboard" {
+  tab = open_game()
+  open_job(tab, 7)
+  drop(tab)
+  tab.press_in("Place in the stack", "end")
+
+  // Only the last card has no rival beside it.
+  expect tab.value("Place in the stack") == "72" and tab.count(css(".loupe .score")) == 1
+}

@@ -15,6 +15,10 @@ test "the paper has the lines in the clerk's order, with the misplaced ones mark
   expect tab.texts(css(".printout .line")) != wanted
   expect tab.texts(css(".printout .misplaced")) == wanted[36..].reversed()
   expect tab.texts(css(".stamp")) == ["REJECTED"]
+
+  // That's also their order down the paper.
+  heights = tab.bounding_boxes(css(".printout .line")).map(box => box.y)
+  expect every place in 1..48 { heights[place - 1] < heights[place] }
 }
 
 test "a blank deck comes out differently on each drop" with test_tabs {
