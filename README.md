@@ -11,10 +11,31 @@ diagonal, and most of them stained with coffee.
 
 It's written in Stet. Stet's pages are experimental, and this one has been tried only in Chromium.
 
+## Questions for the owner
+
+The spec doesn't settle these.
+
+- **Should the margin show a tie between two wrong cards as a tie?** A mark there compares the true
+  next card with its best rival. So where two rivals tie with each other and both beat the next card,
+  the margin shows a wrong card, and a drop reports a tie. A dot would match the drop, but wouldn't
+  say that breaking the tie isn't enough.
+- **Is job 7 meant to be this hard?** It can be done, but even a good drawing nearly always fails if
+  its ends are a cell out, so its hint is only a start. Less coffee would ease it, but could change
+  the verdict on a saved drawing.
+- **Should more be kept?** A reload ends Undo, so a drawing that was cleared is then gone, even a
+  winning one. Leaving during a drop forfeits its stars until the deck is dropped again. A browser
+  that crashes can lose the last minute's work. A damaged save gives a new game without a word, though
+  its text is set aside in the browser.
+- **Should a save that's edited by hand be trusted?** Its scores are believed, and its lines may have
+  gaps. Keeping each winning drawing would let the scores be checked.
+
 ## How to play
 
 - Drag across the deck in red or blue, with the ruler or freehand. A click alone draws nothing. The
   eraser takes away a whole line, and gives its ink back.
+- A line starts once the mouse has moved 4 pixels, a finger 8, or either 20 from the clerk's margin.
+  To rule a shorter one, go too far and come back.
+- Each job has its own Undo, until the page is reloaded or another tab changes that job's drawing.
 - Press **Drop the deck**. Afterward, click a card or move the slider to see why the clerk chose it.
 - Press **Keep drawing**, and he marks his doubts in the margin as you draw. A dot is a tie, and a
   wedge is a wrong card.
@@ -39,9 +60,6 @@ The clerk reads an edge in 40 columns, each of them bare, red, blue or hidden by
 differ by the number of columns that are visible on both and don't look the same. In a tie he takes
 the card that he comes to first in the shuffled heap, and goes on, but the drawing has failed.
 
-A mark in the margin compares the true next card with its best rival. So where two rivals tie with
-each other and both beat the next card, the margin shows a wrong card, and a drop reports a tie.
-
 ### Proved
 
 These hold for every input to the functions in site/src/rules, for calls that return.
@@ -56,18 +74,19 @@ These hold for every input to the functions in site/src/rules, for calls that re
 | That's exactly when each card is closer to the next than to any further down. The shuffle can't change whether a deck passes, or where it first fails. | verdict.stet |
 | After a drop, a place is flagged as a tie just if he had to guess, and otherwise as a wrong card just if it doesn't follow the card above. His counts of ties and misplaced cards are right. | verdict.stet, report.stet |
 | The glass is given the card that he took. Beside a wrong card goes the right one, if that was still on the floor, and otherwise the best of the rest. | report.stet |
-| He has one doubt for each card after which he could go wrong, and no others, from the top down. Each names the best rival and the right kind. The first is where a drop would first fail. | verdict.stet |
+| He has one doubt for each card after which he could go wrong, and no others, from the top down. Each names the best rival, and whether that ties with the true next card or beats it. The first is where a drop would first fail, and of the same kind unless two rivals tie with each other. | verdict.stet |
 | Every spot of the deck shows coffee if a stain hides it, or else the last line that passed within two columns on that card, or else nothing. | deck.stet |
 | A drawing never has more ink than it was given, more than eight lines, or a marker that it wasn't given. Within those limits a line is always added, as far as the ink lasts, and the others stay as they were. | drawing.stet |
 | The eraser takes just the topmost line that passed over its spot, and gives that line's ink back. | drawing.stet, deck.stet |
 | A ruled line joins its ends with no gaps, for the least ink that could. A freehand line keeps its start, reaches the hand, and gains no gaps. | strokes.stet |
 | Each deck has more cards than columns, and ink for two lines down its whole height but not for four. Saving ink never costs a star. | jobs.stet |
-| A drawing that's kept in the record comes back as it was, and changes no stars and no other job's drawing. Recording a win keeps the least ink, and never takes away a star. | record.stet |
+| A drawing that's kept in the record comes back as it was, and changes no stars and no other job's drawing. It's kept just if the drawing that it was made from is still the job's. Recording a win keeps the least ink, and never takes away a star. | record.stet |
 
 Drawing, erasing, marking the deck, rebuilding it, and working out the report and the doubts are
 also proved never to panic, and the rebuilding always to end.
 
-The compiler checks that only the task that awards stars can call for a win to be recorded (app.stet).
+The compiler checks that only the task that awards stars can call for a win to be recorded (app.stet),
+and that only record.stet can write to a record's lines and scores.
 
 ### Only tested
 
@@ -88,12 +107,14 @@ The proofs stop at the functions' results. These feed them, or use what they ret
 - **Stars on the page.** Only a restored deck earns them. After every event in the page tests, two
   tested claims in state/game.stet check that the verdict is about the drawing on the desk, and that
   a win has been given its stars.
+- **Undo and other tabs.** Undo and Redo are compared with a plain model. That the desk tells the
+  record which drawing the player really saw is tested for each move.
 - **The rest of the page:** that the canvas, the glass, the paper and the figures show what the rules
   worked out, and the gestures, undo and the browser's storage. One test plays all seven jobs.
 
 Nothing checks that a printed picture looks like its subject. A save that's been edited by hand is held
-to the limits on ink, lines and markers, but its scores are believed. Where the page calls the rules,
-the bounds on a cell or a place in the stack are checked at run time.
+to the limits on ink and markers, but can get around the one on lines by leaving gaps in them. Where
+the page calls the rules, the bounds on a cell or a place in the stack are checked at run time.
 
 ## The code
 
