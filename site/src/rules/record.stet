@@ -14,7 +14,7 @@ pub Record is Json
 
 pub fn Record.new() -> Record { Record {} }
 
-// The lines are drawn again one by one, so that an edited record can't get around the limits.
+// The lines are drawn again one by one, so that an edited record gets no more ink or markers.
 pub fn Record.drawing(self, job: Job) -> Drawing {
   claim never panics
   claim result.supplies == job.supplies()
