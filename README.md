@@ -11,24 +11,6 @@ diagonal, and most of them stained with coffee.
 
 It's written in Stet. Stet's pages are experimental, and this one has been tried only in Chromium.
 
-## Questions for the owner
-
-The spec doesn't settle these.
-
-- **Should the margin show a tie between two wrong cards as a tie?** A mark there compares the true
-  next card with its best rival. So where two rivals tie with each other and both beat the next card,
-  the margin shows a wrong card, and a drop reports a tie. A dot would match the drop, but wouldn't
-  say that breaking the tie isn't enough.
-- **Is job 7 meant to be this hard?** It can be done, but even a good drawing nearly always fails if
-  its ends are a cell out, so its hint is only a start. Less coffee would ease it, but could change
-  the verdict on a saved drawing.
-- **Should more be kept?** A reload ends Undo, so a drawing that was cleared is then gone, even a
-  winning one. Leaving during a drop forfeits its stars until the deck is dropped again. A browser
-  that crashes can lose the last minute's work. A damaged save gives a new game without a word, though
-  its text is set aside in the browser.
-- **Should a save that's edited by hand be trusted?** Its scores are believed, and its lines may have
-  gaps. Keeping each winning drawing would let the scores be checked.
-
 ## How to play
 
 - Drag across the deck in red or blue, with the ruler or freehand. A click alone draws nothing. The
@@ -38,9 +20,10 @@ The spec doesn't settle these.
 - Each job has its own Undo, until the page is reloaded or another tab changes that job's drawing.
 - Press **Drop the deck**. Afterward, click a card or move the slider to see why the clerk chose it.
 - Press **Keep drawing**, and he marks his doubts in the margin as you draw. A dot is a tie, and a
-  wedge is a wrong card.
-- A restored deck earns one star, and up to three for using less ink. Drawings and stars are kept in
-  the browser.
+  wedge is a wrong card. Where two rivals tie with each other and both beat the next card, the margin
+  shows a wedge and a drop reports a tie.
+- A restored deck earns one star, and up to three for using less ink. Stars come with the verdict, so
+  leaving during a drop earns none.
 
 The **?** button lists the keys. The game can be played by mouse, touch or keyboard.
 
@@ -53,6 +36,13 @@ The **?** button lists the keys. The game can be played by mouse, touch or keybo
 | 5 | 64 | red, blue | 180 | 115 | 74 |
 | 6 | 54 | red | 180 | 115 | 78 |
 | 7 | 72 | red, blue | 240 | 165 | 120 |
+
+## What's saved
+
+- Drawings and stars are kept in the browser. Undo ends at a reload, and a browser that crashes may
+  lose the last minute's work.
+- A save that's edited by hand is believed, scores and all. It's held to the limits on ink and markers,
+  but can get around the one on lines by leaving gaps in them.
 
 ## The rules that it keeps
 
@@ -112,9 +102,8 @@ The proofs stop at the functions' results. These feed them, or use what they ret
 - **The rest of the page:** that the canvas, the glass, the paper and the figures show what the rules
   worked out, and the gestures, undo and the browser's storage. One test plays all seven jobs.
 
-Nothing checks that a printed picture looks like its subject. A save that's been edited by hand is held
-to the limits on ink and markers, but can get around the one on lines by leaving gaps in them. Where
-the page calls the rules, the bounds on a cell or a place in the stack are checked at run time.
+Nothing checks that a printed picture looks like its subject. Where the page calls the rules, the
+bounds on a cell or a place in the stack are checked at run time.
 
 ## The code
 

@@ -83,3 +83,19 @@ test "clicking a mark neither draws nor erases" {
     expect tab.is_visible("Doubt 8 of 8") and supplies(tab) == "Ink 48/130, Lines 1/8"
   }
 }
+
+test "two rivals that tie and both beat the next card are a tie in a drop, and then a wedge" {
+  set_time_limit(120s)
+  tab = open_game()
+  drag(tab, [at(2, 0), at(39, 32)])
+  tab.click("Blue")
+  drag(tab, [at(38, 26), at(8, 45)])
+  drop(tab)
+  expect headline(tab)[0] == "Failed on a tie"
+  expect tab.texts(css(".loupe b")).sorted() == ["Card 26", "Card 47", "Card 48"]
+  expect tab.texts(css(".loupe .score")) == ["5 differences", "5 differences"]
+  tab.click("Keep drawing")
+  expect headline(tab)[0] == "2 doubts" and flagged(tab)[0] == "27 wrong"
+  expect tab.texts(css(".loupe b")) == ["Card 26", "Card 27", "Card 47"]
+  expect tab.texts(css(".loupe .score")) == ["6 differences", "5 differences"]
+}
