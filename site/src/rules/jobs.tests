@@ -174,3 +174,36 @@ test coffee_totals {
 test "each job leads to the next, and the last to none" {
   expect Job.all.map(job => job.next()?.number() else 0) == [2, 3, 4, 5, 6, 7, 0]
 }
+
+// The deck numbers its cards but not its columns, so a hint gives those in words.
+table column_at(place: Str) -> Int? {
+  "left edge"             => 0
+  "a quarter across"      => 9
+  "a third across"        => 13
+  "three quarters across" => 29
+  "right edge"            => 39
+  else                    => none
+}
+
+// Reads words such as "3 (left edge)".
+fn read_end(words: Str) -> Cell? {
+  (card, place) = words.cut_text(" (")
+  at(try column_at(try (try place).strip_suffix(")")), (try card.to_int()) - 1)
+}
+
+// Reads a row such as "Red: 3 (left edge) to 66 (right edge)".
+fn read_line(row: Str) -> Stroke? {
+  (color, ends) = row.cut_text(": ")
+  (from, to) = (try ends).cut_text(" to ")
+  marker = try slices.Marker.from_name(color.lower_ascii())
+  Stroke.ruled(marker, try read_end(from), try read_end(try to))
+}
+
+fn spelled_out(job: Job) -> List<Stroke> { hint(job).lines().filter_map(read_line) }
+
+test "the last job's hint spells out a drawing that passes, in 60 words at most" {
+  lines = spelled_out(:trophy)
+  expect lines.map(line => line.marker) == [:red, :red, :blue, :blue, :blue]
+  expect is_restored(:trophy, lines, 1)
+  expect hint(:trophy).words().list().size <= 60
+}
