@@ -1,3 +1,4 @@
+import random
 import ./drawing { Drawing }
 import ./rebuild { rebuild }
 import ./strokes { Cell, Stroke, at }
@@ -44,21 +45,101 @@ test "every job can be done for three stars, with its own supplies" {
   }
 }
 
+// The deck numbers its cards but not its columns, so a hint gives those in words.
+table column_at(place: Str) -> Int? {
+  "left edge"             => 0
+  "a quarter across"      => 9
+  "a third across"        => 13
+  "three quarters across" => 29
+  "right edge"            => 39
+  else                    => none
+}
+
+// Reads words such as "3 (left edge)".
+fn read_end(words: Str) -> Cell? {
+  (card, place) = words.cut_text(" (")
+  at(try column_at(try (try place).strip_suffix(")")), (try card.to_int()) - 1)
+}
+
+// Reads a row such as "Red: 3 (left edge) to 66 (right edge)".
+fn read_line(row: Str) -> Stroke? {
+  (color, ends) = row.cut_text(": ")
+  (from, to) = (try ends).cut_text(" to ")
+  marker = try slices.Marker.from_name(color.lower_ascii())
+  Stroke.ruled(marker, try read_end(from), try read_end(try to))
+}
+
+fn spelled_out(job: Job) -> List<Stroke> { hint(job).lines().filter_map(read_line) }
+
+test "the last job's hint spells out a drawing that passes, in 60 words at most" {
+  lines = spelled_out(:trophy)
+  expect lines.map(line => line.marker) == [:red, :red, :blue, :blue, :blue]
+  expect is_restored(:trophy, lines, 1)
+  expect hint(:trophy).words().list().size <= 60
+}
+
+// The drawing that each hint leads to.
+pub fn hinted(job: Job) -> List<Stroke> {
+  match job {
+    :rocket => [red(at(0, 0), at(39, 29)), blue(at(39, 27), at(10, 47))]
+    :bulb => [red(at(39, 0), at(0, 37)), blue(at(3, 34), at(22, 51))]
+    :pawn => [red(at(39, 0), at(0, 38)), blue(at(0, 34), at(26, 55)), red(at(39, 0), at(29, 36))]
+    :fir => [red(at(0, 1), at(39, 37)), red(at(0, 31), at(21, 46)), red(at(31, 29), at(36, 47))]
+    :balloon => [
+      red(at(38, 0), at(0, 36)), blue(at(11, 37), at(39, 63)), blue(at(8, 34), at(20, 63)),
+    ]
+    :hourglass => [red(at(10, 0), at(39, 27)), red(at(0, 24), at(31, 53)), red(at(3, 0), at(0, 25))]
+    :trophy => spelled_out(job)
+  }
+}
+
 test "following a hint works" {
-  expect is_restored(:rocket, [red(at(0, 0), at(39, 29)), blue(at(39, 27), at(10, 47))], 1)
-  expect is_restored(:bulb, [red(at(39, 0), at(0, 37)), blue(at(3, 34), at(22, 51))], 1)
+  for job in Job.all { expect is_restored(job, hinted(job), 1) }
+}
 
-  stripe = red(at(39, 0), at(0, 38))
-  expect is_restored(:pawn, [stripe, blue(at(0, 34), at(26, 55)), red(at(39, 0), at(29, 36))], 1)
+// What becomes of an end that slips off the deck. The page takes the nearest cell.
+type Overshoot = nearest_cell | aim_again
 
-  closing_in = [red(at(0, 31), at(21, 46)), red(at(31, 29), at(36, 47))]
-  expect is_restored(:fir, [red(at(0, 1), at(39, 37))] + closing_in, 1)
+// Moves an end by up to one column and one card.
+fn shaken(cell: Cell, job: Job, overshoot: Overshoot, edit rng: random.Rng) -> Cell {
+  loop {
+    column = cell.column + rng.below(3) - 1
+    card = cell.card + rng.below(3) - 1
+    nearest = at(column.clamp(0, slices.columns - 1), card.clamp(0, job.cards - 1))
+    if overshoot == :nearest_cell or (nearest.column, nearest.card) == (column, card) {
+      return nearest
+    }
+  }
+}
 
-  lower_half = [blue(at(11, 37), at(39, 63)), blue(at(8, 34), at(20, 63))]
-  expect is_restored(:balloon, [red(at(38, 0), at(0, 36))] + lower_half, 1)
+// How many of 1,000 tries at a job's hint pass, when each end may be a cell out.
+fn shaky_passes(job: Job, overshoot: Overshoot) -> Int {
+  (blank, lines) = (job.blank_deck(), hinted(job))
+  var passes = 0, rng = random.new(1)
+  for _ in 0..1000 {
+    var tried = List<Stroke>()
+    for line in lines {
+      from = shaken(line.path[0], job, overshoot, edit rng)
+      to = shaken(line.path[line.path.size - 1], job, overshoot, edit rng)
+      tried.push(Stroke.ruled(line.marker, from, to))
+    }
 
-  crossings = [red(at(10, 0), at(39, 27)), red(at(0, 24), at(31, 53))]
-  expect is_restored(:hourglass, crossings + [red(at(3, 0), at(0, 25))], 1)
+    if would_pass(deck.marked(blank, drawn(job, tried).strokes)) { passes += 1 }
+  }
+
+  passes
+}
+
+// Job 3's is the least forgiving, at just about one time in four.
+test "every hint works at least one time in five for a shaky hand" {
+  set_time_limit(120s)
+  job = Job.all[each(0..Job.all.size)]
+  expect shaky_passes(job, :nearest_cell) >= 200
+}
+
+test "the last job's hint works one time in four, however the ends are kept on the deck" {
+  set_time_limit(120s)
+  expect shaky_passes(:trophy, each(Overshoot.nearest_cell, Overshoot.aim_again)) >= 250
 }
 
 test "following the last job's hint works" {
@@ -173,37 +254,4 @@ test coffee_totals {
 
 test "each job leads to the next, and the last to none" {
   expect Job.all.map(job => job.next()?.number() else 0) == [2, 3, 4, 5, 6, 7, 0]
-}
-
-// The deck numbers its cards but not its columns, so a hint gives those in words.
-table column_at(place: Str) -> Int? {
-  "left edge"             => 0
-  "a quarter across"      => 9
-  "a third across"        => 13
-  "three quarters across" => 29
-  "right edge"            => 39
-  else                    => none
-}
-
-// Reads words such as "3 (left edge)".
-fn read_end(words: Str) -> Cell? {
-  (card, place) = words.cut_text(" (")
-  at(try column_at(try (try place).strip_suffix(")")), (try card.to_int()) - 1)
-}
-
-// Reads a row such as "Red: 3 (left edge) to 66 (right edge)".
-fn read_line(row: Str) -> Stroke? {
-  (color, ends) = row.cut_text(": ")
-  (from, to) = (try ends).cut_text(" to ")
-  marker = try slices.Marker.from_name(color.lower_ascii())
-  Stroke.ruled(marker, try read_end(from), try read_end(try to))
-}
-
-fn spelled_out(job: Job) -> List<Stroke> { hint(job).lines().filter_map(read_line) }
-
-test "the last job's hint spells out a drawing that passes, in 60 words at most" {
-  lines = spelled_out(:trophy)
-  expect lines.map(line => line.marker) == [:red, :red, :blue, :blue, :blue]
-  expect is_restored(:trophy, lines, 1)
-  expect hint(:trophy).words().list().size <= 60
 }
