@@ -90,7 +90,12 @@ The proofs stop at the functions' results. These feed them, or use what they ret
   and generated lines test that a line is the same from either end.
 - **The jobs.** Tests hold each job to the table above, and to totals of where its coffee lies. Every
   job can be done for three stars. Each of the seven hints has a drawing that follows it and works
-  within the job's supplies, though not every drawing that follows a hint does.
+  within the job's supplies, though not every drawing that follows a hint does. With every end moved
+  at random by up to a column and a card, each still passes at least 1 time in 5.
+- **Job 7's hint** spells out five lines, in 60 words at most, and the tests read its drawing from those
+  words. With its ends moved, it has to pass 1 time in 4. It passes about 39 times in 100, or 31 if an
+  end that slips off the deck is aimed again. With the hint open at 1280 by 800, **Drop the deck** shows
+  without scrolling.
 - **Shapes.** That a ruled line is straight, which corners a freehand line cuts, and which spots a
   stain hides.
 - **The clerk's remarks,** which are compared with the cards under the glass on generated decks.

@@ -43,8 +43,18 @@ pub table hint(job: Job) -> Str {
   :fir       => "Two lines never look like one. Before your stripe ends, start a pair that close in."
   :balloon   => "Start from the top right. Give the lower half two lines of the other color."
   :hourglass => "Cross twice, left to right. An upright line beside the first tells the two apart."
-  :trophy    => "Where the rings hide one line, keep another going in the clear."
+  :trophy    => trophy_hint
 }
+
+// Few drawings survive this much coffee, so the hint gives one in full.
+const trophy_hint = """
+  Rule five lines in this order, so blue lies on top. Numbers are cards.
+  Red: 3 (left edge) to 68 (right edge)
+  Red: 30 (halfway across) to 72 (a quarter across)
+  Blue: 1 (left edge) to 38 (right edge)
+  Blue: 36 (left edge) to 71 (right edge)
+  Blue: 50 (left edge) to 72 (two thirds across)
+  """
 
 fn Job.stains(self) -> List<Stain> {
   match self {

@@ -47,12 +47,12 @@ test "every job can be done for three stars, with its own supplies" {
 
 // The deck numbers its cards but not its columns, so a hint gives those in words.
 table column_at(place: Str) -> Int? {
-  "left edge"             => 0
-  "a quarter across"      => 9
-  "a third across"        => 13
-  "three quarters across" => 29
-  "right edge"            => 39
-  else                    => none
+  "left edge"         => 0
+  "a quarter across"  => 9
+  "halfway across"    => 19
+  "two thirds across" => 26
+  "right edge"        => 39
+  else                => none
 }
 
 // Reads words such as "3 (left edge)".
@@ -142,7 +142,7 @@ test "the last job's hint works one time in four, however the ends are kept on t
   expect shaky_passes(:trophy, each(Overshoot.nearest_cell, Overshoot.aim_again)) >= 250
 }
 
-test "following the last job's hint works" {
+test "the last job can also be done by backing up each line where the rings hide it" {
   blank = Job.trophy.blank_deck()
   stripes = [red(at(0, 0), at(39, 37)), blue(at(0, 34), at(39, 71))]
   backups = [red(at(0, 2), at(1, 26)), red(at(39, 35), at(39, 58)), red(at(1, 46), at(23, 71))]

@@ -11,7 +11,7 @@ test "all seven jobs can be played through, for three stars each" {
   tab = open_game()
   for job in Job.all {
     tab.click("Hint")
-    expect tab.texts(css(".ticket details p")) == [jobs.hint(job)]
+    expect tab.texts(css(".ticket details p")) == [jobs.hint(job).replace("\n", " ")]
     lines = jobs.solution(job)
     player.rule(tab, lines, job.cards)
 
@@ -31,6 +31,35 @@ test "all seven jobs can be played through, for three stars each" {
 
   expect not tab.is_visible("Next job")
   expect tab.is_visible("Every deck in the building is safe! You have 21 of 21 stars.")
+}
+
+test "the last job can be won with its hint open, and without scrolling" {
+  set_time_limit(120s)
+  tab = open_game()
+  open_job(tab, 7)
+  tab.click("Hint")
+  button = tab.bounding_box("Drop the deck")
+  expect tab.bounding_box(css("main")).y == 0.0 and button.y + button.height <= 800.0
+  player.rule(tab, jobs.hinted(:trophy), 72)
+  drop(tab)
+  expect headline(tab)[0] == "Restored!" and supplies(tab) == "Ink 216/240, Lines 5/8"
+}
+
+test "five lines and 230 drops win the last job one star" {
+  set_time_limit(120s)
+  tab = open_game()
+  open_job(tab, 7)
+  lines = [
+    Stroke.ruled(:red, at(9, 0), at(13, 56)),
+    Stroke.ruled(:red, at(0, 2), at(39, 65)),
+    Stroke.ruled(:blue, at(0, 0), at(39, 37)),
+    Stroke.ruled(:blue, at(0, 35), at(39, 70)),
+    Stroke.ruled(:blue, at(0, 49), at(28, 71)),
+  ]
+  player.rule(tab, lines, 72)
+  drop(tab)
+  expect headline(tab)[0] == "Restored!" and supplies(tab) == "Ink 230/240, Lines 5/8"
+  expect tab.count(css(".award .earned")) == 1
 }
 
 test "a drawing that would do on a clean deck fails under coffee" {

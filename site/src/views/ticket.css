@@ -12,7 +12,7 @@ h2 { font-size: 1.35rem }
 .eyebrow { color: #6d5a33 }
 details { padding: 0; border: 0; background: none }
 summary { width: fit-content; padding: 0; color: #6d5a33 }
-details p { margin: 0.3rem 0 0 }
+details p { margin: 0.3rem 0 0; white-space: pre-line }
 
 .targets {
   display: flex;
