@@ -1,5 +1,8 @@
-import test_tabs { BrowserTab, css }
+import json
+import random
+import test_tabs { BrowserTab, css, wait }
 import ../player { drag, drop, open_game, solve_first_job, supplies }
+import ../rules/record { Record }
 import ../rules/strokes { at }
 
 with test_tabs
@@ -19,4 +22,96 @@ test "a damaged save is explained and set aside, and the new game is kept" {
   tab.reload()
   expect supplies(tab) == "Ink 10/130, Lines 1/8" and not tab.is_visible(message)
   expect tab.stored(:local, "stripe-the-deck.unread") == "coffee"
+}
+
+// Three stars and a line of two drops in job 1, written out so that a change of format would show.
+const good_save = `{"lines":{"rocket":[{"marker":"red","path":[{"column":2,"card":0},{"column":3,"card":1}]}]},"least_ink":{"rocket":48}}`
+
+fn open_with(save: Str) -> BrowserTab {
+  tab = open_game()
+  tab.store(:local, "stripe-the-deck", save)
+  tab.reload()
+  tab
+}
+
+// What a screen reader announces.
+fn alerts(tab: BrowserTab) -> List<Text> {
+  tab.texts(css("[role=alert]")).filter(text => not text.is_empty())
+}
+
+test "a player is told just if their save can't be read, however it was damaged" {
+  set_time_limit(300s)
+  var saves: List<Text> = [good_save, "", "null", "[]", "\{}"], rng = random.new(1)
+  for (right, wrong) in [("red", "green"), (":3,", ":40,"), ("48", "-1"), ("48", "1")] {
+    saves.push(good_save.replace(right, wrong))
+  }
+
+  for _ in 0..8 {
+    cut = rng.below(good_save.size)
+    saves.push(good_save[..cut])
+    saves.push("{good_save[..cut]}7{good_save[cut + 1..]}")
+  }
+
+  tab = open_game()
+  for save in saves {
+    tab.store(:local, "stripe-the-deck", save)
+    tab.reload()
+    expected: List<Text> = if json.try_decode<Record>(save) is none { [message] } else { [] }
+    expect alerts(tab) == expected
+  }
+}
+
+test "a newcomer isn't told of a lost save, even if nothing can be saved" {
+  tab = open_game()
+  expect alerts(tab) == []
+  tab.reload()
+  expect alerts(tab) == []
+  tab.set_storage_full(true)
+  drag(tab, [at(2, 0), at(11, 9)])
+  expect alerts(tab) == ["Your changes couldn't be saved on this device. Dismiss"]
+}
+
+test "a tab that still has the game says nothing, and its next save brings the game back" {
+  set_time_limit(120s)
+  first = open_with(good_save)
+  first.store(:local, "stripe-the-deck", "coffee")
+  second = open_game()
+  expect alerts(first) == [] and first.count(css("[role=tab] .earned")) == 3
+  expect alerts(second) == [message]
+  drag(first, [at(2, 0), at(11, 9)], cards: 52)
+  expect alerts(second) == [] and second.count(css("[role=tab] .earned")) == 3
+  expect supplies(second) == "Ink 2/130, Lines 1/8"
+}
+
+test "the message stays through a wait, a win and the next job" {
+  set_time_limit(120s)
+  tab = open_with("coffee")
+  wait(24h)
+  solve_first_job(tab)
+  drop(tab)
+  tab.click("Next job")
+  expect alerts(tab) == [message]
+}
+
+test "a dismissed message comes back only on a visit that still finds the damaged save" {
+  set_time_limit(120s)
+  tab = open_with("coffee")
+  tab.press_in("Dismiss", "enter")
+  expect alerts(tab) == []
+  tab.set_storage_full(true)
+  drag(tab, [at(2, 0), at(11, 9)])
+  expect not tab.is_visible(message)
+  tab.reload()
+  expect alerts(tab) == [message]
+}
+
+test "the message covers none of the game" {
+  set_time_limit(120s)
+  tab = open_with("coffee")
+  for (width, height) in [(1280, 800), (360, 800), (320, 568), (667, 375)] {
+    tab.resize(width, height)
+    notice = tab.bounding_box(css("p", text: message))
+    expect tab.bounding_boxes(css(".masthead, .room")).all(part => not part.overlaps(notice))
+    expect notice.y + notice.height <= F64(height) and not tab.overflows_horizontally(css("html"))
+  }
 }
