@@ -42,7 +42,14 @@ The **?** button lists the keys. The game can be played by mouse, touch or keybo
 - Drawings and stars are kept in the browser. Undo ends at a reload, and a browser that crashes may
   lose the last minute's work.
 - A save that's edited by hand is believed, scores and all. It's held to the limits on ink and markers,
-  but can get around the one on lines by leaving gaps in them.
+  but can get around the one on lines by leaving gaps in them. Damage that leaves a save readable, such
+  as a changed digit or a misspelled job, counts as an edit.
+- If a save can't be read, the page says "Your saved game couldn't be read, so this is a new one." A
+  screen reader announces that. It covers nothing, and stays until it's dismissed or another tab saves.
+  Each visit shows it again until the new game has been saved, which is when the damaged text is set
+  aside in the browser.
+- A tab that's open when the save is damaged keeps its game, says nothing, and mends the save with its
+  next change.
 
 ## The rules that it keeps
 
@@ -104,6 +111,8 @@ The proofs stop at the functions' results. These feed them, or use what they ret
   a win has been given its stars.
 - **Undo and other tabs.** Undo and Redo are compared with a plain model. That the desk tells the
   record which drawing the player really saw is tested for each move.
+- **Who is told of a lost save,** on saves that are cut short, garbled or out of range. The tests see
+  that the message is an alert, but no screen reader has been tried.
 - **The rest of the page:** that the canvas, the glass, the paper and the figures show what the rules
   worked out, and the gestures, undo and the browser's storage. One test plays all seven jobs.
 
@@ -116,4 +125,5 @@ In site/src, rules/ has plain functions and their claims, state/ has the vars, p
 canvas, and views/ has the markup. The lemmas that show that the clerk is blind are in rules/proofs.
 
 It uses Stet's look, icons, tabs, dialog, toasts, tooltips, shortcuts and extra/undo. It leaves out
-extra/zoomable, in which a drag pans the picture, because here a drag has to draw.
+extra/zoomable, in which a drag pans the picture, because here a drag has to draw. The message about a
+lost save is the look's alert and not a toast, which would cover **Drop the deck** on a phone.

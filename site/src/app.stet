@@ -9,6 +9,7 @@ import ./state/desk
 import ./state/game
 import ./views/bench { Bench }
 import ./views/help { Help }
+import ./views/notice { Notice }
 import ./views/office { Office }
 import ./views/printout { Printout }
 import ./views/stars { Stars }
@@ -44,6 +45,7 @@ view Page() {
       </tabs.Tabs>
       <Help/>
     </header>
+    <Notice/>
     <tabs.Panel id="jobs" class="room">
       <div class="worktop">
         <Toolbar/>

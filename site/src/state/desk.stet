@@ -10,7 +10,10 @@ import ../rules/strokes { Cell, Stroke }
 data Trail { history: History<Drawing>, latest: Drawing }
 
 var trails = Map<Job, Trail>()
-live saved = storage.slot("stripe-the-deck", Record())
+pub var shows_lost_save = false
+
+// A save from another tab may bring back the game that this one couldn't read.
+live saved = storage.slot("stripe-the-deck", Record(), on.outside_change: dismiss_lost_save())
 pub live progress = @saved.value
 
 // A returning player starts at the first job that they haven't done.
@@ -29,6 +32,15 @@ live history = if @trails.get(@job) is some(trail) and trail.latest == @drawn {
 
 pub live can_undo = @history.can_undo()
 pub live can_redo = @history.can_redo()
+
+// A tab that has already read the game keeps it, whatever becomes of the save.
+task report_lost_save {
+  run while @saved.is_unreadable and @saved.found is none
+
+  @shows_lost_save = true
+}
+
+pub fn dismiss_lost_save() { @shows_lost_save = false }
 
 pub fn open(chosen: Job) { @job = chosen }
 
