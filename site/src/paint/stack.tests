@@ -1,0 +1,56 @@
+import test_tabs { BrowserTab, css }
+import ../player { drag, drop, open_game, open_job, pixel_of }
+import ../rules/jobs { Job }
+import ../rules/strokes { Cell, Stroke, at }
+
+with test_tabs
+
+// Whether, in a gray picture, a row of the screen's pixels across this spot has a speck that's far
+// lighter than the spot is on both sides of it.
+fn is_speckled(tab: BrowserTab, cell: Cell, cards: Int) -> Bool {
+  scale = tab.bounding_box(css("#deck")).width / stage.width
+  (left, y) = (stage.left_of(cell.column) * scale, stage.middle_of(cell.card, cards) * scale)
+  var grays = List<Int>(), x = 0.2
+  while x < column_width * scale {
+    color = tab.color_at(css("#deck"), left + x, y)
+    grays.push((30 * color.r + 59 * color.g + 11 * color.b) / 100)
+    x += 1.0
+  }
+
+  any i in 0..grays.size {
+    grays[..i].any(gray => gray < grays[i] - 80) and grays[i..].any(gray => gray < grays[i] - 80)
+  }
+}
+
+// Whether each spot under the glass has a speck wholly inside it, from the top card's first column.
+fn specks_under_glass(tab: BrowserTab) -> List<Bool> {
+  spots = tab.bounding_boxes(css(".loupe rect"))
+  var has_speck = List.filled(spots.size, false)
+  for speck in tab.bounding_boxes(css(".loupe .froth")) {
+    home = spots.find_where(spot => {
+      spot.x <= speck.x < speck.x + speck.width <= spot.x + spot.width
+        and spot.y <= speck.y < speck.y + speck.height <= spot.y + spot.height
+    })
+
+    has_speck[home else panic("a speck strays from its spot")] = true
+  }
+
+  has_speck
+}
+
+test "coffee over a red line is speckled and the line is plain, on the deck and under the glass" {
+  set_time_limit(120s)
+  tab = open_game()
+  open_job(tab, 2)
+  drag(tab, [at(28, 0), at(28, 51)], cards: 52)
+  expect is_speckled(tab, at(28, 33), 52) and not is_speckled(tab, at(28, 10), 52)
+  expect player.read_row(tab, 10, 29, cards: 52).ends_with("r")
+  drop(tab)
+  tab.click("Keep drawing")
+  for (card, color, has_speck) in [(34, "#6b4020", true), (11, "#d8352a", false)] {
+    drag(tab, [at(3, card)], cards: 52)
+    expect tab.texts(css(".held b")) == ["Card {card}"]
+    expect tab.attribute(css(".held rect:nth-of-type(29)"), "fill") == color
+    expect specks_under_glass(tab)[28] == has_speck
+  }
+}
