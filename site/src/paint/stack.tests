@@ -26,6 +26,7 @@ fn is_speckled(tab: BrowserTab, cell: Cell, cards: Int) -> Bool {
 fn specks_under_glass(tab: BrowserTab) -> List<Bool> {
   spots = tab.bounding_boxes(css(".loupe rect"))
   var has_speck = List.filled(spots.size, false)
+  if tab.count(css(".loupe .froth")) == 0 { return has_speck }
   for speck in tab.bounding_boxes(css(".loupe .froth")) {
     home = spots.find_where(spot => {
       spot.x <= speck.x < speck.x + speck.width <= spot.x + spot.width
@@ -53,4 +54,37 @@ test "coffee over a red line is speckled and the line is plain, on the deck and 
     expect tab.attribute(css(".held rect:nth-of-type(29)"), "fill") == color
     expect specks_under_glass(tab)[28] == has_speck
   }
+}
+
+test "on a phone, just the hidden spots are speckled, on the deck and under the glass" {
+  set_time_limit(300s)
+  job = Job.all[each(0..Job.all.size)]
+  blank = job.blank_deck()
+  tab = open_game()
+  open_job(tab, job.number())
+
+  // The card with the most edges of coffee is left bare, and the two below it are inked across.
+  edges =
+    blank.map(slice => List.filled_by(columns - 1, i => slice[i] != slice[i + 1]).count(it => it))
+  top = edges.find(edges.max() else 0) else 0
+  lines = job.supplies().markers.map(marker => {
+    card = top + 1 + Int(marker)
+    Stroke.ruled(marker, at(0, card), at(39, card))
+  })
+
+  player.rule(tab, lines, job.cards)
+  tab.hover("Hint")
+  tab.resize(360, 800)
+  for card in top..top + 3 {
+    shown = List.filled_by(columns, column => is_speckled(tab, at(column, card), job.cards))
+    expect shown == blank[card].map(spot => spot == :coffee)
+  }
+
+  drop(tab)
+  tab.click("Keep drawing")
+  drag(tab, [at(3, top + 1)], cards: job.cards)
+  cards = tab.texts(css(".loupe b")).filter_map(label => label.replace("Card ", "").to_int())
+  expect cards.size == 3
+  expect specks_under_glass(tab)
+    == cards.flat_map(card => blank[card - 1].map(spot => spot == :coffee))
 }
