@@ -17,6 +17,8 @@ It's written in Stet. Stet's pages are experimental, and this one has been tried
   eraser takes away a whole line, and gives its ink back.
 - A line starts once the mouse has moved 4 pixels, a finger 8, or either 20 from the clerk's margin.
   To rule a shorter one, go too far and come back.
+- Coffee has pale bubbles, on the deck and under the clerk's glass. They lie on every spot that he
+  can't see, and on no other, so ink is always plain.
 - Each job has its own Undo, until the page is reloaded or another tab changes that job's drawing.
 - Press **Drop the deck**. Afterward, click a card or move the slider to see why the clerk chose it.
 - Press **Keep drawing**, and he marks his doubts in the margin as you draw. A dot is a tie, and a
@@ -113,6 +115,8 @@ The proofs stop at the functions' results. These feed them, or use what they ret
   record which drawing the player really saw is tested for each move.
 - **Who is told of a lost save,** on saves that are cut short, garbled or out of range. The tests see
   that the message is an alert, but no screen reader has been tried.
+- **Coffee's bubbles.** Three cards of each deck are read back in gray at a phone's size, and the
+  bubbles under the glass are compared with its cards.
 - **The rest of the page:** that the canvas, the glass, the paper and the figures show what the rules
   worked out, and the gestures, undo and the browser's storage. One test plays all seven jobs.
 

@@ -4,6 +4,9 @@ import ../rules/verdict { Fault }
 pub const dark = "#10201f"
 pub const label = "#93a9a6"
 
+// The bubbles on coffee, which tell it from ink without the help of color.
+pub const froth = "#dcb680"
+
 pub table of_spot(spot: Spot) -> Literal {
   :bare       => "#ecdcb0"
   :ink(:red)  => "#d8352a"

@@ -1,5 +1,6 @@
 // Paints a stack of cards, seen from the edge.
 import browser
+import math
 import ../rules/slices { Slice, Spot, columns }
 import ./colors
 import ./stage { column_width, deck_left, deck_right, deck_top, deck_width, grain }
@@ -29,6 +30,7 @@ pub fn paint_edge(pen: CanvasRenderingContext2D, slice: Slice, card: Int, thickn
     start = end
   }
 
+  paint_froth(pen, slice, card, thickness)
   pen.fill_style = "rgb(70 45 10 / 0.3)"
   pen.fill_rect(-overhang, thickness - 0.8, deck_width + 3.0, 0.8)
 }
@@ -50,6 +52,21 @@ fn paint_soak(
   pen.global_alpha = 0.3
   pen.fill_rect(left - bleed, 0, width + 2.0 * bleed, thickness)
   pen.restore()
+}
+
+// Each hidden spot has one bubble, which stays inside it even on the thinnest card. They go to the
+// left and right on alternate cards, so that they don't run together on a small screen.
+fn paint_froth(pen: CanvasRenderingContext2D, slice: Slice, card: Int, thickness: F64) {
+  pen.fill_style = colors.froth
+  for column, spot in slice {
+    if spot != :coffee { continue }
+    inset = (if card % 2 == 0 { 3.8 } else { 10.2 }) + grain(card, column)
+    y = thickness / 2.0 + (thickness - 6.0) * (grain(column, card) - 0.5) / 3.0
+    radius = 1.8 + 0.7 * grain(card, column + columns)
+    pen.begin_path()
+    pen.arc(F64(column) * column_width + inset, y, radius, 0, math.tau)
+    pen.fill()
+  }
 }
 
 fn paint_shadow(pen: CanvasRenderingContext2D, height: F64) {

@@ -5,17 +5,17 @@ import ../rules/strokes { Cell, Stroke, at }
 
 with test_tabs
 
-// Whether, in a gray picture, a row of the screen's pixels across this spot has a speck that's far
+// Whether, in a gray picture, a line across this spot has a speck that's far
 // lighter than the spot is on both sides of it.
 fn is_speckled(tab: BrowserTab, cell: Cell, cards: Int) -> Bool {
   scale = tab.bounding_box(css("#deck")).width / stage.width
   (left, y) = (stage.left_of(cell.column) * scale, stage.middle_of(cell.card, cards) * scale)
-  var grays = List<Int>(), x = 0.2
-  while x < column_width * scale {
-    color = tab.color_at(css("#deck"), left + x, y)
-    grays.push((30 * color.r + 59 * color.g + 11 * color.b) / 100)
-    x += 1.0
-  }
+
+  // Eight samples reach from side to side, and are about a pixel apart on a phone.
+  grays = List.filled_by(8, i => {
+    color = tab.color_at(css("#deck"), left + (0.5 + 2.0 * F64(i)) * scale, y)
+    (30 * color.r + 59 * color.g + 11 * color.b) / 100
+  })
 
   any i in 0..grays.size {
     grays[..i].any(gray => gray < grays[i] - 80) and grays[i..].any(gray => gray < grays[i] - 80)

@@ -30,6 +30,7 @@ view Strip(slice: Slice, against: Slice) {
   <svg viewBox="0 0 {columns * 10} 18" aria-hidden="true">
     for column in 0..columns {
       <rect x={column * 10} width="9.3" height="18" fill={colors.of_spot(slice[column])}/>
+      if slice[column] == :coffee { <Froth left={column * 10}/> }
       if clash(slice[column], against[column]) {
         <circle
           cx={F64(column * 10) + 4.65}
@@ -42,4 +43,12 @@ view Strip(slice: Slice, against: Slice) {
       }
     }
   </svg>
+}
+
+// The bubbles are smaller than a dot and off its line, so that they aren't taken for differences.
+view Froth(left: Int) {
+  <g class="froth" fill={colors.froth}>
+    <circle cx={left + 3} cy="5" r="1.7"/>
+    <circle cx={left + 6} cy="13" r="2.1"/>
+  </g>
 }
