@@ -26,6 +26,9 @@ It's written in Stet. Stet's pages are experimental, and this one has been tried
   shows a wedge and a drop reports a tie.
 - A restored deck earns one star, and up to three for using less ink. Stars come with the verdict, so
   leaving during a drop earns none.
+- Earned stars are filled, and the others are outlines. The limits for three and two stars are on the
+  ticket and the ink bar, and a limit's stars fill once the job has been won within it. A mark on the
+  bar gives its drops when pointed at and to a screen reader, and turns gray once the drawing is over it.
 
 The **?** button lists the keys. The game can be played by mouse, touch or keyboard.
 
@@ -117,6 +120,8 @@ The proofs stop at the functions' results. These feed them, or use what they ret
   that the message is an alert, but no screen reader has been tried.
 - **Coffee's bubbles.** Three cards of each deck are read back in gray at a phone's size, and the
   bubbles under the glass are compared with its cards.
+- **How stars are drawn,** and the marks on the ink bar, for every job and score. That the outlines
+  stand out, and that the bubbles look like coffee, was only judged from pictures.
 - **The rest of the page:** that the canvas, the glass, the paper and the figures show what the rules
   worked out, and the gestures, undo and the browser's storage. One test plays all seven jobs.
 

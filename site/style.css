@@ -70,6 +70,7 @@ h1::before {
   font: bold 0.85rem/1.25 var(--font-mono);
 }
 
+[role="tab"] .stars { margin-block: 0.1rem }
 [role="tab"][aria-selected="true"] { background: var(--edge); color: white; box-shadow: none }
 
 .room {

@@ -44,7 +44,7 @@ test "stars come with the verdict, and a worse win doesn't take them away" {
   drag(tab, [at(37, 36), at(26, 47)])
   drop(tab)
   expect tab.texts(css(".award p")) == ["84 drops of ink. Save 9 for another star."]
-  expect tab.texts(css(".targets > *")) == ["★★ 75 drops", "★★★ 52 drops", "Best 48"]
+  expect tab.texts(css(".targets > *")) == ["75 drops", "52 drops", "Best 48"]
   tab.reload()
   expect first_jobs_stars(tab) == 3 and tab.is_visible("Bright Idea")
 }

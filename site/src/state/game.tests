@@ -22,7 +22,7 @@ test "all seven jobs can be played through, for three stars each" {
     expect headline(tab) == ["Restored!", "0 ties, 0 cards out of place"]
     expect supplies(tab) == "Ink {ink}/{job.ink}, Lines {lines.size}/8"
     expect tab.texts(css(".targets > *"))
-      == ["★★ {job.tidy_ink} drops", "★★★ {job.thrifty_ink} drops", "Best {ink}"]
+      == ["{job.tidy_ink} drops", "{job.thrifty_ink} drops", "Best {ink}"]
     expect tab.texts(css(".printout .line")) == printer.lines(job).map(line => "{line.trim()}")
     expect tab.count(css("[role=tab][aria-selected=true] .earned")) == 3
     expect tab.count(css("[role=tab] .earned")) == 3 * job.number()

@@ -1,5 +1,7 @@
-.stars { color: #53706e; text-align: center; white-space: nowrap }
-.earned { display: inline-block; color: var(--gold) }
+/* An outline takes the color of the text around it, so it's as easy to see as that is. */
+.stars { display: inline-flex; justify-content: center }
+.stars :global(svg) { width: 1em; height: 1em; stroke-width: 2.25 }
+.earned { color: var(--earned-star, var(--gold)) }
 
 @media (prefers-reduced-motion: no-preference) {
   .earned { animation: pop 0.4s backwards cubic-bezier(0.3, 1.8, 0.6, 1) }

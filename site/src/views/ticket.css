@@ -23,3 +23,6 @@ details p { margin: 0.3rem 0 0; white-space: pre-line }
   border-block: 1px dashed #b9a570;
   font: bold 0.75rem var(--font-mono);
 }
+
+/* Gold wouldn't show on manila. */
+.targets > span { display: flex; align-items: center; gap: 0.3rem; --earned-star: currentColor }

@@ -1,8 +1,11 @@
 // The job's ticket, which says what's wanted.
 import ../rules/jobs
 import ../state/desk
+import ./stars { Prize }
 
 pub view Ticket() {
+  earned = desk.progress.stars(desk.job)
+
   <section class="ticket light" aria-label="The job">
     <p class="eyebrow">
       "Job {desk.job.number()} · {desk.job.cards} cards · "
@@ -11,8 +14,8 @@ pub view Ticket() {
     <h2>{desk.job.title}</h2>
     <p>{jobs.brief(desk.job)}</p>
     <p class="targets">
-      <span>"★★ {desk.job.tidy_ink} drops"</span>
-      <span>"★★★ {desk.job.thrifty_ink} drops"</span>
+      <span><Prize count={2} earned={earned}/>"{desk.job.tidy_ink} drops"</span>
+      <span><Prize count={3} earned={earned}/>"{desk.job.thrifty_ink} drops"</span>
       if desk.progress.best(desk.job) is some(ink) { <span>"Best {ink}"</span> }
     </p>
     <details key={desk.job.number()}>

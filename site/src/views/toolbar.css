@@ -30,20 +30,38 @@ button[aria-pressed="true"] { background: var(--edge); color: white }
   font: bold 0.8rem var(--font-mono);
 }
 
-.gauge { position: relative; width: 100%; height: 9px; border-radius: 5px; background: #091314 }
+.gauge {
+  position: relative;
+  width: 100%;
+  height: 9px;
+  margin-bottom: 0.9rem;
+  border-radius: 5px;
+  background: #091314;
+}
+
 .used { height: 100%; border-radius: inherit; background: var(--manila) }
 
 .target {
   position: absolute;
-  top: 50%;
-  translate: -50% -55%;
+  top: -1px;
+  display: grid;
+  justify-items: center;
+  translate: -50%;
   color: var(--gold);
-  font: 1.15rem/1 var(--font-sans);
-  -webkit-text-stroke: 4px var(--panel);
-  paint-order: stroke;
+  font-size: 0.9rem;
+  --earned-star: currentColor;
 }
 
-.target.lost { color: #53706e }
+/* A tick across the bar, from which the stars hang. */
+.target::before {
+  content: "";
+  width: 2px;
+  height: 12px;
+  background: currentColor;
+  box-shadow: 0 0 0 1px var(--panel);
+}
+
+.target.lost { color: var(--faint) }
 
 @container (width < 53rem) {
   .name { display: none }

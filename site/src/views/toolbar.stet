@@ -5,6 +5,7 @@ import ../state/commands
 import ../state/desk
 import ../state/game
 import ../state/hand
+import ./stars { Prize }
 
 pub view Toolbar() {
   <fieldset class="toolbar" aria-label="Drawing tools" disabled={not game.is_drawing}>
@@ -73,17 +74,26 @@ view Inkwell() {
   <div class="inkwell">
     <span>"Ink {hand.preview.ink_used()}/{desk.job.ink}"</span>
     <span>"Lines {hand.preview.strokes.size}/{drawing.max_lines}"</span>
-    <div class="gauge" aria-hidden="true">
+    <div class="gauge">
       <div class="used" style.width="{100 * hand.preview.ink_used() / desk.job.ink}%"></div>
-      for target in [desk.job.thrifty_ink, desk.job.tidy_ink] {
-        <span
-          class="target"
-          class.lost={hand.preview.ink_used() > target}
-          style.left="{100 * target / desk.job.ink}%"
-        >
-          "★"
-        </span>
-      }
+      <Target count={3} ink={desk.job.thrifty_ink}/>
+      <Target count={2} ink={desk.job.tidy_ink}/>
     </div>
   </div>
+}
+
+// Marks the most ink that earns this many stars.
+view Target(count: Int, ink: Int) {
+  label = "{count} stars within {ink} drops"
+
+  <span
+    class="target"
+    class.lost={hand.preview.ink_used() > ink}
+    style.left="{100 * ink / desk.job.ink}%"
+    role="img"
+    aria-label={label}
+    data-tip={label}
+  >
+    <Prize count={count} earned={desk.progress.stars(desk.job)}/>
+  </span>
 }
