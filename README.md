@@ -17,6 +17,7 @@ It's written in Stet. Stet's pages are experimental, and this one has been tried
   eraser takes away a whole line, and gives its ink back.
 - A line starts once the mouse has moved 4 pixels, a finger 8, or either 20 from the clerk's margin.
   To rule a shorter one, go too far and come back.
+- With every tool, the marker shows its column above the deck and its card beside it.
 - Coffee has pale bubbles, on the deck and under the clerk's glass. They lie on every spot that he
   can't see, and on no other, so ink is always plain.
 - Each job has its own Undo, until the page is reloaded or another tab changes that job's drawing.
@@ -42,10 +43,43 @@ The **?** button lists the keys. The game can be played by mouse, touch or keybo
 | 6 | 54 | red | 180 | 115 | 78 |
 | 7 | 72 | red, blue | 240 | 165 | 120 |
 
+### Adjusting a line
+
+- With **Adjust**, a press picks the line that the eraser would take there, or none, as in the clerk's
+  margin. **Previous line** and **Next line** go round the lines in drawing order. The picked line is
+  outlined, with a round handle on its start and a square one on its end, and described under the deck.
+- The pick lasts through a drop, and through undoing or redoing that line's adjustments. Any other
+  change to the drawing ends it, as does changing tool or job.
+- Dragging a handle moves that end as far as the pointer moves, and dragging elsewhere on the line
+  moves all of it. A handle reaches 16 pixels each way for a finger and at least 12 for a mouse, and
+  outranks any line. Of two in reach the nearer is taken, and the start on a tie.
+- A drag starts once the mouse has moved 4 pixels, or a finger 8. It slides along the deck's edge, and
+  otherwise holds at the last place that was allowed. Escape or Undo abandons it.
+- The arrow buttons nudge the **Start**, the **End** or the **Whole line** by one cell. So do the arrow
+  keys on the deck, even with Shift, but not during a drag. With nothing picked they move the marker,
+  and Enter picks. Pressing a handle chooses its end, and any other pick chooses Whole line.
+- Moving an end rules the line afresh, unless a drag leaves that end where it was. Moving the whole line
+  keeps its shape and its ink. Either way it keeps its place above and below the others.
+- A line is never cut short, and may reuse its own ink. A nudge that would leave the deck, put one end
+  on the other or need more ink than there is does nothing, and the page says which.
+- Red and Blue show the picked line's color, and recolor it if the job has that marker.
+- Each drag, nudge or recoloring that changes something is saved, and is one step of Undo. It never
+  overwrites a change from another tab.
+
+### The best drawing
+
+- A job's first win keeps its drawing, and so does any win with no more ink than its Best. Like stars,
+  best drawings come only from a drop.
+- **Back to best**, on the ticket, puts it on the deck as one step of Undo, and never overwrites a change
+  from another tab. It's disabled when none is kept, when it's already there, and during a drop or its
+  verdict.
+
 ## What's saved
 
-- Drawings and stars are kept in the browser. Undo ends at a reload, and a browser that crashes may
-  lose the last minute's work.
+- Drawings, stars and best drawings are kept in the browser. Undo ends at a reload, and a browser that
+  crashes may lose the last minute's work.
+- A save from before there were best drawings opens with all its drawings and stars. A job in it has no
+  best drawing until it's won again within its Best.
 - A save that's edited by hand is believed, scores and all. It's held to the limits on ink and markers,
   but can get around the one on lines by leaving gaps in them. Damage that leaves a save readable, such
   as a changed digit or a misspelled job, counts as an edit.
