@@ -79,6 +79,31 @@ pub fn Drawing.erase_at(edit self, cell: Cell) {
   if @stroke_at(cell) is some(index) { _ = @strokes.remove(index) }
 }
 
+// Puts a line in the place of another, whose ink it may reuse. Unlike a new line, it's never cut
+// short, so if it doesn't fit the supplies, nothing changes.
+pub fn Drawing.replace(edit self, index: Int, take stroke: Stroke) {
+  require 0 <= index < @strokes.size
+  spec extra_ink = old stroke.path.size - (old @strokes)[index].path.size
+  spec fits = old stroke.path.size > 0
+    and extra_ink <= old @ink_left()
+    and old @supplies.markers.has(stroke.marker)
+  claim never panics
+  claim @supplies == old @supplies and @strokes.size == old @strokes.size
+  claim @strokes[index] == if fits { old stroke } else { (old @strokes)[index] }
+  claim @ink_used() == old @ink_used() + (if fits { extra_ink } else { 0 })
+
+  // No other line changes, or moves above or below another.
+  claim every other in 0..@strokes.size {
+    other == index or @strokes[other] == (old @strokes)[other]
+  }
+
+  if stroke.path.is_empty() or stroke.path.size > @ink_for(index) { return }
+  if @supplies.markers.has(stroke.marker) { @strokes[index] = stroke }
+}
+
+// The most ink that one of the lines could have.
+pub fn Drawing.ink_for(self, index: Int) -> Int { @ink_left() + @strokes[index].path.size }
+
 // Partway through copying a drawing, there's ink enough for its next line.
 pub proof fn next_line_fits(part: Drawing, whole: Drawing) {
   require part.supplies == whole.supplies and part.strokes.size < whole.strokes.size

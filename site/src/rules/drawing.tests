@@ -42,3 +42,15 @@ test "erasing takes just the line under the eraser, however many there are" {
   drawing.erase_at(at(5 * target, 1))
   expect drawing.strokes == lines.filter(line => line != lines[target])
 }
+
+test "a line is replaced where it lies, even among eight, and never by part of another" {
+  lines = List.filled_by(8, i => Stroke.ruled(:red, at(5 * i, 0), at(5 * i, 1)))
+  var drawing = Drawing(Supplies { ink: 17, markers: [:red] })
+  for line in lines { drawing.add(line) }
+  drawing.replace(3, Stroke.ruled(:red, at(1, 10), at(1, 13)))
+  drawing.replace(3, Stroke.ruled(:blue, at(1, 10), at(1, 11)))
+  expect drawing.strokes == lines
+  longer = Stroke.ruled(:red, at(1, 10), at(1, 12))
+  drawing.replace(3, longer)
+  expect drawing.strokes == lines[..3] + [longer] + lines[4..]
+}

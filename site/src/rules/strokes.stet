@@ -19,7 +19,7 @@ spec fn distance(a: Cell, b: Cell) -> Int {
   max((a.column - b.column).abs(), (a.card - b.card).abs())
 }
 
-spec fn has_no_gaps(path: [Cell]) -> Bool {
+pub spec fn has_no_gaps(path: [Cell]) -> Bool {
   every i in 1..path.size { distance(path[i - 1], path[i]) <= 1 }
 }
 
@@ -55,6 +55,9 @@ pub fn Stroke.drag_to(edit self, to: Cell) {
     @path.push(cell)
   }
 }
+
+pub fn Stroke.start(self) -> Cell { @path[0] }
+pub fn Stroke.end(self) -> Cell { @path[@path.size - 1] }
 
 pub fn Stroke.covers(self, cell: Cell) -> Bool {
   @path.any(dab => dab.card == cell.card and (dab.column - cell.column).abs() <= nib_reach)

@@ -1,0 +1,79 @@
+import ./drawing { Supplies }
+import ./strokes { at }
+
+const up = Offset { down: -1 }
+const down = Offset { down: 1 }
+const right = Offset { across: 1 }
+
+fn drawing_of(lines: [Stroke], ink: Size = 130) -> Drawing {
+  var drawn = Drawing(Supplies { ink, markers: [:red, :blue] })
+  for line in lines { drawn.add(line) }
+  drawn
+}
+
+fn freehand(corners: [Cell]) -> Stroke {
+  var line = Stroke { marker: :red, path: [corners[0]] }
+  for corner in corners[1..] { line.drag_to(corner) }
+  line
+}
+
+test "an end can go as far as the line's own ink and the spare ink reach" {
+  drawn = drawing_of([Stroke.ruled(:blue, at(5, 5), at(5, 14))], ink: 11)
+  expect moved(drawn, 0, :end, down, 48) == Stroke.ruled(:blue, at(5, 5), at(5, 15))
+  expect moved(drawn, 0, :start, up, 48) == Stroke.ruled(:blue, at(5, 4), at(5, 14))
+  expect moved(drawn, 0, :end, Offset { down: 2 }, 48) fails Refusal.no_ink
+}
+
+test "an end can't leave the deck or land on the other, though it can pass it" {
+  drawn = drawing_of([Stroke.ruled(:red, at(39, 46), at(39, 47))])
+  expect moved(drawn, 0, each(Part.end, Part.whole), down, 48) fails Refusal.off_deck
+  expect moved(drawn, 0, :start, right, 48) fails Refusal.off_deck
+  expect moved(drawn, 0, :start, down, 48) fails Refusal.ends_meet
+  expect moved(drawn, 0, :end, up, 48) fails Refusal.ends_meet
+  expect moved(drawn, 0, :end, Offset { down: -2 }, 48).path == [at(39, 46), at(39, 45)]
+}
+
+test "a freehand line keeps its bend until an end moves, and the bend has to stay on the deck" {
+  bent = freehand([at(28, 4), at(38, 14), at(28, 24)])
+  drawn = drawing_of([bent])
+  expect moved(drawn, 0, :whole, right, 48) == freehand([at(29, 4), at(39, 14), at(29, 24)])
+  expect moved(drawn, 0, :whole, Offset { across: 2 }, 48) fails Refusal.off_deck
+  expect moved(drawn, 0, :end, Offset {}, 48) == bent
+  expect moved(drawn, 0, :end, down, 48) == Stroke.ruled(:red, at(28, 4), at(28, 25))
+}
+
+test "a dot or a loop, whose ends have already met, can be moved whole or opened" {
+  drawn = drawing_of([freehand(each([at(5, 5)][..], [at(5, 5), at(5, 9), at(5, 5)][..]))])
+  expect moved(drawn, 0, :whole, right, 48).end() == at(6, 5)
+  expect moved(drawn, 0, :end, right, 48).path == [at(5, 5), at(6, 5)]
+}
+
+type Reach = Int where -90 <= it <= 90
+
+test "a drag goes as far each way as nudges could" (
+  corners: [Cell; 3],
+  part: Part,
+  across: Reach,
+  drop: Reach,
+) {
+  line = freehand(corners.map(cell => at(cell.column, cell.card % 48)))
+  cells = match part {
+    :start => [line.start()][..]
+    :end => [line.end()][..]
+    :whole => line.path[..]
+  }
+
+  var expected = Offset { across, down: drop }
+  while cells.any(cell => cell.column + expected.across < 0) { expected.across += 1 }
+  while cells.any(cell => cell.column + expected.across > 39) { expected.across -= 1 }
+  while cells.any(cell => cell.card + expected.down < 0) { expected.down += 1 }
+  while cells.any(cell => cell.card + expected.down > 47) { expected.down -= 1 }
+  expect slid(line, part, Offset { across, down: drop }, 48) == expected
+}
+
+test "an edited line that's taller than the deck can't be moved whole, but can be shortened" {
+  line = Stroke.ruled(:red, at(2, 0), at(2, 71))
+  drawn = drawing_of([line])
+  expect moved(drawn, 0, :whole, slid(line, :whole, right, 48), 48) fails Refusal.off_deck
+  expect moved(drawn, 0, :end, slid(line, :end, up, 48), 48).end() == at(2, 47)
+}
