@@ -43,7 +43,7 @@ fn trace_path(pen: CanvasRenderingContext2D, path: [Cell], width: F64, cards: In
   pen.line_join = :round
   pen.begin_path()
   for step, cell in path {
-    x = stage.left_of(cell.column) + stage.column_width / 2.0
+    x = stage.center_of(cell.column)
     y = stage.middle_of(cell.card, cards)
 
     // A canvas doesn't paint a path that has no length, so one cell needs a little to show.

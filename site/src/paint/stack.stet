@@ -114,6 +114,28 @@ pub fn paint_tag(pen: CanvasRenderingContext2D, card: Int, y: F64, color: Str, d
   pen.fill_text("{card + 1}", deck_left - 15.0, y + drop + 1.0)
 }
 
+// Gives a column's number. The tag lies on the top card, where a finger won't hide it.
+pub fn paint_column_tag(pen: CanvasRenderingContext2D, column: Int) {
+  x = stage.center_of(column)
+  pen.fill_style = "white"
+  pen.stroke_style = colors.dark
+  pen.line_width = 1.5
+  pen.begin_path()
+  pen.move_to(x, deck_top - 2.0)
+  for (across, rise) in [(-13.0, 10.0), (-13.0, 28.0), (13.0, 28.0), (13.0, 10.0)] {
+    pen.line_to(x + across, deck_top - rise)
+  }
+
+  pen.close_path()
+  pen.fill()
+  pen.stroke()
+  pen.font = colors.font(14)
+  pen.text_align = :center
+  pen.text_baseline = :middle
+  pen.fill_style = colors.dark
+  pen.fill_text("{column + 1}", x, deck_top - 17.0)
+}
+
 // People count cards from 1. A number is left out if the tag of one of `tagged` would overlap it.
 pub fn paint_numbers(pen: CanvasRenderingContext2D, order: [Int], cards: Int, tagged: [Int]) {
   tags = tagged.filter_map(card => order.find(card)).map(place => stage.middle_of(place, cards))

@@ -14,6 +14,7 @@ pub const deck_height = 504.0
 
 pub fn thickness(cards: Int) -> F64 { deck_height / F64(cards) }
 pub fn left_of(column: Int) -> F64 { deck_left + F64(column) * column_width }
+pub fn center_of(column: Int) -> F64 { left_of(column) + column_width / 2.0 }
 pub fn top_of(place: Int, cards: Int) -> F64 { deck_top + F64(place) * thickness(cards) }
 pub fn middle_of(place: Int, cards: Int) -> F64 { top_of(place, cards) + thickness(cards) / 2.0 }
 

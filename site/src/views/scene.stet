@@ -56,12 +56,11 @@ fn paint_drawing(pen: CanvasRenderingContext2D) {
 
 fn paint_hand(pen: CanvasRenderingContext2D) {
   cards = desk.job.cards
-  if hand.tool == :eraser {
-    nib.paint_eraser(pen, hand.nib, desk.drawn, cards)
-  } else if hand.nib is some(cell) {
-    nib.paint_marker(pen, cell, hand.marker, cards)
-    stack.paint_tag(pen, cell.card, stage.middle_of(cell.card, cards), "white")
-  }
+  if hand.tool == :eraser { nib.paint_eraser(pen, hand.nib, desk.drawn, cards) }
+  cell = hand.nib else return
+  if hand.tool != :eraser { nib.paint_marker(pen, cell, hand.marker, cards) }
+  stack.paint_tag(pen, cell.card, stage.middle_of(cell.card, cards), "white")
+  stack.paint_column_tag(pen, cell.column)
 }
 
 fn paint_trial(pen: CanvasRenderingContext2D, outcome: Report) {

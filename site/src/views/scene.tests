@@ -1,0 +1,29 @@
+import test_tabs { BrowserTab, css }
+import ../player { open_game, point }
+import ../rules/strokes { at }
+
+with test_tabs
+
+// Whether the canvas is white at a point of the stage.
+fn is_white(tab: BrowserTab, x: F64, y: F64) -> Bool {
+  scale = tab.bounding_box(css("#deck")).width / stage.width
+  color = tab.color_at(css("#deck"), x * scale, y * scale)
+  min(color.r, min(color.g, color.b)) > 240
+}
+
+test "with every tool, one tag points at the marker's column and another at its card" {
+  set_time_limit(120s)
+  tab = open_game()
+  cells = [at(0, 47), at(17, 20), at(39, 0)]
+  for tool in ["Ruler", "Freehand", "Eraser"] {
+    tab.click(tool)
+    for aimed in cells {
+      point(tab, aimed)
+      for cell in cells {
+        expect is_white(tab, stage.center_of(cell.column), stage.deck_top - 7.0) == (cell == aimed)
+        expect is_white(tab, stage.deck_left - 9.0, stage.middle_of(cell.card, 48))
+          == (cell == aimed)
+      }
+    }
+  }
+}
