@@ -8,6 +8,7 @@ import ./state/commands
 import ./state/desk
 import ./state/game
 import ./views/bench { Bench }
+import ./views/controls { Controls }
 import ./views/help { Help }
 import ./views/notice { Notice }
 import ./views/office { Office }
@@ -51,6 +52,7 @@ view Page() {
         <Toolbar/>
         <Bench/>
         <Printout/>
+        <Controls/>
       </div>
       <div class="paperwork"><Ticket/><Office/></div>
     </tabs.Panel>

@@ -43,8 +43,7 @@ fn trace_path(pen: CanvasRenderingContext2D, path: [Cell], width: F64, cards: In
   pen.line_join = :round
   pen.begin_path()
   for step, cell in path {
-    x = stage.center_of(cell.column)
-    y = stage.middle_of(cell.card, cards)
+    (x, y) = stage.point_of(cell, cards)
 
     // A canvas doesn't paint a path that has no length, so one cell needs a little to show.
     if step == 0 { pen.move_to(x - 0.1, y) }

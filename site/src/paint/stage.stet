@@ -12,11 +12,17 @@ pub const deck_right = deck_left + deck_width
 pub const deck_top = 66.0
 pub const deck_height = 504.0
 
+pub const handle_radius = 12.0
+
 pub fn thickness(cards: Int) -> F64 { deck_height / F64(cards) }
 pub fn left_of(column: Int) -> F64 { deck_left + F64(column) * column_width }
 pub fn center_of(column: Int) -> F64 { left_of(column) + column_width / 2.0 }
 pub fn top_of(place: Int, cards: Int) -> F64 { deck_top + F64(place) * thickness(cards) }
 pub fn middle_of(place: Int, cards: Int) -> F64 { top_of(place, cards) + thickness(cards) / 2.0 }
+
+pub fn point_of(cell: Cell, cards: Int) -> (F64, F64) {
+  (center_of(cell.column), middle_of(cell.card, cards))
+}
 
 // The nearest cell, so that a line can start or end a little off the deck.
 pub fn cell_at(x: F64, y: F64, cards: Int) -> Cell {

@@ -13,6 +13,7 @@ pub const all: List<Command<Move>> = [
   Command { id: :tool(:ruler), label: "Ruler", keys: "l" },
   Command { id: :tool(:freehand), label: "Freehand", keys: "f" },
   Command { id: :tool(:eraser), label: "Eraser", keys: "e" },
+  Command { id: :tool(:adjust), label: "Adjust", keys: "a" },
   Command { id: :cancel, label: "Abandon a line", keys: "escape" },
   Command { id: :undo, label: "Undo", keys: "mod+z" },
   Command { id: :redo, label: "Redo", keys: "mod+shift+z" },

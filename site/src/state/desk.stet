@@ -9,11 +9,14 @@ import ../rules/strokes { Cell, Stroke }
 // This tab's changes to one job, and the drawing that they left.
 data Trail { history: History<Drawing>, latest: Drawing }
 
+// One of the lines, by its place in a drawing.
+data Pick { index: Int, drawing: Drawing }
+
+var latest_pick: Pick? = none
 var trails = Map<Job, Trail>()
 pub var shows_lost_save = false
 
-// A save from another tab may bring back the game that this one couldn't read.
-live saved = storage.slot("stripe-the-deck", Record(), on.outside_change: dismiss_lost_save())
+live saved = storage.slot("stripe-the-deck", Record(), on.outside_change: hear_other_tab())
 pub live progress = @saved.value
 
 // A returning player starts at the first job that they haven't done.
@@ -22,6 +25,9 @@ pub var job: Job = Job.all.first_where(each_job => @saved.value.stars(each_job) 
 pub live drawn = @progress.drawing(@job)
 pub live true_order: List<Int> = List.filled_by(@job.cards, card => card)
 pub live blank_deck = @job.blank_deck()
+
+// A pick is only good for its own drawing, so that it can never pass to another line.
+pub live picked: Int? = if @latest_pick is some(it) and it.drawing == @drawn { it.index } else { none }
 
 // Once another tab has changed the drawing, going back would take away its work.
 live history = if @trails.get(@job) is some(trail) and trail.latest == @drawn {
@@ -42,7 +48,19 @@ task report_lost_save {
 
 pub fn dismiss_lost_save() { @shows_lost_save = false }
 
-pub fn open(chosen: Job) { @job = chosen }
+// Its save may bring back the game that this tab couldn't read. If it has ended the pick, that
+// stays ended even if it puts the drawing back.
+fn hear_other_tab() {
+  dismiss_lost_save()
+  pick(@picked)
+}
+
+pub fn open(chosen: Job) {
+  pick(none)
+  @job = chosen
+}
+
+pub fn pick(line: Int?) { @latest_pick = line.map(index => Pick { index, drawing: @drawn }) }
 
 // A new line takes nothing away, so it can go on top of lines that the player hasn't seen.
 pub fn add(stroke: Stroke) {
@@ -71,6 +89,7 @@ fn take_step(step: fn(edit History<Drawing>, edit Drawing)) {
   var steps = copy @history, latest = copy seen
   step(edit steps, edit latest)
   if latest == seen { return }
+  pick(none)
   is_kept = @saved.change(it => it.keep(current, seen, latest))
   if is_kept { @trails[current] = Trail { history: steps, latest } }
 }

@@ -4,9 +4,10 @@ import ../rules/deck
 import ../rules/drawing { Drawing }
 import ../rules/slices { Marker }
 import ../rules/strokes { Cell, Stroke }
+import ./adjuster
 import ./desk
 
-pub type Tool = ruler | freehand | eraser
+pub type Tool = ruler | freehand | eraser | adjust
 
 pub var tool = Tool.ruler
 pub var nib: Cell? = none
@@ -29,6 +30,7 @@ fn has_moved(stroke: Stroke) -> Bool { stroke.path.size > 1 }
 
 pub fn pick_tool(chosen: Tool) {
   cancel()
+  if chosen != @tool { adjuster.pick(none) }
   @tool = chosen
 }
 
@@ -42,10 +44,10 @@ pub fn pick_marker(chosen: Marker) {
 
 pub fn press(cell: Cell) {
   @nib = cell
-  if @tool == :eraser {
-    desk.erase_at(cell)
-  } else {
-    @wet_stroke = Stroke { marker: @marker, path: [cell] }
+  match @tool {
+    :ruler | :freehand => @wet_stroke = Stroke { marker: @marker, path: [cell] }
+    :eraser => desk.erase_at(cell)
+    :adjust => adjuster.pick(desk.drawn.stroke_at(cell))
   }
 }
 

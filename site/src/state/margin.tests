@@ -73,7 +73,7 @@ test "a closer card is flagged differently from a tie" {
 test "clicking a mark neither draws nor erases" {
   tab = after_one_diagonal()
   (x, y) = player.pixel_of(tab, at(39, 44))
-  for tool in ["Ruler", "Eraser"] {
+  for tool in ["Ruler", "Eraser", "Adjust"] {
     tab.click(tool)
     tab.click("Next doubt")
     tab.point_at(css("#deck"), x + 19.0, y)

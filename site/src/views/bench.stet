@@ -2,6 +2,7 @@
 import ../paint/stage
 import ../rules/slices { columns }
 import ../rules/strokes { Cell }
+import ../state/adjuster
 import ../state/desk
 import ../state/game
 import ../state/hand
@@ -38,8 +39,9 @@ fn press(event: PointerEvent) {
   if event.button != 0 or (@holder is not none and not has_control(event)) { return }
   @holder = event.id
   @click = event
-  if game.is_drawing and hand.tool == :eraser and is_in_margin(event) {
+  if game.is_drawing and hand.tool is :eraser | :adjust and is_in_margin(event) {
     margin.look_at(cell_under(event).card)
+    adjuster.pick(none)
   } else {
     game.press(cell_under(event))
   }

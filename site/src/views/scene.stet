@@ -2,10 +2,12 @@
 import browser
 import ../paint/flags
 import ../paint/nib
+import ../paint/outline
 import ../paint/spill
 import ../paint/stack
 import ../paint/stage
 import ../rules/report { Report }
+import ../state/adjuster
 import ../state/desk
 import ../state/hand
 import ../state/margin
@@ -18,6 +20,7 @@ pub view Scene(...canvas) {
   task repaint {
     restart on hand.marked_deck,
       desk.drawn,
+      adjuster.line,
       hand.nib,
       hand.tool,
       hand.marker,
@@ -57,8 +60,10 @@ fn paint_drawing(pen: CanvasRenderingContext2D) {
 fn paint_hand(pen: CanvasRenderingContext2D) {
   cards = desk.job.cards
   if hand.tool == :eraser { nib.paint_eraser(pen, hand.nib, desk.drawn, cards) }
+  if adjuster.line is some(line) { outline.paint(pen, line, cards) }
   cell = hand.nib else return
-  if hand.tool != :eraser { nib.paint_marker(pen, cell, hand.marker, cards) }
+  if hand.tool is :ruler | :freehand { nib.paint_marker(pen, cell, hand.marker, cards) }
+  if hand.tool == :adjust { outline.paint_pointer(pen, cell, cards) }
   stack.paint_tag(pen, cell.card, stage.middle_of(cell.card, cards), "white")
   stack.paint_column_tag(pen, cell.column)
 }

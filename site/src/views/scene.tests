@@ -15,7 +15,7 @@ test "with every tool, one tag points at the marker's column and another at its 
   set_time_limit(120s)
   tab = open_game()
   cells = [at(0, 47), at(17, 20), at(39, 0)]
-  for tool in ["Ruler", "Freehand", "Eraser"] {
+  for tool in ["Ruler", "Freehand", "Eraser", "Adjust"] {
     tab.click(tool)
     for aimed in cells {
       point(tab, aimed)
@@ -25,5 +25,24 @@ test "with every tool, one tag points at the marker's column and another at its 
           == (cell == aimed)
       }
     }
+  }
+}
+
+test "the picked line is outlined under coffee and other lines, with a handle on each end" {
+  set_time_limit(120s)
+  tab = open_game()
+  player.open_job(tab, 2)
+  player.rule(tab, [player.red((29, 10), (29, 45)), player.blue((27, 15), (27, 20))], 52)
+  tab.click("Adjust")
+  for is_picked in [false, true] {
+    if is_picked { tab.click("Next line") }
+
+    // Its left side passes over bare cards, under the blue line, and under the big stain.
+    for card in [12, 17, 33, 42] {
+      expect is_white(tab, stage.left_of(26), stage.middle_of(card, 52)) == is_picked
+    }
+
+    expect is_white(tab, stage.center_of(28), stage.middle_of(9, 52) - 12.0) == is_picked
+    expect is_white(tab, stage.center_of(28), stage.middle_of(44, 52) + 10.0) == is_picked
   }
 }

@@ -36,6 +36,9 @@ pub view Toolbar() {
       <Choice label="Eraser" is_chosen={hand.tool == :eraser} on.click={hand.pick_tool(:eraser)}>
         <Icon name={icons.eraser}/>
       </Choice>
+      <Choice label="Adjust" is_chosen={hand.tool == :adjust} on.click={hand.pick_tool(:adjust)}>
+        <Icon name={icons.move}/>
+      </Choice>
     </div>
     <Inkwell/>
     <div class="group">

@@ -1,0 +1,69 @@
+// Paints the line that's picked. Its marks are hollow, so that the ink still shows.
+import browser
+import math
+import ../rules/deck
+import ../rules/slices { Slice, columns }
+import ../rules/strokes { Cell, Stroke }
+import ./colors
+import ./stage { handle_radius }
+
+pub fn paint(pen: CanvasRenderingContext2D, line: Stroke, cards: Int) {
+  // It's drawn on a clean deck of its own, where no coffee or other line can hide it.
+  trace_border(pen, deck.marked(deck.stained(cards, []), [line]))
+  stroke_twice(pen, 1.5, "white")
+
+  (x, y) = stage.point_of(line.start(), cards)
+  pen.begin_path()
+  pen.arc(x, y, handle_radius, 0, math.tau)
+  stroke_twice(pen, 3.0, "white")
+
+  (end_x, end_y) = stage.point_of(line.end(), cards)
+  half = handle_radius - 2.0
+  pen.begin_path()
+  pen.rect(end_x - half, end_y - half, 2.0 * half, 2.0 * half)
+  stroke_twice(pen, 3.0, "white")
+}
+
+// The Adjust tool's marker, which is one cell in size.
+pub fn paint_pointer(pen: CanvasRenderingContext2D, cell: Cell, cards: Int) {
+  (left, top) = (stage.left_of(cell.column), stage.top_of(cell.card, cards))
+  pen.begin_path()
+  pen.rect(left, top, stage.column_width, stage.thickness(cards))
+  stroke_twice(pen, 1.5, "white")
+}
+
+// Follows each side of a cell that has ink on just one side of it.
+fn trace_border(pen: CanvasRenderingContext2D, marked: [Slice]) {
+  pen.begin_path()
+  for card in 0..=marked.size {
+    for column in 0..=columns {
+      (x, y) = (stage.left_of(column), stage.top_of(card, marked.size))
+      is_inked = has_ink(marked, column, card)
+      if is_inked != has_ink(marked, column - 1, card) {
+        pen.move_to(x, y)
+        pen.line_to(x, y + stage.thickness(marked.size))
+      }
+
+      if is_inked != has_ink(marked, column, card - 1) {
+        pen.move_to(x, y)
+        pen.line_to(x + stage.column_width, y)
+      }
+    }
+  }
+}
+
+fn has_ink(marked: [Slice], column: Int, card: Int) -> Bool {
+  0 <= card < marked.size and 0 <= column < columns and marked[card][column] != :bare
+}
+
+// A pale line on a dark one shows on cards, ink and coffee alike.
+fn stroke_twice(pen: CanvasRenderingContext2D, width: F64, color: Str) {
+  pen.line_cap = :round
+  pen.line_join = :round
+  pen.stroke_style = colors.dark
+  pen.line_width = width + 2.5
+  pen.stroke()
+  pen.stroke_style = color
+  pen.line_width = width
+  pen.stroke()
+}
