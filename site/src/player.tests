@@ -46,7 +46,9 @@ pub fn red(from: (Int, Int), to: (Int, Int)) -> Stroke {
   Stroke.ruled(:red, spot(from.0, from.1), spot(to.0, to.1))
 }
 
-pub fn blue(from: (Int, Int), to: (Int, Int)) -> Stroke { Stroke { ..red(from, to), marker: :blue } }
+pub fn blue(from: (Int, Int), to: (Int, Int)) -> Stroke {
+  Stroke { ..red(from, to), marker: :blue }
+}
 
 // A new game with these lines on the first deck, and Adjust in hand.
 pub fn open_to_adjust(lines: [Stroke]) -> BrowserTab {
@@ -59,6 +61,8 @@ pub fn open_to_adjust(lines: [Stroke]) -> BrowserTab {
 pub const nothing_picked = "No line is picked."
 
 pub fn picked(tab: BrowserTab) -> Text { tab.texts(css(".picked[role=status]")).join("") }
+
+pub fn refusal(tab: BrowserTab) -> Text { tab.texts(css(".refusal[role=status]")).join("") }
 
 pub fn solve_first_job(tab: BrowserTab) {
   tab.click("Red")

@@ -4,6 +4,9 @@ import ../rules/verdict { Fault }
 pub const dark = "#10201f"
 pub const label = "#93a9a6"
 
+// The handle that a nudge would move.
+pub const chosen = "#ffd23f"
+
 // The bubbles on coffee, which tell it from ink without the help of color.
 pub const froth = "#dcb680"
 

@@ -1,13 +1,14 @@
 // Paints the line that's picked. Its marks are hollow, so that the ink still shows.
 import browser
 import math
+import ../rules/adjustment { Part }
 import ../rules/deck
 import ../rules/slices { Slice, columns }
 import ../rules/strokes { Cell, Stroke }
 import ./colors
 import ./stage { handle_radius }
 
-pub fn paint(pen: CanvasRenderingContext2D, line: Stroke, cards: Int) {
+pub fn paint(pen: CanvasRenderingContext2D, line: Stroke, chosen: Part, cards: Int) {
   // It's drawn on a clean deck of its own, where no coffee or other line can hide it.
   trace_border(pen, deck.marked(deck.stained(cards, []), [line]))
   stroke_twice(pen, 1.5, "white")
@@ -15,13 +16,13 @@ pub fn paint(pen: CanvasRenderingContext2D, line: Stroke, cards: Int) {
   (x, y) = stage.point_of(line.start(), cards)
   pen.begin_path()
   pen.arc(x, y, handle_radius, 0, math.tau)
-  stroke_twice(pen, 3.0, "white")
+  stroke_twice(pen, 3.0, if chosen == :start { colors.chosen } else { "white" })
 
   (end_x, end_y) = stage.point_of(line.end(), cards)
   half = handle_radius - 2.0
   pen.begin_path()
   pen.rect(end_x - half, end_y - half, 2.0 * half, 2.0 * half)
-  stroke_twice(pen, 3.0, "white")
+  stroke_twice(pen, 3.0, if chosen == :end { colors.chosen } else { "white" })
 }
 
 // The Adjust tool's marker, which is one cell in size.

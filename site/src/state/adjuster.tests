@@ -1,6 +1,9 @@
-import test_tabs { BrowserTab, css }
+import json
+import test_tabs { BrowserTab, css, open_blank_tab }
 import ../player { blue, drag, drop, nothing_picked, open_game, open_job, open_to_adjust, picked }
-import ../player { red, spot, supplies }
+import ../player { headline, read_row, red, refusal, spot, supplies }
+import ../rules/record
+import ../rules/strokes { Cell }
 
 with test_tabs
 
@@ -62,4 +65,157 @@ test "another tab ends a pick for good by changing that drawing, but not by chan
   open_job(second, 1)
   for key in ["c", "ctrl+z"] { second.press(key) }
   expect picked(first) == nothing_picked and supplies(first) == "Ink 69/130, Lines 2/8"
+}
+
+type Device = mouse | keyboard | finger
+
+fn use(tab: BrowserTab, device: Device, button: Str) {
+  match device {
+    :mouse => tab.click(button)
+    :keyboard => tab.press_in(button, "enter")
+    :finger => tab.tap(button)
+  }
+}
+
+// Rules a line from one cell to the other, or just presses the cell if they're the same.
+fn trace_by(tab: BrowserTab, device: Device, from: Cell, to: Cell) {
+  match device {
+    :mouse => drag(tab, [from, to])
+    :keyboard => {
+      // The marker starts from the corner each time that the deck gets the focus.
+      tab.focus("Red")
+      tab.focus(css("#deck"))
+      walk(tab, spot(1, 1), from)
+      tab.press("enter")
+      walk(tab, from, to)
+      if from != to { tab.press("enter") }
+    }
+    :finger => {
+      (start, end) = (player.pixel_of(tab, from), player.pixel_of(tab, to))
+      tab.finger_down(css("#deck"), start.0, start.1)
+      tab.finger_move(css("#deck"), end.0, end.1)
+      tab.finger_up()
+    }
+  }
+}
+
+fn walk(tab: BrowserTab, from: Cell, to: Cell) {
+  for (cells, back, forth) in [
+    (to.column - from.column, "left", "right"),
+    (to.card - from.card, "up", "down"),
+  ] {
+    key = if cells < 0 { back } else { forth }
+    for _ in 0..cells.abs() / 5 { tab.press("shift+{key}") }
+    for _ in 0..cells.abs() % 5 { tab.press(key) }
+  }
+}
+
+test "two nudges mend a drawing, by mouse, by keyboard alone, or by touch on a phone" {
+  set_time_limit(300s)
+  device = each(Device.mouse, Device.keyboard, Device.finger)
+  tab = open_blank_tab()
+  if device == :finger { tab.add_touch_screen() }
+  tab.resize(if device == :finger { 390 } else { 1280 }, 800)
+  tab.visit("/")
+  trace_by(tab, device, spot(3, 1), spot(40, 33))
+  use(tab, device, "Blue")
+  trace_by(tab, device, spot(39, 27), spot(9, 46))
+  for button in ["Drop the deck", "Skip to the end", "Keep drawing", "Adjust"] {
+    use(tab, device, button)
+  }
+
+  expect headline(tab)[0] == "2 doubts"
+  trace_by(tab, device, spot(24, 37), spot(24, 37))
+  expect picked(tab) == second_blue
+  use(tab, device, "End")
+  for (card, verdict, excuse) in [
+    (47, "1 doubt", ""),
+    (48, "No doubts", ""),
+    (48, "No doubts", "The line would leave the deck."),
+  ] {
+    if device == :keyboard {
+      tab.press_in(css("#deck"), "down")
+    } else {
+      use(tab, device, "Nudge down")
+    }
+
+    expect picked(tab) == "Line 2 of 2: blue, (39, 27) to (9, {card}), 31 drops"
+    expect headline(tab)[0] == verdict and refusal(tab) == excuse
+  }
+
+  expect supplies(tab) == "Ink 69/130, Lines 2/8" and tab.count(css(".earned")) == 0
+  use(tab, device, "Undo")
+  expect picked(tab) == "Line 2 of 2: blue, (39, 27) to (9, 47), 31 drops"
+  expect headline(tab)[0] == "1 doubt" and refusal(tab) == ""
+  for button in ["Redo", "Drop the deck", "Skip to the end"] { use(tab, device, button) }
+  expect headline(tab)[0] == "Restored!" and tab.count(css(".award .earned")) == 2
+
+  // The clerk has the deck now.
+  tab.press_in(css("#deck"), "up")
+  tab.press("r")
+  expect tab.is_disabled("Nudge up") and headline(tab)[0] == "Restored!"
+}
+
+test "a freehand line keeps its bend when it's moved whole, and loses it when an end is" {
+  set_time_limit(120s)
+  tab = open_game()
+  tab.click("Freehand")
+  drag(tab, [spot(5, 5), spot(15, 15), spot(5, 25)])
+  for button in ["Adjust", "Next line", "Nudge right", "Nudge right", "Nudge right"] {
+    tab.click(button)
+  }
+
+  bent = "Line 1 of 1: red, (8, 5) to (8, 25), 21 drops"
+  expect picked(tab) == bent and read_row(tab, 14, 21) == "...............rrrrr."
+  for button in ["End", "Nudge down"] { tab.click(button) }
+  expect picked(tab) == "Line 1 of 1: red, (8, 5) to (8, 26), 22 drops"
+  expect read_row(tab, 14, 21) == ".....rrrrr..........."
+  tab.click("Undo")
+  expect picked(tab) == bent and read_row(tab, 14, 21) == "...............rrrrr."
+}
+
+test "a refused nudge and a missing marker change nothing, and aren't steps of Undo" {
+  set_time_limit(120s)
+  tab = open_game()
+  open_job(tab, 4)
+  drag(tab, [spot(5, 5), spot(5, 12), spot(5, 6)])
+  for button in ["Adjust", "Next line", "End", "Nudge up"] { tab.click(button) }
+  expect refusal(tab) == "The line's ends would meet."
+  for key in ["b", "r"] { tab.press(key) }
+  expect picked(tab) == "Line 1 of 1: red, (5, 5) to (5, 6), 2 drops"
+  tab.click("Undo")
+  expect supplies(tab) == "Ink 0/150, Lines 0/8"
+  expect picked(tab) == nothing_picked and refusal(tab) == ""
+}
+
+test "a recolored line stays under the others, and Undo keeps the pick only on the line it changes" {
+  set_time_limit(120s)
+  tab = open_to_adjust([red((3, 1), (3, 20)), red((5, 1), (5, 20))])
+  for button in ["Next line", "Start", "Blue", "Next line"] { tab.click(button) }
+  expect read_row(tab, 10, 8) == "bbrrrrr."
+  expect tab.texts(css("[aria-pressed=true]")) == ["Red", "Adjust", "Whole line"]
+  tab.click("Undo")
+  expect picked(tab) == nothing_picked and read_row(tab, 10, 8) == "rrrrrrr."
+  for button in ["Next line", "Redo"] { tab.click(button) }
+  expect picked(tab) == "Line 1 of 2: blue, (3, 1) to (3, 20), 20 drops"
+}
+
+test "an adjustment never overwrites another tab's change, whether or not it was heard" {
+  set_time_limit(120s)
+  (first, second) = (open_to_adjust(two_lines()), open_game())
+  first.click("Next line")
+  if each(true, false) {
+    second.click("Eraser")
+    drag(second, [spot(3, 1)])
+  } else {
+    erased = record.forged(:rocket, two_lines()[1..])
+    first.store(:local, "stripe-the-deck", json.encode(erased), is_heard: false)
+    expect picked(first) == first_red
+  }
+
+  first.press_in(css("#deck"), each("down", "b"))
+  expect picked(first) == nothing_picked and supplies(first) == "Ink 31/130, Lines 1/8"
+  first.reload()
+  for button in ["Adjust", "Next line"] { first.click(button) }
+  expect picked(first) == "Line 1 of 1: blue, (39, 27) to (9, 46), 31 drops"
 }

@@ -149,7 +149,8 @@ test "each marker's and tool's key does just what its button does" {
   job = each(1, 4)
   (by_key, by_button) = (open_game(), open_game())
   for (key, button) in [
-    ("f", "Freehand"), ("e", "Eraser"), ("b", "Blue"), ("a", "Adjust"), ("r", "Red"), ("l", "Ruler"),
+    ("f", "Freehand"), ("e", "Eraser"), ("b", "Blue"), ("a", "Adjust"), ("r", "Red"),
+    ("l", "Ruler"),
   ] {
     for tab in [by_key, by_button] { open_job(tab, job) }
     by_key.press(key)

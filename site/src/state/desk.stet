@@ -6,8 +6,11 @@ import ../rules/jobs { Job }
 import ../rules/record { Record }
 import ../rules/strokes { Cell, Stroke }
 
+// A drawing, and the line that was adjusted to make it, if that's how it was made.
+data Version { drawing: Drawing, adjusted: Int? = none }
+
 // This tab's changes to one job, and the drawing that they left.
-data Trail { history: History<Drawing>, latest: Drawing }
+data Trail { history: History<Version>, latest: Version }
 
 // One of the lines, by its place in a drawing.
 data Pick { index: Int, drawing: Drawing }
@@ -27,17 +30,21 @@ pub live true_order: List<Int> = List.filled_by(@job.cards, card => card)
 pub live blank_deck = @job.blank_deck()
 
 // A pick is only good for its own drawing, so that it can never pass to another line.
-pub live picked: Int? = if @latest_pick is some(it) and it.drawing == @drawn { it.index } else { none }
-
-// Once another tab has changed the drawing, going back would take away its work.
-live history = if @trails.get(@job) is some(trail) and trail.latest == @drawn {
-  trail.history
+pub live picked: Int? = if @latest_pick is some(it) and it.drawing == @drawn {
+  it.index
 } else {
-  History<Drawing>.new()
+  none
 }
 
-pub live can_undo = @history.can_undo()
-pub live can_redo = @history.can_redo()
+// Once another tab has changed the drawing, going back would take away its work.
+live trail = if @trails.get(@job) is some(own) and own.latest.drawing == @drawn {
+  own
+} else {
+  Trail { history: History<Version>.new(), latest: Version { drawing: @drawn } }
+}
+
+pub live can_undo = @trail.history.can_undo()
+pub live can_redo = @trail.history.can_redo()
 
 // A tab that has already read the game keeps it, whatever becomes of the save.
 task report_lost_save {
@@ -60,7 +67,9 @@ pub fn open(chosen: Job) {
   @job = chosen
 }
 
-pub fn pick(line: Int?) { @latest_pick = line.map(index => Pick { index, drawing: @drawn }) }
+pub fn pick(line: Int?) {
+  @latest_pick = line.map(index => Pick { index, drawing: @drawn })
+}
 
 // A new line takes nothing away, so it can go on top of lines that the player hasn't seen.
 pub fn add(stroke: Stroke) {
@@ -71,25 +80,39 @@ pub fn add(stroke: Stroke) {
 pub fn erase_at(cell: Cell) { change(it => it.erase_at(cell)) }
 pub fn clear() { change(it => it = Drawing(it.supplies)) }
 
-pub fn go_back() { take_step((history, it) => history.undo(edit it)) }
-pub fn go_forward() { take_step((history, it) => history.redo(edit it)) }
+pub fn adjust_picked(stroke: Stroke) {
+  index = @picked else return
+  change(it => it.replace(index, stroke), adjusted: index)
+}
+
+pub fn go_back() {
+  var next = copy @trail
+  if next.history.undo(edit next.latest) { take_step(next, @trail.latest.adjusted) }
+}
+
+pub fn go_forward() {
+  var next = copy @trail
+  if next.history.redo(edit next.latest) { take_step(next, next.latest.adjusted) }
+}
 
 pub fn note_win() {
   (won, ink) = (@job, @drawn.ink_used())
   @saved.change(it => it.note_win(won, ink))
 }
 
-fn change(make_change: fn(edit Drawing)) {
-  take_step((history, it) => history.change(edit it, make_change))
+fn change(make_change: fn(edit Drawing), adjusted: Int? = none) {
+  var changed = copy @drawn, next = copy @trail
+  make_change(edit changed)
+  if changed == @drawn { return }
+  next.history.change(edit next.latest, it => it = Version { drawing: changed, adjusted })
+  take_step(next, adjusted)
 }
 
 // If another tab has changed the drawing unheard, this only brings that change onto the desk.
-fn take_step(step: fn(edit History<Drawing>, edit Drawing)) {
-  (current, seen) = (@job, @drawn)
-  var steps = copy @history, latest = copy seen
-  step(edit steps, edit latest)
-  if latest == seen { return }
-  pick(none)
-  is_kept = @saved.change(it => it.keep(current, seen, latest))
-  if is_kept { @trails[current] = Trail { history: steps, latest } }
+// The pick lasts only if the step makes or unmakes an adjustment of that very line.
+fn take_step(next: Trail, adjusted: Int?) {
+  (current, seen, was_picked) = (@job, @drawn, @picked)
+  is_kept = @saved.change(it => it.keep(current, seen, next.latest.drawing))
+  if is_kept { @trails[current] = next }
+  pick(if is_kept and adjusted == was_picked { was_picked } else { none })
 }

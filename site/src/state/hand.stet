@@ -14,7 +14,8 @@ pub var nib: Cell? = none
 pub var wet_stroke: Stroke? = none
 var chosen_marker = Marker.red
 
-pub live marker: Marker = if desk.job.has_blue { @chosen_marker } else { :red }
+pub live marker: Marker = adjuster.line?.marker
+  else if desk.job.has_blue { @chosen_marker } else { :red }
 
 // The drawing as it would be if the player let go now.
 pub live preview = with_stroke(desk.drawn, @wet_stroke)
@@ -38,6 +39,7 @@ pub fn pick_marker(chosen: Marker) {
   if not desk.job.supplies().markers.has(chosen) { return }
   @chosen_marker = chosen
   if @tool == :eraser { @tool = :ruler }
+  adjuster.recolor(chosen)
   color = @marker
   if edit @wet_stroke is some(stroke) { stroke.marker = color }
 }

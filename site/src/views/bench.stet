@@ -1,5 +1,6 @@
 // Turns what the player does on the canvas into moves of their hand.
 import ../paint/stage
+import ../rules/adjustment { Offset }
 import ../rules/slices { columns }
 import ../rules/strokes { Cell }
 import ../state/adjuster
@@ -17,11 +18,19 @@ var holder: Int? = none
 // The latest press, for as long as its pointer has stayed near enough for it to be a click.
 var click: PointerEvent? = none
 
+live keys: Str = if desk.picked is not none {
+  "Arrows nudge the picked line."
+} else if hand.tool == :adjust {
+  "Arrows move the marker, and Enter picks a line."
+} else {
+  "Arrows move the marker, and Enter starts and ends a line."
+}
+
 pub view Bench() {
   <Scene
     role="application"
     tabindex="0"
-    aria-label="The edge of a deck of {desk.job.cards} cards. Arrows move the marker, and Enter starts and ends a line."
+    aria-label="The edge of a deck of {desk.job.cards} cards. {@keys}"
     on.pointerdown={press(event)}
     on.pointermove={if has_control(event) { follow(event) }}
     on.pointerup={if has_control(event) { hand.release() }}
@@ -72,7 +81,7 @@ fn cell_under(event: PointerEvent) -> Cell {
 
 fn press_key(event: KeyEvent) {
   if not game.is_drawing or event.ctrl or event.alt or event.meta { return }
-  stride = if event.shift { 5 } else { 1 }
+  stride = if event.shift and desk.picked is none { 5 } else { 1 }
   match event.key {
     "ArrowLeft" => nudge(-stride, 0)
     "ArrowRight" => nudge(stride, 0)
@@ -86,6 +95,11 @@ fn press_key(event: KeyEvent) {
 }
 
 fn nudge(across: Int, down: Int) {
+  if desk.picked is not none {
+    adjuster.nudge(Offset { across, down })
+    return
+  }
+
   from = hand.nib else top_left
   hand.move_to(Cell {
     column: (from.column + across).clamp(0, columns - 1),

@@ -1,6 +1,7 @@
 .controls {
   grid-column: 1 / -1;
   display: grid;
+  grid-template: "picked picked refusal" "lines parts arrows" / auto auto 15rem;
   gap: 0.3rem 0.7rem;
   min-width: 0;
   margin: 0;
@@ -11,6 +12,11 @@
 }
 
 p { font-size: 0.92rem }
+.picked { grid-area: picked }
+.refusal { grid-area: refusal; color: var(--alarm) }
+.lines { grid-area: lines }
+.parts { grid-area: parts }
+.arrows { grid-area: arrows }
 
 .group {
   display: flex;
@@ -24,4 +30,13 @@ p { font-size: 0.92rem }
   background: #0f1d20;
 }
 
-button { flex: auto; color: var(--faint) }
+/* Two quick taps are two nudges, and not a zoom. */
+button { flex: auto; color: var(--faint); touch-action: manipulation }
+button[aria-pressed="true"] { background: var(--edge); color: white }
+
+/* A refusal has a row to itself even when there's none, so that no button moves from under a finger. */
+@media (width < 64rem) {
+  .controls { grid-template: "picked picked" "lines parts" "arrows arrows" "refusal refusal" / auto auto }
+  .refusal { min-height: 1lh }
+  .arrows button { min-height: 2.5rem }
+}

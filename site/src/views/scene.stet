@@ -21,6 +21,7 @@ pub view Scene(...canvas) {
     restart on hand.marked_deck,
       desk.drawn,
       adjuster.line,
+      adjuster.part,
       hand.nib,
       hand.tool,
       hand.marker,
@@ -60,7 +61,7 @@ fn paint_drawing(pen: CanvasRenderingContext2D) {
 fn paint_hand(pen: CanvasRenderingContext2D) {
   cards = desk.job.cards
   if hand.tool == :eraser { nib.paint_eraser(pen, hand.nib, desk.drawn, cards) }
-  if adjuster.line is some(line) { outline.paint(pen, line, cards) }
+  if adjuster.line is some(line) { outline.paint(pen, line, adjuster.part, cards) }
   cell = hand.nib else return
   if hand.tool is :ruler | :freehand { nib.paint_marker(pen, cell, hand.marker, cards) }
   if hand.tool == :adjust { outline.paint_pointer(pen, cell, cards) }
