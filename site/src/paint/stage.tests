@@ -16,3 +16,12 @@ test "a point that's off the deck goes to the nearest cell" {
   expect cell_at(-5.0, -5.0, 52) == Cell { column: 0, card: 0 }
   expect cell_at(width + 5.0, height + 5.0, 52) == Cell { column: 39, card: 51 }
 }
+
+test "the nearer handle is taken, and the start on a tie, on every deck" {
+  cards = each(Job.all).cards
+  line = Stroke.ruled(:red, Cell { column: 7, card: 20 }, Cell { column: 7, card: 22 })
+  (x, y) = point_of(Cell { column: 7, card: 21 }, cards)
+  expect [y - 1.0, y, y + 1.0].map(it => handle_at((x + 5.0, it), 20.0, line, cards))
+    == [some(:start), some(:start), some(:end)]
+  expect handle_at((x + 20.0, y), 20.0, line, cards) is none
+}

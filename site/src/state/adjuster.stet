@@ -1,7 +1,8 @@
 // What the Adjust tool does with the line that's picked.
 import ../rules/adjustment { Offset, Part, Refusal }
+import ../rules/drawing { Drawing }
 import ../rules/slices { Marker }
-import ../rules/strokes { Stroke }
+import ../rules/strokes { Cell, Stroke }
 import ./desk
 
 pub var part = Part.whole
@@ -9,7 +10,32 @@ pub var part = Part.whole
 // Why the latest nudge did nothing.
 pub var refusal: Refusal? = none
 
-pub live line: Stroke? = desk.picked.map(index => desk.drawn.strokes[index])
+// The part that a pointer has hold of, and the line as it was at the last place that was allowed.
+data Drag { part: Part, path: List<Cell> }
+
+var latest_drag: Drag? = none
+
+// Another tab can end the pick in the middle of a drag.
+live drag: Drag? = if desk.picked is none { none } else { @latest_drag }
+pub live is_dragging = @drag is not none
+
+// The drawing and its picked line, as they would be if the player let go now.
+pub live preview = with_drag(desk.drawn)
+pub live line: Stroke? = desk.picked.map(index => @preview.strokes[index])
+
+pub live held_end: Cell? = match @drag?.part {
+  some(:start) => @line?.start()
+  some(:end) => @line?.end()
+  else => none
+}
+
+fn with_drag(take drawn: Drawing) -> Drawing {
+  if desk.picked is some(index) and @drag is some(held) {
+    drawn.replace(index, Stroke { ..drawn.strokes[index], path: held.path })
+  }
+
+  drawn
+}
 
 task forget_refusal {
   restart on desk.picked, @line, @part
@@ -18,6 +44,7 @@ task forget_refusal {
 }
 
 pub fn pick(index: Int?) {
+  cancel()
   desk.pick(index)
   @part = :whole
 }
@@ -34,6 +61,7 @@ pub fn step(distance: Int) {
 
 pub fn nudge(offset: Offset) {
   index = desk.picked else return
+  if @is_dragging { return }
   moved = adjustment.moved(desk.drawn, index, @part, offset, desk.job.cards) catch reason {
     @refusal = reason
     return
@@ -43,5 +71,25 @@ pub fn nudge(offset: Offset) {
 }
 
 pub fn recolor(marker: Marker) {
-  if @line is some(stroke) { desk.adjust_picked(Stroke { ..stroke, marker }) }
+  index = desk.picked else return
+  desk.adjust_picked(Stroke { ..desk.drawn.strokes[index], marker })
 }
+
+// Takes hold of the chosen part.
+pub fn grab() { @latest_drag = @line.map(stroke => Drag { part: @part, path: stroke.path }) }
+
+// The offset is from where the drag began.
+pub fn drag_by(offset: Offset) {
+  (some(index), some(held)) = (desk.picked, @drag) else return
+  cards = desk.job.cards
+  room = adjustment.slid(desk.drawn.strokes[index], held.part, offset, cards)
+  moved = adjustment.moved(desk.drawn, index, held.part, room, cards) catch _ { return }
+  @latest_drag = Drag { part: held.part, path: moved.path }
+}
+
+pub fn release() {
+  if @is_dragging and @line is some(stroke) { desk.adjust_picked(stroke) }
+  cancel()
+}
+
+pub fn cancel() { @latest_drag = none }

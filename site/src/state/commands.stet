@@ -14,7 +14,7 @@ pub const all: List<Command<Move>> = [
   Command { id: :tool(:freehand), label: "Freehand", keys: "f" },
   Command { id: :tool(:eraser), label: "Eraser", keys: "e" },
   Command { id: :tool(:adjust), label: "Adjust", keys: "a" },
-  Command { id: :cancel, label: "Abandon a line", keys: "escape" },
+  Command { id: :cancel, label: "Abandon a line or drag", keys: "escape" },
   Command { id: :undo, label: "Undo", keys: "mod+z" },
   Command { id: :redo, label: "Redo", keys: "mod+shift+z" },
   Command { id: :clear, label: "Clear", keys: "c" },
@@ -24,14 +24,14 @@ pub const all: List<Command<Move>> = [
 pub fn run(move: Move) {
   if not game.is_drawing and move != :move_on { return }
 
-  // In the middle of a line, Undo takes back just that line.
-  was_mid_line = hand.wet_stroke is not none
+  // In the middle of a line or a drag, Undo takes back just that.
+  was_busy = hand.is_busy
   if move is :cancel | :undo | :redo | :clear { hand.cancel() }
   match move {
     :marker(marker) => hand.pick_marker(marker)
     :tool(tool) => hand.pick_tool(tool)
     :cancel => return
-    :undo => if not was_mid_line { desk.go_back() }
+    :undo => if not was_busy { desk.go_back() }
     :redo => desk.go_forward()
     :clear => desk.clear()
     :move_on => game.move_on()

@@ -17,8 +17,13 @@ var chosen_marker = Marker.red
 pub live marker: Marker = adjuster.line?.marker
   else if desk.job.has_blue { @chosen_marker } else { :red }
 
+pub live is_busy = @wet_stroke is not none or adjuster.is_dragging
+
+// A handle may be held off center, and may stop before the pointer does.
+pub live aim: Cell? = if adjuster.held_end is none { @nib } else { adjuster.held_end }
+
 // The drawing as it would be if the player let go now.
-pub live preview = with_stroke(desk.drawn, @wet_stroke)
+pub live preview = with_stroke(adjuster.preview, @wet_stroke)
 pub live marked_deck = deck.marked(desk.blank_deck, @preview.strokes)
 
 fn with_stroke(take drawn: Drawing, stroke: Stroke?) -> Drawing {
@@ -66,6 +71,7 @@ pub fn move_to(cell: Cell) {
 }
 
 pub fn release() {
+  adjuster.release()
   stroke = @wet_stroke.take() else return
   if not has_moved(stroke) { return }
   if desk.drawn.lines_left() == 0 {
@@ -77,7 +83,10 @@ pub fn release() {
   desk.add(stroke)
 }
 
-pub fn cancel() { @wet_stroke = none }
+pub fn cancel() {
+  @wet_stroke = none
+  adjuster.cancel()
+}
 
 pub fn withdraw() {
   cancel()

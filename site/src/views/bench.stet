@@ -1,6 +1,6 @@
 // Turns what the player does on the canvas into moves of their hand.
 import ../paint/stage
-import ../rules/adjustment { Offset }
+import ../rules/adjustment { Offset, Part }
 import ../rules/slices { columns }
 import ../rules/strokes { Cell }
 import ../state/adjuster
@@ -17,6 +17,9 @@ var holder: Int? = none
 
 // The latest press, for as long as its pointer has stayed near enough for it to be a click.
 var click: PointerEvent? = none
+
+// Where the latest press was, on the stage.
+var origin = (0.0, 0.0)
 
 live keys: Str = if desk.picked is not none {
   "Arrows nudge the picked line."
@@ -41,31 +44,46 @@ pub view Bench() {
   />
 }
 
-// Only the pointer that began a line can move or end it, so a second finger does no harm.
-fn has_control(event: PointerEvent) -> Bool { hand.wet_stroke is none or @holder == event.id }
+// Only the pointer that began a line or a drag can move or end it, so a second finger does no harm.
+fn has_control(event: PointerEvent) -> Bool { not hand.is_busy or @holder == event.id }
 
 fn press(event: PointerEvent) {
   if event.button != 0 or (@holder is not none and not has_control(event)) { return }
   @holder = event.id
   @click = event
-  if game.is_drawing and hand.tool is :eraser | :adjust and is_in_margin(event) {
+  @origin = point_under(event)
+  if game.is_drawing and handle_under(event) is some(handle) {
+    margin.look_at(cell_under(event).card)
+    adjuster.choose(handle)
+  } else if game.is_drawing and hand.tool is :eraser | :adjust and is_in_margin(event) {
     margin.look_at(cell_under(event).card)
     adjuster.pick(none)
   } else {
     game.press(cell_under(event))
   }
+
+  if game.is_drawing { adjuster.grab() }
 }
 
 fn follow(event: PointerEvent) {
-  if hand.wet_stroke is not none and @click is some(start) and is_tremor(start, event) { return }
+  if hand.is_busy and @click is some(start) and is_tremor(start, event) { return }
   @click = none
   hand.move_to(cell_under(event))
+  adjuster.drag_by(stage.cells_between(@origin, point_under(event), desk.job.cards))
+}
+
+fn handle_under(event: PointerEvent) -> Part? {
+  pixels = if event.touch { 16.0 } else { 12.0 }
+  reach = max(pixels * stage.width / event.width, stage.handle_radius + 3.0)
+  stage.handle_at(point_under(event), reach, try adjuster.line, desk.job.cards)
 }
 
 // A card is only a few pixels thick, so a click often strays onto the next. A press in the margin
-// gets the most room, since it's probably meant for one of the clerk's marks.
+// gets the most room, since it's probably meant for one of the clerk's marks, unless it has a
+// handle.
 fn is_tremor(start: PointerEvent, now: PointerEvent) -> Bool {
-  pixels = if is_in_margin(start) { 20.0 } else if start.touch { 8.0 } else { 4.0 }
+  is_on_mark = is_in_margin(start) and not adjuster.is_dragging
+  pixels = if is_on_mark { 20.0 } else if start.touch { 8.0 } else { 4.0 }
   (across, down) = (now.x - start.x, now.y - start.y)
   across * across + down * down < pixels * pixels
 }
@@ -74,9 +92,14 @@ fn is_in_margin(event: PointerEvent) -> Bool {
   event.x / event.width > stage.deck_right / stage.width
 }
 
-fn cell_under(event: PointerEvent) -> Cell {
+fn point_under(event: PointerEvent) -> (F64, F64) {
   scale = stage.width / event.width
-  stage.cell_at(event.x * scale, event.y * scale, desk.job.cards)
+  (event.x * scale, event.y * scale)
+}
+
+fn cell_under(event: PointerEvent) -> Cell {
+  (x, y) = point_under(event)
+  stage.cell_at(x, y, desk.job.cards)
 }
 
 fn press_key(event: KeyEvent) {
@@ -109,5 +132,5 @@ fn nudge(across: Int, down: Int) {
 
 fn start_or_end_line() {
   @holder = none
-  if hand.wet_stroke is none { game.press(hand.nib else top_left) } else { hand.release() }
+  if hand.is_busy { hand.release() } else { game.press(hand.nib else top_left) }
 }

@@ -1,5 +1,6 @@
 import test_tabs { BrowserTab, css, open_blank_tab }
 import ../player { drag, open_game, open_job, pixel_of, point, read_row, supplies }
+import ../player { blue, nothing_picked, open_to_adjust, picked, red, spot }
 import ../rules/strokes { Cell, Stroke, at }
 
 with test_tabs
@@ -193,4 +194,133 @@ test "the eraser shows a line under coffee, even one that had ink for just a dot
   expect tab.color_at(css("#deck"), x, y).g < 100
   tab.click("Eraser")
   expect tab.color_at(css("#deck"), x, y).g > 200
+}
+
+test "a line that's out of ink can swing but not grow, and a drag that's held back is no step" {
+  set_time_limit(120s)
+  tab = open_to_adjust([red((1, 1), (1, 48)), red((10, 1), (10, 48)), blue((20, 1), (20, 33))])
+  for button in ["Previous line", "End", "Nudge down", "Nudge down"] { tab.click(button) }
+  expect supplies(tab) == "Ink 130/130, Lines 3/8"
+  expect player.refusal(tab) == "There isn't enough ink."
+  tab.click("Nudge right")
+  swung = "Line 3 of 3: blue, (20, 1) to (21, 34), 34 drops"
+  expect picked(tab) == swung
+  drag(tab, List.filled_by(7, i => spot(21, 34 + i)))
+  expect picked(tab) == swung and supplies(tab) == "Ink 130/130, Lines 3/8"
+  tab.click("Undo")
+  expect picked(tab) == "Line 3 of 3: blue, (20, 1) to (20, 34), 34 drops"
+
+  // It holds at the last place that was allowed, whether the ink runs out or the ends would meet.
+  drag(tab, [spot(20, 34), spot(25, 30), spot(25, 40)])
+  expect picked(tab) == "Line 3 of 3: blue, (20, 1) to (25, 30), 30 drops"
+  drag(tab, [spot(20, 1), spot(25, 28), spot(25, 30)])
+  expect picked(tab) == "Line 3 of 3: blue, (25, 28) to (25, 30), 3 drops"
+}
+
+test "a line that's dragged whole slides along the edge, stays under the others, and is saved" {
+  set_time_limit(120s)
+  tab = open_to_adjust([red((1, 1), (40, 40)), blue((40, 1), (1, 40))])
+  drag(tab, [spot(10, 10), spot(15, 13)])
+  moved = "Line 1 of 2: red, (1, 4) to (40, 43), 40 drops"
+  expect picked(tab) == moved and read_row(tab, 21, 19).ends_with(".bbb")
+  drag(tab, [spot(19, 22)])
+  expect picked(tab) == "Line 2 of 2: blue, (40, 1) to (1, 40), 40 drops"
+  tab.click("Next line")
+  expect picked(tab) == moved
+  tab.reload()
+  for button in ["Adjust", "Next line"] { tab.click(button) }
+  expect picked(tab) == moved and read_row(tab, 21, 19).ends_with(".bbb")
+}
+
+test "the deck, the ink and the doubts follow a drag, and a key that interrupts it abandons it" {
+  set_time_limit(120s)
+  tab = open_to_adjust([red((3, 1), (40, 33)), blue((39, 27), (9, 46))])
+  player.drop(tab)
+  for button in ["Keep drawing", "Previous line"] { tab.click(button) }
+  for key in ["escape", "ctrl+z", "d"] {
+    point(tab, spot(9, 46))
+    tab.pointer_down()
+    point(tab, spot(8, 48))
+    expect supplies(tab) == "Ink 70/130, Lines 2/8" and player.headline(tab)[0] == "No doubts"
+    expect read_row(tab, 47, 6) == ".....b"
+    tab.press(key)
+    point(tab, spot(9, 48))
+    tab.pointer_up()
+    expect picked(tab) == "Line 2 of 2: blue, (39, 27) to (9, 46), 31 drops"
+  }
+
+  tab.press("d")
+  expect tab.texts(css(".stamp")) == ["REJECTED"]
+}
+
+test "a drag is one step of Undo, and a recoloring in the middle of it is another" {
+  set_time_limit(120s)
+  tab = open_to_adjust([red((5, 5), (5, 25))])
+  point(tab, spot(5, 15))
+  tab.pointer_down()
+  point(tab, spot(7, 15))
+  for key in ["b", "down"] { tab.press(key) }
+  point(tab, spot(9, 15))
+  tab.pointer_up()
+  for (color, column) in [("blue", 9), ("blue", 5), ("red", 5)] {
+    expect picked(tab) == "Line 1 of 1: {color}, ({column}, 5) to ({column}, 25), 21 drops"
+    tab.click("Undo")
+  }
+}
+
+test "a handle is 24 pixels across, outranks the line on top, and doesn't jump or heed a tremor" {
+  set_time_limit(120s)
+  is_finger = each(false, true)
+  tab = open_game()
+  tab.click("Freehand")
+  drag(tab, [spot(20, 10), spot(30, 20), spot(40, 20)])
+  tab.click("Ruler")
+  player.rule(tab, [blue((20, 1), (20, 30))], 48)
+  for button in ["Adjust", "Next line"] { tab.click(button) }
+  if is_finger { tab.resize(390, 800) }
+  for (cell, part) in [(spot(20, 10), "Start"), (spot(40, 20), "End")] {
+    (x, y) = pixel_of(tab, cell)
+    for (across, down) in [(-11.5, 0.0), (11.5, 0.0), (0.0, -11.5), (0.0, 11.5)] {
+      tab.click("Whole line")
+      _ = swipe(tab, (x + across, y + down), (x + across + 2.0, y + down + 2.0), is_finger)
+      expect tab.texts(css(".parts [aria-pressed=true]")) == [part]
+    }
+  }
+
+  expect read_row(tab, 19, 30).ends_with("rr")
+  expect picked(tab) == "Line 1 of 2: red, (20, 10) to (40, 20), 21 drops"
+
+  // This holds the end from the margin, and takes it two cards up.
+  (x, y) = pixel_of(tab, spot(40, 20))
+  _ = swipe(tab, (x + 11.0, y), (x + 11.0, pixel_of(tab, spot(40, 18)).1), is_finger)
+  expect picked(tab) == "Line 1 of 2: red, (20, 10) to (40, 18), 21 drops"
+}
+
+test "a second finger doesn't disturb a drag, and an interrupted touch moves nothing" {
+  set_time_limit(120s)
+  tab = open_to_adjust([red((5, 5), (5, 25)), blue((30, 5), (30, 25))])
+  [start, end, other] = [spot(5, 15), spot(9, 15), spot(30, 15)].map(cell => pixel_of(tab, cell))
+    else panic("three cells")
+  tab.finger_down(css("#deck"), start.0, start.1)
+  tab.finger_down(css("#deck"), other.0, other.1, finger: 2)
+  tab.finger_up(finger: 2)
+  tab.finger_move(css("#deck"), end.0, end.1)
+  expect picked(tab) == "Line 1 of 2: red, (9, 5) to (9, 25), 21 drops"
+  tab.cancel_touch()
+  expect picked(tab) == "Line 1 of 2: red, (5, 5) to (5, 25), 21 drops"
+}
+
+test "a drag ends if another tab erases its line, and doesn't pass to the next" {
+  set_time_limit(120s)
+  (first, second) = (open_to_adjust([red((5, 5), (5, 25)), blue((30, 5), (30, 9))]), open_game())
+  point(first, spot(5, 15))
+  first.pointer_down()
+  point(first, spot(7, 15))
+  second.click("Eraser")
+  drag(second, [spot(5, 15)])
+  point(first, spot(9, 15))
+  first.pointer_up()
+  expect picked(first) == nothing_picked
+  first.click("Next line")
+  expect picked(first) == "Line 1 of 1: blue, (30, 5) to (30, 9), 5 drops"
 }

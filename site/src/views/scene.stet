@@ -22,7 +22,7 @@ pub view Scene(...canvas) {
       desk.drawn,
       adjuster.line,
       adjuster.part,
-      hand.nib,
+      hand.aim,
       hand.tool,
       hand.marker,
       trial.comparison,
@@ -44,7 +44,7 @@ pub view Scene(...canvas) {
 fn paint_drawing(pen: CanvasRenderingContext2D) {
   stack.paint(pen, hand.marked_deck, desk.true_order)
   var tagged = copy (margin.comparison?.candidates else [])
-  if hand.nib is some(cell) { tagged.push(cell.card) }
+  if hand.aim is some(cell) { tagged.push(cell.card) }
   stack.paint_numbers(pen, desk.true_order, desk.job.cards, tagged)
   if desk.job.number() == 1 and hand.preview.strokes.is_empty() { nib.paint_invitation(pen) }
   for doubt in margin.doubts {
@@ -60,9 +60,9 @@ fn paint_drawing(pen: CanvasRenderingContext2D) {
 
 fn paint_hand(pen: CanvasRenderingContext2D) {
   cards = desk.job.cards
-  if hand.tool == :eraser { nib.paint_eraser(pen, hand.nib, desk.drawn, cards) }
+  if hand.tool == :eraser { nib.paint_eraser(pen, hand.aim, desk.drawn, cards) }
   if adjuster.line is some(line) { outline.paint(pen, line, adjuster.part, cards) }
-  cell = hand.nib else return
+  cell = hand.aim else return
   if hand.tool is :ruler | :freehand { nib.paint_marker(pen, cell, hand.marker, cards) }
   if hand.tool == :adjust { outline.paint_pointer(pen, cell, cards) }
   stack.paint_tag(pen, cell.card, stage.middle_of(cell.card, cards), "white")
