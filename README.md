@@ -51,7 +51,7 @@ The **?** button lists the keys. The game can be played by mouse, touch or keybo
 - The pick lasts through a drop, and through undoing or redoing that line's adjustments. Any other
   change to the drawing ends it, as does changing tool or job.
 - Dragging a handle moves that end as far as the pointer moves, and dragging elsewhere on the line
-  moves all of it. A handle reaches 16 pixels each way for a finger and at least 12 for a mouse, and
+  moves all of it. A handle is drawn 24 pixels across, can be taken from 17 away, and
   outranks any line. Of two in reach the nearer is taken, and the start on a tie.
 - A drag starts once the mouse has moved 4 pixels, or a finger 8. It slides along the deck's edge, and
   otherwise holds at the last place that was allowed. Escape or Undo abandons it.

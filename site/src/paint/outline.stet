@@ -1,28 +1,28 @@
 // Paints the line that's picked. Its marks are hollow, so that the ink still shows.
 import browser
-import math
 import ../rules/adjustment { Part }
 import ../rules/deck
 import ../rules/slices { Slice, columns }
 import ../rules/strokes { Cell, Stroke }
 import ./colors
-import ./stage { handle_radius }
+import ./stage
 
-pub fn paint(pen: CanvasRenderingContext2D, line: Stroke, chosen: Part, cards: Int) {
-  // It's drawn on a clean deck of its own, where no coffee or other line can hide it.
+// It's drawn on a clean deck of its own, where no coffee or other line can hide it.
+pub fn paint_border(pen: CanvasRenderingContext2D, line: Stroke, cards: Int) {
   trace_border(pen, deck.marked(deck.stained(cards, []), [line]))
   stroke_twice(pen, 1.5, "white")
+}
 
-  (x, y) = stage.point_of(line.start(), cards)
-  pen.begin_path()
-  pen.arc(x, y, handle_radius, 0, math.tau)
-  stroke_twice(pen, 3.0, if chosen == :start { colors.chosen } else { "white" })
-
-  (end_x, end_y) = stage.point_of(line.end(), cards)
-  half = handle_radius - 2.0
-  pen.begin_path()
-  pen.rect(end_x - half, end_y - half, 2.0 * half, 2.0 * half)
-  stroke_twice(pen, 3.0, if chosen == :end { colors.chosen } else { "white" })
+// The start's is round, and the end's is square.
+pub fn paint_handles(pen: CanvasRenderingContext2D, line: Stroke, chosen: Part, cards: Int) {
+  pixel = stage.width / F64(max(1, pen.canvas.client_width))
+  radius = stage.handle_radius * pixel
+  for (part, cell, corner) in [(Part.start, line.start(), radius), (Part.end, line.end(), pixel)] {
+    (x, y) = stage.point_of(cell, cards)
+    pen.begin_path()
+    pen.round_rect(x - radius, y - radius, 2.0 * radius, 2.0 * radius, corner)
+    stroke_twice(pen, 2.0 * pixel, if part == chosen { colors.chosen } else { "white" })
+  }
 }
 
 // The Adjust tool's marker, which is one cell in size.

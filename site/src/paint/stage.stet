@@ -13,7 +13,9 @@ pub const deck_right = deck_left + deck_width
 pub const deck_top = 66.0
 pub const deck_height = 504.0
 
+// A handle is sized for a finger, so these two are in the screen's pixels.
 pub const handle_radius = 12.0
+pub const handle_reach = 17.0
 
 pub fn thickness(cards: Int) -> F64 { deck_height / F64(cards) }
 pub fn left_of(column: Int) -> F64 { deck_left + F64(column) * column_width }

@@ -73,8 +73,7 @@ fn follow(event: PointerEvent) {
 }
 
 fn handle_under(event: PointerEvent) -> Part? {
-  pixels = if event.touch { 16.0 } else { 12.0 }
-  reach = max(pixels * stage.width / event.width, stage.handle_radius + 3.0)
+  reach = stage.handle_reach * stage.width / event.width
   stage.handle_at(point_under(event), reach, try adjuster.line, desk.job.cards)
 }
 

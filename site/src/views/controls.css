@@ -1,7 +1,7 @@
 .controls {
   grid-column: 1 / -1;
   display: grid;
-  grid-template: "picked picked refusal" "lines parts arrows" / auto auto 15rem;
+  grid-template: "picked picked refusal" "lines parts arrows" / auto auto 12.5rem;
   gap: 0.3rem 0.7rem;
   min-width: 0;
   margin: 0;
@@ -31,12 +31,12 @@ p { font-size: 0.92rem }
 }
 
 /* Two quick taps are two nudges, and not a zoom. */
-button { flex: auto; color: var(--faint); touch-action: manipulation }
+button { flex: auto; padding-inline: 0.4rem; color: var(--faint); touch-action: manipulation }
 button[aria-pressed="true"] { background: var(--edge); color: white }
 
 /* A refusal has a row to itself even when there's none, so that no button moves from under a finger. */
 @media (width < 64rem) {
-  .controls { grid-template: "picked picked" "lines parts" "arrows arrows" "refusal refusal" / auto auto }
+  .controls { grid-template: "lines" "picked" "parts" "arrows" "refusal" }
   .refusal { min-height: 1lh }
   .arrows button { min-height: 2.5rem }
 }

@@ -17,8 +17,19 @@ import ../state/trial
 const sharpness = 2.0
 
 pub view Scene(...canvas) {
+  var window_size = Window.size()
+
+  // The handles keep their size on the screen as the canvas shrinks.
+  task follow_window {
+    loop {
+      await Window.wait_for(["resize"])
+      @window_size = Window.size()
+    }
+  }
+
   task repaint {
     restart on hand.marked_deck,
+      @window_size,
       desk.drawn,
       adjuster.line,
       adjuster.part,
@@ -61,7 +72,11 @@ fn paint_drawing(pen: CanvasRenderingContext2D) {
 fn paint_hand(pen: CanvasRenderingContext2D) {
   cards = desk.job.cards
   if hand.tool == :eraser { nib.paint_eraser(pen, hand.aim, desk.drawn, cards) }
-  if adjuster.line is some(line) { outline.paint(pen, line, adjuster.part, cards) }
+  if adjuster.line is some(line) {
+    outline.paint_border(pen, line, cards)
+    outline.paint_handles(pen, line, adjuster.part, cards)
+  }
+
   cell = hand.aim else return
   if hand.tool is :ruler | :freehand { nib.paint_marker(pen, cell, hand.marker, cards) }
   if hand.tool == :adjust { outline.paint_pointer(pen, cell, cards) }

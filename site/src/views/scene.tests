@@ -41,8 +41,13 @@ test "the picked line is outlined under coffee and other lines, with a handle on
     for card in [12, 17, 33, 42] {
       expect is_white(tab, stage.left_of(26), stage.middle_of(card, 52)) == is_picked
     }
+  }
 
-    expect is_white(tab, stage.center_of(28), stage.middle_of(9, 52) - 12.0) == is_picked
-    expect is_white(tab, stage.center_of(28), stage.middle_of(44, 52) + 10.0) == is_picked
+  for width in [1280, 390] {
+    tab.resize(width, 800)
+    for (cell, away) in [(at(28, 9), -12.0), (at(28, 44), 12.0)] {
+      (x, y) = player.pixel_of(tab, cell, cards: 52)
+      expect tab.color_at(css("#deck"), x, y + away).b > 240
+    }
   }
 }

@@ -15,6 +15,7 @@
 
 .group { display: flex; gap: 2px; padding: 3px; border-radius: 10px; background: #0f1d20 }
 button { color: var(--faint) }
+button[aria-pressed] { padding-inline: 0.45rem }
 button[aria-pressed="true"] { background: var(--edge); color: white }
 
 .cap { width: 0.95rem; height: 0.95rem; border-radius: 50% }
@@ -69,5 +70,6 @@ button[aria-pressed="true"] { background: var(--edge); color: white }
 
 @media (width < 64rem) {
   .toolbar { justify-content: space-between; column-gap: 0.2rem; border-radius: 14px 14px 0 0 }
+  .group, .group button { flex: auto }
   .inkwell { order: 1; flex-basis: 100% }
 }
