@@ -1,20 +1,21 @@
-// What's kept between visits: each job's drawing, and the least ink that has restored its deck.
+// What's kept between visits: each job's drawing, the least ink that has restored its deck, and the
+// drawing that last did so.
 import json { Json }
 import ./drawing { Drawing }
 import ./jobs { Job }
 import ./strokes { Stroke }
 
-// Both maps go by the job's name. Only the functions here can change them.
+// The maps go by the job's name. Only the functions here can change them.
 pub type Record {
   pub readonly lines: Map<Text, List<Stroke>> = Map(),
   pub readonly least_ink: Map<Text, Size> = Map(),
+  pub readonly best_lines: Map<Text, List<Stroke>> = Map(),
 }
 
 pub Record is Json
 
 pub fn Record.new() -> Record { Record {} }
 
-// The lines are drawn again one by one, so that an edited record gets no more ink or markers.
 pub fn Record.drawing(self, job: Job) -> Drawing {
   claim never panics
   claim result.supplies == job.supplies()
@@ -25,8 +26,30 @@ pub fn Record.drawing(self, job: Job) -> Drawing {
     if kept.supplies == job.supplies() and @lines.get(job.name) == kept.strokes { result == kept }
   }
 
+  redrawn(job, @lines.get(job.name) else return Drawing(job.supplies()))
+}
+
+pub fn Record.best_drawing(self, job: Job) -> Drawing? {
+  claim never panics
+  claim (result is none) == not @best_lines.has(job.name)
+  claim if result is some(best) { best.supplies == job.supplies() }
+  claim every kept: Drawing {
+    if kept.supplies == job.supplies() and @best_lines.get(job.name) == kept.strokes {
+      result == kept
+    }
+  }
+
+  redrawn(job, try @best_lines.get(job.name))
+}
+
+// The lines are drawn again one by one, so that an edited record gets no more ink or markers.
+fn redrawn(job: Job, saved: [Stroke]) -> Drawing {
+  claim result.supplies == job.supplies()
+  claim every kept: Drawing {
+    if kept.supplies == job.supplies() and saved == kept.strokes { result == kept }
+  }
+
   var drawn = Drawing(job.supplies())
-  saved = @lines.get(job.name) else return drawn
   for done, stroke in saved {
     invariant every kept: Drawing {
       if kept.supplies == job.supplies() and saved == kept.strokes {
@@ -57,7 +80,7 @@ pub fn Record.keep(edit self, job: Job, seen: Drawing, drawn: Drawing) -> Bool {
     other == job or @lines.get(other.name) == (old @lines).get(other.name)
   }
 
-  claim @least_ink == old @least_ink
+  claim @least_ink == old @least_ink and @best_lines == old @best_lines
 
   if @drawing(job) != seen { return false }
   @lines[job.name] = drawn.strokes
@@ -68,12 +91,40 @@ pub fn Record.best(self, job: Job) -> Size? { @least_ink.get(job.name) }
 
 pub fn Record.stars(self, job: Job) -> Int { @best(job).map(ink => job.stars(ink)) else 0 }
 
-pub fn Record.note_win(edit self, job: Job, ink: Size) {
+// Whether the job's best drawing, if it has one, takes exactly its Best ink. It isn't a claim on
+// the type, since that would make a record whose scores were edited unreadable.
+spec fn Record.adds_up(self, job: Job) -> Bool {
+  lines = @best_lines.get(job.name) else return true
+  @best(job) is some(ink) and ink == lines.sum(stroke => stroke.path.size)
+}
+
+pub fn Record.note_win(edit self, job: Job, winner: Drawing) {
+  spec ink = winner.ink_used()
+  spec is_beaten = (old self).best(job) is some(best) and best < ink
+
   // A win earns its stars, and never takes away any that were earned before.
   claim @stars(job) == max(old @stars(job), job.stars(ink))
   claim every other: Job { other == job or @stars(other) == old @stars(other) }
   claim @best(job) == if (old self).best(job) is some(best) and best < ink { best } else { ink }
   claim @lines == old @lines
 
-  @least_ink[job.name] = min(ink, @best(job) else ink)
+  // Its drawing is kept unless an earlier win took less ink.
+  claim if is_beaten {
+    identical(self, old self)
+  } else {
+    @best_lines.get(job.name) == winner.strokes
+  }
+
+  claim every other: Job {
+    other == job or @best_lines.get(other.name) == (old @best_lines).get(other.name)
+  }
+
+  // A Best is never parted from the drawing that's kept with it.
+  claim every other: Job {
+    if (old self).adds_up(other) { @adds_up(other) }
+  }
+
+  if @best(job) is some(least) and least < winner.ink_used() { return }
+  @least_ink[job.name] = winner.ink_used()
+  @best_lines[job.name] = winner.strokes
 }

@@ -7,6 +7,13 @@ pub fn forged(job: Job, lines: List<Stroke>) -> Record {
   record
 }
 
+// A drawing that takes this much ink, whether or not it could win.
+pub fn scribble(job: Job, ink: Size, column: Int = 0) -> Drawing {
+  var drawn = Drawing(job.supplies())
+  drawn.add(Stroke { marker: :red, path: List.filled(ink, at(column, 0)) })
+  drawn
+}
+
 test "a new record has no stars" { expect Job.all.all(job => Record {}.stars(job) == 0) }
 
 test "eight lines and a best score for each job come back from what's saved" {
@@ -18,11 +25,37 @@ test "eight lines and a best score for each job come back from what's saved" {
     }
 
     expect record.keep(job, Drawing(job.supplies()), drawn)
-    for ink in [100, 90 + job.number(), 99] { record.note_win(job, ink) }
+    for ink in [100, 90 + job.number(), 99] { record.note_win(job, scribble(job, ink)) }
     drawings.push(drawn)
   }
 
   loaded = json.decode<Record>(json.encode(record))
   expect Job.all.map(job => loaded.drawing(job)) == drawings
   expect Job.all.filter_map(job => loaded.best(job)) == [91, 92, 93, 94, 95, 96, 97]
+  expect Job.all.all(job => loaded.best_drawing(job) == scribble(job, 90 + job.number()))
+}
+
+test "the best drawing is the latest of the wins that took the least ink" (
+  wins: List<(Bool, u8, strokes.Column)>,
+) {
+  var record = Record(), played = List<(Job, Drawing)>()
+  for (is_first, extra, column) in wins {
+    job = if is_first { Job.rocket } else { Job.fir }
+    winner = scribble(job, 60 + extra % 4, column: column)
+    record.note_win(job, winner)
+    played.push((job, winner))
+  }
+
+  for job in Job.all {
+    expected = played.filter(win => win.0 == job).reversed().sorted_by(win => win.1.ink_used())
+    expect record.best_drawing(job) == expected.first().map(win => win.1)
+  }
+}
+
+test "an edited best drawing gets no more ink or markers" {
+  var record = Record()
+  line = Stroke.ruled(:red, at(2, 0), at(2, 47))
+  record.best_lines["fir"] = [Stroke { ..line, marker: :blue }] + List.filled(9, line)
+  expect record.best_drawing(:fir)?.strokes.map(stroke => (stroke.marker, stroke.path.size))
+    == [(:red, 48), (:red, 48), (:red, 48), (:red, 6)]
 }

@@ -76,7 +76,9 @@ pub fn recolor(marker: Marker) {
 }
 
 // Takes hold of the chosen part.
-pub fn grab() { @latest_drag = @line.map(stroke => Drag { part: @part, path: stroke.path }) }
+pub fn grab() {
+  @latest_drag = @line.map(stroke => Drag { part: @part, path: stroke.path })
+}
 
 // The offset is from where the drag began.
 pub fn drag_by(offset: Offset) {

@@ -96,8 +96,8 @@ pub fn go_forward() {
 }
 
 pub fn note_win() {
-  (won, ink) = (@job, @drawn.ink_used())
-  @saved.change(it => it.note_win(won, ink))
+  (won, winner) = (@job, @drawn)
+  @saved.change(it => it.note_win(won, winner))
 }
 
 fn change(make_change: fn(edit Drawing), adjusted: Int? = none) {

@@ -90,7 +90,7 @@ test "winning the only job that's left gives the total of the stars" {
   var nearly_done = Record()
 
   // With 100 drops, jobs 2 to 7 earn 1, 2, 1, 2, 2 and 3 stars.
-  for other in Job.all[1..] { nearly_done.note_win(other, 100) }
+  for other in Job.all[1..] { nearly_done.note_win(other, record.scribble(other, 100)) }
   tab.store(:local, "stripe-the-deck", json.encode(nearly_done))
   solve_first_job(tab)
   drop(tab)

@@ -52,7 +52,8 @@ test "in every job, a star is filled just if it's earned, and each limit is mark
   var scores = Record()
   for job in Job.all {
     if earned > 0 {
-      scores.note_win(job, [job.ink, job.tidy_ink, job.thrifty_ink][earned - 1])
+      ink = [job.ink, job.tidy_ink, job.thrifty_ink][earned - 1]
+      scores.note_win(job, record.scribble(job, ink))
     }
   }
 
