@@ -26,6 +26,7 @@ pub live progress = @saved.value
 pub var job: Job = Job.all.first_where(each_job => @saved.value.stars(each_job) == 0) else :rocket
 
 pub live drawn = @progress.drawing(@job)
+pub live best = @progress.best_drawing(@job)
 pub live true_order: List<Int> = List.filled_by(@job.cards, card => card)
 pub live blank_deck = @job.blank_deck()
 
@@ -45,6 +46,7 @@ live trail = if @trails.get(@job) is some(own) and own.latest.drawing == @drawn 
 
 pub live can_undo = @trail.history.can_undo()
 pub live can_redo = @trail.history.can_redo()
+pub live can_restore_best = @best is not none and @best != @drawn
 
 // A tab that has already read the game keeps it, whatever becomes of the save.
 task report_lost_save {
@@ -79,6 +81,13 @@ pub fn add(stroke: Stroke) {
 
 pub fn erase_at(cell: Cell) { change(it => it.erase_at(cell)) }
 pub fn clear() { change(it => it = Drawing(it.supplies)) }
+
+// Another tab may have a better win by now, or lines that the player hasn't seen and mustn't lose.
+pub fn restore_best() {
+  seen = @drawn
+  @saved.read_again()
+  if @drawn == seen and @best is some(kept) { change(it => it = kept) }
+}
 
 pub fn adjust_picked(stroke: Stroke) {
   index = @picked else return

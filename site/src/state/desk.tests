@@ -2,6 +2,7 @@ import json
 import random
 import test_tabs { BrowserTab, css }
 import ../player { drag, drop, open_game, open_job, read_row, solve_first_job, supplies }
+import ../player { blue, nothing_picked, open_to_adjust, picked, red }
 import ../rules/strokes { at }
 
 with test_tabs
@@ -236,4 +237,117 @@ test "each job has its own Undo, which only another tab's change to that job end
     expect tab.is_enabled("Undo") == (model.current > 0)
     expect tab.is_enabled("Redo") == (model.current < model.line_counts.size - 1)
   }
+}
+
+fn seventy_drops() -> List<Stroke> { [red((1, 1), (40, 30)), blue((40, 28), (11, 48))] }
+
+fn on_deck(tab: BrowserTab) -> List<Stroke> { stored_record(tab).drawing(:rocket).strokes }
+
+// Drops the deck, and gives the clerk's verdict.
+fn try_out(tab: BrowserTab) -> Text {
+  tab.click("Drop the deck")
+  expect tab.is_disabled("Back to best")
+  tab.click("Skip to the end")
+  expect tab.is_disabled("Back to best")
+  verdict = player.headline(tab)[0]
+  tab.click("Keep drawing")
+  verdict
+}
+
+test "the best drawing outlasts a loss, a worse win and a reload, until a better win" {
+  set_time_limit(120s)
+  tab = open_to_adjust(seventy_drops())
+  expect try_out(tab) == "Restored!" and tab.is_visible("Best 70")
+  for button in ["Previous line", "Red"] { tab.click(button) }
+  expect player.headline(tab)[0] == "21 doubts" and tab.is_enabled("Back to best")
+  expect try_out(tab) != "Restored!"
+  for button in ["Blue", "End", "Nudge left"] { tab.click(button) }
+  expect try_out(tab) == "Restored!" and supplies(tab) == "Ink 71/130, Lines 2/8"
+  tab.click("Clear")
+  tab.reload()
+  expect tab.is_disabled("Back to best")
+  open_job(tab, 1)
+  tab.click("Back to best")
+  expect on_deck(tab) == seventy_drops() and tab.is_disabled("Back to best")
+  tab.click("Undo")
+  expect supplies(tab) == "Ink 0/130, Lines 0/8"
+  for button in ["Redo", "Adjust", "Next line", "Start", "Nudge right"] { tab.click(button) }
+  expect try_out(tab) == "Restored!" and tab.is_visible("Best 69")
+  for button in ["Clear", "Back to best"] { tab.click(button) }
+  expect on_deck(tab) == [red((2, 1), (40, 30)), blue((40, 28), (11, 48))]
+}
+
+// A line as it has always been saved, written out so that a change of format would show.
+fn as_saved(line: Stroke) -> Text {
+  cells = line.path.map(cell => "\{\"column\":{cell.column},\"card\":{cell.card}}")
+  "\{\"marker\":\"{line.marker.name}\",\"path\":[{cells.join(",")}]}"
+}
+
+test "an older save keeps its stars and lines, and has no best drawing until its Best is matched" {
+  set_time_limit(120s)
+  tab = open_game()
+  lines = seventy_drops().map(line => as_saved(line)).join(",")
+  tab.store(
+    :local,
+    "stripe-the-deck",
+    `{"lines":{"rocket":[` + lines + `]},"least_ink":{"rocket":48}}`,
+  )
+  tab.reload()
+  open_job(tab, 1)
+  expect first_jobs_stars(tab) == 3 and supplies(tab) == "Ink 70/130, Lines 2/8"
+  expect tab.count(css(".notice")) == 0 and tab.is_disabled("Back to best")
+  expect try_out(tab) == "Restored!"
+  tab.click("Clear")
+  expect tab.is_disabled("Back to best")
+  solve_first_job(tab)
+  expect try_out(tab) == "Restored!"
+  for button in ["Clear", "Back to best"] { tab.click(button) }
+  expect on_deck(tab) == [red((3, 1), (38, 36)), blue((38, 37), (27, 48))]
+}
+
+test "Back to best, and undoing it, end the pick even if just that line changes" {
+  set_time_limit(120s)
+  tab = open_to_adjust(seventy_drops())
+  _ = try_out(tab)
+  for button in ["Next line", "Nudge down", "Back to best"] { tab.click(button) }
+  expect picked(tab) == nothing_picked
+  for button in ["Next line", "Undo"] { tab.click(button) }
+  expect picked(tab) == nothing_picked and on_deck(tab)[0] == red((1, 2), (40, 31))
+}
+
+test "leaving during a drop keeps no best drawing" {
+  tab = open_to_adjust(seventy_drops())
+  tab.click("Drop the deck")
+  for job in [2, 1] { open_job(tab, job) }
+  tab.click("Clear")
+  expect tab.is_disabled("Back to best")
+}
+
+test "a tab that missed a better win neither replaces it nor goes back to its own" {
+  set_time_limit(120s)
+  tab = open_to_adjust(seventy_drops())
+  _ = try_out(tab)
+  is_dropped_again = each(true, false)
+  if not is_dropped_again { tab.click("Clear") }
+  var newest = stored_record(tab), better = Drawing(Job.rocket.supplies())
+  for line in jobs.solution(:rocket) { better.add(line) }
+  newest.note_win(:rocket, better)
+  tab.store(:local, "stripe-the-deck", json.encode(newest), is_heard: false)
+  if is_dropped_again { expect try_out(tab) == "Restored!" }
+  tab.click("Back to best")
+  expect on_deck(tab) == better.strokes and tab.is_visible("Best 48")
+}
+
+test "a line that this tab hadn't shown isn't lost to Back to best, or kept with a win" {
+  set_time_limit(120s)
+  tab = open_to_adjust(seventy_drops())
+  unseen = red((20, 1), (20, 5))
+  draw_elsewhere(tab, :rocket, unseen, is_heard: false)
+  drop(tab)
+  expect on_deck(tab) == seventy_drops() + [unseen]
+  draw_elsewhere(tab, :rocket, unseen, is_heard: false)
+  tab.click("Back to best")
+  expect on_deck(tab) == seventy_drops() + [unseen, unseen]
+  tab.click("Back to best")
+  expect on_deck(tab) == seventy_drops() and tab.is_visible("Best 70")
 }

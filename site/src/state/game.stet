@@ -39,6 +39,11 @@ pub fn open(job: Job) {
   desk.open(job)
 }
 
+pub fn back_to_best() {
+  hand.cancel()
+  desk.restore_best()
+}
+
 pub fn move_on() {
   match trial.phase {
     :drawing => drop_deck()

@@ -10,6 +10,18 @@
 
 h2 { font-size: 1.35rem }
 .eyebrow { color: #6d5a33 }
+
+/* The button lies at the end of the hint's first row, under the Best that it goes back to. */
+details, button { grid-area: 5 / 1 }
+
+button {
+  z-index: 1;
+  place-self: start end;
+  border: 1px solid #6d5a33;
+  background: #fbf3d9;
+  color: inherit;
+}
+
 details { padding: 0; border: 0; background: none }
 summary { width: fit-content; padding: 0; color: #6d5a33 }
 details p { margin: 0.3rem 0 0; white-space: pre-line }

@@ -1,6 +1,7 @@
 // The job's ticket, which says what's wanted.
 import ../rules/jobs
 import ../state/desk
+import ../state/game
 import ./stars { Prize }
 
 pub view Ticket() {
@@ -22,5 +23,12 @@ pub view Ticket() {
       <summary>"Hint"</summary>
       <p>{jobs.hint(desk.job)}</p>
     </details>
+    <button
+      class="small"
+      disabled={not game.is_drawing or not desk.can_restore_best}
+      on.click={game.back_to_best()}
+    >
+      "Back to best"
+    </button>
   </section>
 }
