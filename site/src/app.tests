@@ -20,6 +20,8 @@ test "the help opens and closes, and keeps its keys from the game" {
   tab = open_game()
   tab.click("How to play")
   expect tab.is_visible("How to stripe a deck")
+  expect tab.is_visible(css(".rules b", text: "Adjust"))
+  expect tab.is_visible(css(".rules b", text: "Back to best"))
   tab.press("d")
   tab.press("escape")
   expect not tab.is_visible("How to stripe a deck") and tab.is_visible("Drop the deck")

@@ -53,8 +53,20 @@ view Rules() {
       <b class="wrong">"◄ wrong card"</b> ". Click a mark in the margin to see what he saw."
     </p>
     <p>
+      <b>"Adjust "</b>
+      "picks the line that you press, and Previous line and Next line reach a buried one. Drag it, or "
+      "the round handle on its start or the square one on its end. Or choose Start, End or Whole line, "
+      "and nudge that with the arrows. Moving an end makes a line straight. Red and Blue recolor it."
+    </p>
+    <p>
+      <b>"Back to best "</b>
+      "brings back the drawing that won the job with the least ink, so you can safely try for "
+      "another star. Undo returns to the one that you had."
+    </p>
+    <p>
       <b>"By keyboard, "</b>
-      "tab to the deck. The arrows move the marker, faster with Shift, and Enter starts and ends a line."
+      "tab to the deck. The arrows move the marker, faster with Shift, and Enter starts and ends a line. "
+      "With Adjust, Enter picks a line, and the arrows then nudge it."
     </p>
     <shortcuts.Sheet commands={commands.all}/>
   </div>
