@@ -1,6 +1,9 @@
-import test_tabs { css }
+import json
+import random
+import test_tabs { BrowserTab, css }
 import ../player { drag, drop, headline, open_game, open_job, point, supplies }
 import ../rules/printer
+import ../rules/record { Record }
 import ../rules/strokes { Stroke, at }
 import ../rules/verdict
 
@@ -82,3 +85,65 @@ test "a line that isn't finished doesn't follow the player to another job" {
   tab.pointer_up()
   expect supplies(tab) == "Ink 0/140, Lines 0/8"
 }
+
+fn saved_game(tab: BrowserTab) -> Record {
+  json.decode<Record>(tab.stored(:local, "stripe-the-deck") else panic("the lines were saved"))
+}
+
+type Play = next_line | nudge | recolor | drag_end | undo | back_to_best | drop | other_tab
+
+test "as two tabs adjust and drop at random, only picked lines change, and the best always wins" {
+  set_time_limit(600s)
+  lines = [player.red((1, 1), (40, 30)), player.blue((40, 28), (11, 48))]
+  tabs = [player.open_to_adjust(lines), open_game()]
+  tabs[1].click("Adjust")
+  var rng = random.new(1), here = 0, best: List<Stroke>? = none, wins = 0
+  for _ in 0..90 {
+    tab = tabs[here]
+    if player.picked(tab) == player.nothing_picked { tab.click("Next line") }
+    index = if player.picked(tab).starts_with("Line 1") { 0 } else { 1 }
+    before = saved_game(tab).drawing(:rocket).strokes
+    play = if best is none { Play.drop } else { Play.all[rng.below(Play.all.size)] }
+    match play {
+      :next_line => tab.click("Next line")
+      :nudge => {
+        tab.click(["Start", "End", "Whole line"][rng.below(3)])
+        tab.press_in(css("#deck"), ["left", "right", "up", "down"][rng.below(4)])
+      }
+      :recolor => tab.press(["r", "b"][rng.below(2)])
+      :drag_end => {
+        end = before[index].end()
+        drag(tab, [end, at(min(39, end.column + 1), end.card)])
+      }
+      :undo => tab.press("ctrl+z")
+      :back_to_best => if tab.is_enabled("Back to best") { tab.click("Back to best") }
+      :drop => {
+        drop(tab)
+        if headline(tab)[0] == "Restored!" and ink_of(before) <= ink_of(best else before) {
+          best = before
+          wins += 1
+        }
+
+        tab.click("Keep drawing")
+      }
+      :other_tab => here = 1 - here
+    }
+
+    saved = saved_game(tab)
+    after = saved.drawing(:rocket).strokes
+    if play is :nudge | :recolor | :drag_end { expect after[1 - index] == before[1 - index] }
+    if play == :back_to_best { expect after == best }
+    if after != before {
+      expect player.picked(tabs[1 - here]) == player.nothing_picked
+    }
+
+    if after.size < 2 { tab.press("ctrl+shift+z") }
+    kept = saved.best_drawing(:rocket) else panic("the first drop wins")
+    expect kept.strokes == best and saved.best(:rocket) == kept.ink_used()
+    expect verdict.doubts(deck.marked(Job.rocket.blank_deck(), kept.strokes)) == []
+  }
+
+  expect wins > 2 and best != lines
+}
+
+fn ink_of(lines: [Stroke]) -> Int { lines.sum(line => line.path.size) }
