@@ -65,6 +65,8 @@ The **?** button lists the keys. The game can be played by mouse, touch or keybo
 - Red and Blue show the picked line's color, and recolor it if the job has that marker.
 - Each drag, nudge or recoloring that changes something is saved, and is one step of Undo. It never
   overwrites a change from another tab.
+- At 1280 by 800 the whole deck, the arrow buttons and the count of doubts show without scrolling. At
+  390 by 800 they fit together once the ticket is scrolled away. Picking a line never shifts the deck.
 
 ### The best drawing
 
@@ -79,7 +81,8 @@ The **?** button lists the keys. The game can be played by mouse, touch or keybo
 - Drawings, stars and best drawings are kept in the browser. Undo ends at a reload, and a browser that
   crashes may lose the last minute's work.
 - A save from before there were best drawings opens with all its drawings and stars. A job in it has no
-  best drawing until it's won again within its Best.
+  best drawing until it's won again within its Best. A tab that's still running that older page drops
+  the best drawings when it saves, though not the stars.
 - A save that's edited by hand is believed, scores and all. It's held to the limits on ink and markers,
   but can get around the one on lines by leaving gaps in them. Damage that leaves a save readable, such
   as a changed digit or a misspelled job, counts as an edit.
@@ -95,6 +98,10 @@ The **?** button lists the keys. The game can be played by mouse, touch or keybo
 The clerk reads an edge in 40 columns, each of them bare, red, blue or hidden by coffee. Two cards
 differ by the number of columns that are visible on both and don't look the same. In a tie he takes
 the card that he comes to first in the shuffled heap, and goes on, but the drawing has failed.
+
+An adjustment changes only the picked line, and never takes a drawing past its ink, its markers or the
+deck's edge. Hand edits aside, a best drawing restores its deck with exactly the Best ink, whatever is
+drawn or dropped afterward, in any tab. Older saves open with all their drawings and stars.
 
 ### Proved
 
@@ -115,14 +122,18 @@ These hold for every input to the functions in site/src/rules, for calls that re
 | A drawing never has more ink than it was given, more than eight lines, or a marker that it wasn't given. Within those limits a line is always added, as far as the ink lasts, and the others stay as they were. | drawing.stet |
 | The eraser takes just the topmost line that passed over its spot, and gives that line's ink back. | drawing.stet, deck.stet |
 | A ruled line joins its ends with no gaps, for the least ink that could. A freehand line keeps its start, reaches the hand, and gains no gaps. | strokes.stet |
+| A line that's moved whole keeps its shape, color and ink. Moving one end leaves the other in place, and joins them with no gaps, for the least ink that could. A line that's on the deck stays on it. | adjustment.stet |
+| A move is refused just if it would leave the deck, put the moved end on the other, or need more than the line's own ink and what's spare. | adjustment.stet |
+| A line that takes another's place goes in whole if the ink and markers allow it, and otherwise not at all. The other lines and their order stay as they were. | drawing.stet |
 | Each deck has more cards than columns, and ink for two lines down its whole height but not for four. Saving ink never costs a star. | jobs.stet |
 | A drawing that's kept in the record comes back as it was, and changes no stars and no other job's drawing. It's kept just if the drawing that it was made from is still the job's. Recording a win keeps the least ink, and never takes away a star. | record.stet |
+| A win's drawing is kept as the best unless an earlier win took less ink, and comes back as it was. Keeping a drawing, or winning another job, leaves it alone. If a best drawing takes exactly its job's Best ink, no later win parts the two. | record.stet |
 
 Drawing, erasing, marking the deck, rebuilding it, and working out the report and the doubts are
 also proved never to panic, and the rebuilding always to end.
 
 The compiler checks that only the task that awards stars can call for a win to be recorded (app.stet),
-and that only record.stet can write to a record's lines and scores.
+and that only record.stet can write to a record's lines, scores and best drawings.
 
 ### Only tested
 
@@ -150,6 +161,12 @@ The proofs stop at the functions' results. These feed them, or use what they ret
   a win has been given its stars.
 - **Undo and other tabs.** Undo and Redo are compared with a plain model. That the desk tells the
   record which drawing the player really saw is tested for each move.
+- **Adjusting on the page.** Which line and which handle a press takes, how long a pick lasts, how far a
+  drag slides, and which reason is given for a refusal. So is that the page hands the rules the picked
+  line and the job's number of cards. No screen reader has been tried on the line's description.
+- **That a best drawing restores its deck.** The record believes the drawing that it's told has won. In
+  one test, two tabs adjust, undo and drop at random, and the clerk checks the best drawing after each
+  step. Others cover a tab that missed a save, **Back to best**, and opening an older save.
 - **Who is told of a lost save,** on saves that are cut short, garbled or out of range. The tests see
   that the message is an alert, but no screen reader has been tried.
 - **Coffee's bubbles.** Three cards of each deck are read back in gray at a phone's size, and the
@@ -169,4 +186,5 @@ canvas, and views/ has the markup. The lemmas that show that the clerk is blind 
 
 It uses Stet's look, icons, tabs, dialog, toasts, tooltips, shortcuts and extra/undo. It leaves out
 extra/zoomable, in which a drag pans the picture, because here a drag has to draw. The message about a
-lost save is the look's alert and not a toast, which would cover **Drop the deck** on a phone.
+lost save is the look's alert and not a toast, which would cover **Drop the deck** on a phone. A
+refused nudge is explained under the deck for the same reason: a toast could cover the count of doubts.
