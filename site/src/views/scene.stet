@@ -17,19 +17,19 @@ import ../state/trial
 const sharpness = 2.0
 
 pub view Scene(...canvas) {
-  var window_size = Window.size()
+  var resizes = 0
 
   // The handles keep their size on the screen as the canvas shrinks.
   task follow_window {
     loop {
       await Window.wait_for(["resize"])
-      @window_size = Window.size()
+      @resizes += 1
     }
   }
 
   task repaint {
     restart on hand.marked_deck,
-      @window_size,
+      @resizes,
       desk.drawn,
       adjuster.line,
       adjuster.part,
