@@ -43,6 +43,9 @@ The **?** button lists the keys. The game can be played by mouse, touch or keybo
 | 6 | 54 | red | 180 | 115 | 78 |
 | 7 | 72 | red, blue | 240 | 165 | 120 |
 
+Job 2 has a small splash on its hint's route, so that the clerk is seen to follow a line that's partly
+hidden. It hides column 26 on cards 8 to 14, and columns 25 and 27 on cards 9 to 13.
+
 ### Adjusting a line
 
 - With **Adjust**, a press picks the line that the eraser would take there, or none, as in the clerk's
@@ -83,9 +86,13 @@ The **?** button lists the keys. The game can be played by mouse, touch or keybo
 - A save from before there were best drawings opens with all its drawings and stars. A job in it has no
   best drawing until it's won again within its Best. A tab that's still running that older page drops
   the best drawings when it saves, though not the stars.
-- A save that's edited by hand is believed, scores and all. It's held to the limits on ink and markers,
-  but can get around the one on lines by leaving gaps in them. Damage that leaves a save readable, such
-  as a changed digit or a misspelled job, counts as an edit.
+- A save from before job 2 had its splash keeps its drawings, its stars and its Best. If the splash has
+  spoiled that job's best drawing, **Back to best** is disabled until the job is won again within its
+  Best. The same goes for a win in a tab that's still running the page without the splash.
+- A save that's edited by hand is believed, scores and all, except that job 2's best drawing has to
+  restore its deck. It's held to the limits on ink and markers, but can get around the one on lines by
+  leaving gaps in them. Damage that leaves a save readable, such as a changed digit or a misspelled job,
+  counts as an edit.
 - If a save can't be read, the page says "Your saved game couldn't be read, so this is a new one." A
   screen reader announces that. It covers nothing, and stays until it's dismissed or another tab saves.
   Each visit shows it again until the new game has been saved, which is when the damaged text is set
