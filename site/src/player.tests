@@ -81,12 +81,12 @@ pub fn headline(tab: BrowserTab) -> List<Text> { tab.texts(css(".verdict > *")) 
 pub fn supplies(tab: BrowserTab) -> Text { tab.texts(css(".inkwell > span")).join(", ") }
 
 // The first columns of one row of the canvas: r and b are ink, ~ is coffee, a dot is bare card, and
-// ? is anything else.
-pub fn read_row(tab: BrowserTab, place: Int, columns: Int, cards: Int = 48) -> Text {
+// ? is anything else. It reads `rise` pixels above the middle of each spot.
+pub fn read_row(tab: BrowserTab, place: Int, columns: Int, cards: Int = 48, rise: F64 = 0.0) -> Text {
   var row = ""
   for column in 0..columns {
     (x, y) = pixel_of(tab, at(column, place), cards: cards)
-    color = tab.color_at(css("#deck"), x, y)
+    color = tab.color_at(css("#deck"), x, y - rise)
     row.add(match (color.r, color.g, color.b) {
       (200..=230, 40..=70, 30..=60) => "r"
       (20..=50, 70..=100, 170..=200) => "b"

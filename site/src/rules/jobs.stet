@@ -38,7 +38,7 @@ pub table brief(job: Job) -> Str {
 
 pub table hint(job: Job) -> Str {
   :rocket    => "Get a red line right across by card 30. Start a blue one back just before it ends."
-  :bulb      => "Start from the top right, to stay dry. Overlap the two colors at the turn."
+  :bulb      => "Start from the top right. The clerk can follow a line past a small splash. Overlap the two colors at the turn."
   :pawn      => "One line gets lost in the ring. Back it up with another, down the clean strip."
   :fir       => "Two lines never look like one. Before your stripe ends, start a pair that close in."
   :balloon   => "Start from the top right. Give the lower half two lines of the other color."
@@ -59,7 +59,7 @@ const trophy_hint = """
 fn Job.stains(self) -> List<Stain> {
   match self {
     :rocket | :fir => []
-    :bulb => [blot(28, 33, 5, 8), blot(35, 22, 1, 1), blot(21, 44, 1, 2)]
+    :bulb => [blot(28, 33, 5, 8), blot(35, 22, 1, 1), blot(21, 44, 1, 2), blot(25, 10, 1, 3)]
     :pawn => [ring(17, 26, 10, 17), blot(33, 47, 2, 3)]
     :balloon => [
       blot(20, 1, 9, 4), blot(15, 12, 1, 16), blot(24, 18, 1, 26), blot(24, 45, 2, 3),

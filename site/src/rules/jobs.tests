@@ -240,11 +240,23 @@ fn coffee_totals(job: Job) -> (Int, Int, Int) {
   totals
 }
 
+test "job 2's splash hides just its 17 spots" {
+  blank = Job.bulb.blank_deck()
+
+  // These count from 1, and the job's other stains are all further down.
+  for card in 1..=20 {
+    for column in 1..=slices.columns {
+      is_splashed = (column, card) is (26, 8..=14) | (25 | 27, 9..=13)
+      expect (blank[card - 1][column - 1] == :coffee) == is_splashed
+    }
+  }
+}
+
 // A changed stain could spoil a drawing that a player has saved. These totals were worked out apart
 // from the code, from each oval's equation in exact fractions.
 test coffee_totals {
   :rocket    => (0, 0, 0)
-  :bulb      => (167, 4662, 5533)
+  :bulb      => (184, 5087, 5703)
   :pawn      => (229, 4389, 6605)
   :fir       => (0, 0, 0)
   :balloon   => (330, 6295, 6730)

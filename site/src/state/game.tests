@@ -1,7 +1,7 @@
 import json
 import random
 import test_tabs { BrowserTab, css }
-import ../player { drag, drop, headline, open_game, open_job, point, supplies }
+import ../player { drag, drop, headline, open_game, open_job, point, read_row, spot, supplies }
 import ../rules/printer
 import ../rules/record { Record }
 import ../rules/strokes { Stroke, at }
@@ -73,6 +73,87 @@ test "a drawing that would do on a clean deck fails under coffee" {
   player.rule(tab, lines, 56)
   drop(tab)
   expect tab.texts(css(".stamp")) == ["REJECTED"] and tab.count(css(".earned")) == 0
+}
+
+fn open_second_job(lines: [Stroke]) -> BrowserTab {
+  tab = open_game()
+  open_job(tab, 2)
+  player.rule(tab, lines, 52)
+  tab.hover("Hint")
+  tab
+}
+
+// Columns 23 to 30 of a card, counted from 1. The rim of a bubble can touch a spot's very middle.
+fn near_splash(tab: BrowserTab, card: Int, cards: Int = 52) -> Text {
+  read_row(tab, card - 1, 30, cards: cards, rise: 2.0)[22..]
+}
+
+test "job 2 has a splash, which its hint tells of, and job 1 has none" {
+  set_time_limit(120s)
+  tab = open_second_job([])
+  expect [7, 8, 9, 11, 13, 14, 15].map(card => near_splash(tab, card))
+    == ["........", "...~....", "..~~~...", "..~~~...", "..~~~...", "...~....", "........"]
+  tab.click("Hint")
+  expect tab.texts(css(".ticket details p")) == [
+    "Start from the top right. The clerk can follow a line past a small splash. "
+      + "Overlap the two colors at the turn.",
+  ]
+  open_job(tab, 1)
+  expect near_splash(tab, 11, cards: 48) == "........"
+  player.rule(tab, [player.red((3, 1), (38, 36)), player.blue((38, 37), (27, 48))], 48)
+  drop(tab)
+  expect headline(tab)[0] == "Restored!" and supplies(tab) == "Ink 48/130, Lines 2/8"
+}
+
+test "the clerk follows the hinted line past the splash" {
+  set_time_limit(120s)
+  tab = open_second_job([player.red((40, 1), (1, 38)), player.blue((4, 35), (23, 52))])
+  expect near_splash(tab, 13) == "..~~~rr."
+  drop(tab)
+  expect headline(tab)[0] == "Restored!" and supplies(tab) == "Ink 60/140, Lines 2/8"
+  expect tab.count(css(".award .earned")) == 2
+  tab.type("Place in the stack", "13")
+  expect tab.texts(css(".loupe b")) == ["Card 12", "Card 13", "Card 14"]
+  expect tab.texts(css(".loupe .score")) == ["1 difference", "3 differences"]
+
+  // The splash hides three spots on each of cards 12 and 13, and one on card 14.
+  expect tab.count(css(".loupe rect[fill='#6b4020']")) == 7 and tab.count(css(".loupe .froth")) == 7
+}
+
+test "a line that starts a card lower ties at the splash, until it's nudged up" {
+  set_time_limit(120s)
+  tab = open_second_job([player.red((40, 2), (1, 38)), player.blue((4, 35), (23, 52))])
+  drop(tab)
+  expect headline(tab)[0] == "Failed on a tie"
+  expect tab.texts(css(".loupe b")).sorted() == ["Card 1", "Card 13", "Card 2"]
+  expect tab.texts(css(".loupe .score")) == ["3 differences", "3 differences"]
+  tab.click("Keep drawing")
+  expect headline(tab)[0] == "1 doubt"
+  for button in ["Adjust", "Next line", "Start", "Nudge up"] { tab.click(button) }
+  expect headline(tab)[0] == "No doubts"
+  drop(tab)
+  expect headline(tab)[0] == "Restored!"
+}
+
+test "job 2 can be won for three stars in spite of the splash" {
+  set_time_limit(120s)
+  tab = open_second_job([player.blue((3, 40), (40, 3)), player.red((14, 52), (3, 41))])
+  drop(tab)
+  expect headline(tab)[0] == "Restored!" and supplies(tab) == "Ink 50/140, Lines 2/8"
+  expect tab.count(css(".award .earned")) == 3
+}
+
+test "ink under the splash costs its drops, and the eraser takes it but leaves the splash" {
+  set_time_limit(120s)
+  tab = open_second_job([player.red((26, 9), (26, 13))])
+  expect supplies(tab) == "Ink 5/140, Lines 1/8"
+  for card in 9..=13 { expect near_splash(tab, card) == ".r~~~r.." }
+  for card in [8, 14] { expect near_splash(tab, card) == "...~...." }
+  tab.click("Eraser")
+  drag(tab, [spot(26, 11)], cards: 52)
+  tab.hover("Hint")
+  expect supplies(tab) == "Ink 0/140, Lines 0/8"
+  for card in 9..=13 { expect near_splash(tab, card) == "..~~~..." }
 }
 
 test "a line that isn't finished doesn't follow the player to another job" {
