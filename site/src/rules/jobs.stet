@@ -3,7 +3,8 @@ import ./coffee { Stain, blot, ring }
 import ./deck
 import ./drawing { Supplies }
 import ./slices { Slice }
-import ./strokes
+import ./strokes { Stroke }
+import ./verdict
 
 // A restored deck earns one star, two within `tidy_ink` drops, and three within `thrifty_ink`.
 pub table Job | title: Str | cards: Size | has_blue: Bool | ink: Size | tidy_ink: Int
@@ -71,6 +72,18 @@ fn Job.stains(self) -> List<Stain> {
 }
 
 pub fn Job.blank_deck(self) -> List<Slice> { deck.stained(@cards, @stains()) }
+
+// Whether the job has gained coffee since players first saved wins of it.
+pub fn Job.was_restained(self) -> Bool { self == :bulb }
+
+// What the clerk would find, however the cards fell.
+pub fn Job.is_restored_by(self, lines: [Stroke]) -> Bool {
+  claim if @blank_deck() returns blank and deck.marked(blank, lines) returns marked {
+    result == every card in 0..@cards - 1 { verdict.is_clear(marked, card) }
+  }
+
+  verdict.doubts(deck.marked(@blank_deck(), lines)).is_empty()
+}
 
 pub fn Job.supplies(self) -> Supplies {
   Supplies { ink: @ink, markers: if @has_blue { [:red, :blue] } else { [:red] } }

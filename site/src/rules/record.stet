@@ -29,17 +29,27 @@ pub fn Record.drawing(self, job: Job) -> Drawing {
   redrawn(job, @lines.get(job.name) else return Drawing(job.supplies()))
 }
 
+// New coffee can spoil a drawing that once won. A tab that's running an older page can save such a
+// win at any time, so it's judged as it's read.
 pub fn Record.best_drawing(self, job: Job) -> Drawing? {
   claim never panics
-  claim (result is none) == not @best_lines.has(job.name)
+  claim if job != :bulb or not @best_lines.has(job.name) {
+    (result is none) == not @best_lines.has(job.name)
+  }
+
   claim if result is some(best) { best.supplies == job.supplies() }
   claim every kept: Drawing {
     if kept.supplies == job.supplies() and @best_lines.get(job.name) == kept.strokes {
-      result == kept
+      if job != :bulb or job.is_restored_by(kept.strokes) { result == kept } else { result is none }
     }
   }
 
-  redrawn(job, try @best_lines.get(job.name))
+  // Whatever was saved, job 2's best drawing never fails.
+  claim if job == :bulb and result is some(best) { job.is_restored_by(best.strokes) }
+
+  saved = redrawn(job, try @best_lines.get(job.name))
+  if job.was_restained() and not job.is_restored_by(saved.strokes) { return none }
+  saved
 }
 
 // The lines are drawn again one by one, so that an edited record gets no more ink or markers.

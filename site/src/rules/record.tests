@@ -1,4 +1,7 @@
+import ./deck
+import ./rebuild { rebuild }
 import ./strokes { at }
+import ./verdict
 
 // A record that has been edited by hand.
 pub fn forged(job: Job, lines: List<Stroke>) -> Record {
@@ -14,6 +17,16 @@ pub fn scribble(job: Job, ink: Size, column: Int = 0) -> Drawing {
   drawn
 }
 
+// Job 2's best drawing has to win, so it's the solution with the rest of the ink spent on one spot.
+fn taken_for_win(job: Job, ink: Size) -> Drawing {
+  if job != :bulb { return scribble(job, ink) }
+  var drawn = Drawing(job.supplies())
+  for line in jobs.solution(job) { drawn.add(line) }
+  top = drawn.strokes[drawn.strokes.size - 1]
+  drawn.add(Stroke { ..top, path: List.filled(ink - drawn.ink_used(), top.end()) })
+  drawn
+}
+
 test "a new record has no stars" { expect Job.all.all(job => Record {}.stars(job) == 0) }
 
 test "eight lines and a best score for each job come back from what's saved" {
@@ -25,14 +38,14 @@ test "eight lines and a best score for each job come back from what's saved" {
     }
 
     expect record.keep(job, Drawing(job.supplies()), drawn)
-    for ink in [100, 90 + job.number(), 99] { record.note_win(job, scribble(job, ink)) }
+    for ink in [100, 90 + job.number(), 99] { record.note_win(job, taken_for_win(job, ink)) }
     drawings.push(drawn)
   }
 
   loaded = json.decode<Record>(json.encode(record))
   expect Job.all.map(job => loaded.drawing(job)) == drawings
   expect Job.all.filter_map(job => loaded.best(job)) == [91, 92, 93, 94, 95, 96, 97]
-  expect Job.all.all(job => loaded.best_drawing(job) == scribble(job, 90 + job.number()))
+  expect Job.all.all(job => loaded.best_drawing(job) == taken_for_win(job, 90 + job.number()))
 }
 
 test "the best drawing is the latest of the wins that took the least ink" (
@@ -50,6 +63,25 @@ test "the best drawing is the latest of the wins that took the least ink" (
     expected = played.filter(win => win.0 == job).reversed().sorted_by(win => win.1.ink_used())
     expect record.best_drawing(job) == expected.first().map(win => win.1)
   }
+}
+
+test "job 2's best drawing is given back just if a drop would restore the deck" {
+  var outcomes = Set<Bool>()
+  for column in 36..40 {
+    for card in 0..4 {
+      var record = Record(), winner = Drawing(Job.bulb.supplies())
+      winner.add(Stroke.ruled(:red, at(column, card), at(0, 37)))
+      winner.add(Stroke.ruled(:blue, at(3, 34), at(22, 51)))
+      record.note_win(:bulb, winner)
+      marked = deck.marked(Job.bulb.blank_deck(), winner.strokes)
+      is_restored = verdict.first_fault(rebuild(marked, 1)) is none
+      expect record.best_drawing(:bulb) == if is_restored { some(winner) } else { none }
+      expect record.best(:bulb) == winner.ink_used() and record.stars(:bulb) >= 2
+      outcomes.add(is_restored)
+    }
+  }
+
+  expect outcomes.size == 2
 }
 
 test "an edited best drawing gets no more ink or markers" {

@@ -305,6 +305,67 @@ test "an older save keeps its stars and lines, and has no best drawing until its
   expect on_deck(tab) == [red((3, 1), (38, 36)), blue((38, 37), (27, 48))]
 }
 
+// Job 2 as the page without the splash saved it, after a win with these lines.
+fn won_before_splash(lines: [Stroke]) -> Text {
+  by_job = `{"bulb":[` + lines.map(line => as_saved(line)).join(",") + "]}"
+  ink = lines.sum(line => line.path.size)
+  "\{\"lines\":{by_job},\"least_ink\":\{\"bulb\":{ink}},\"best_lines\":{by_job}}"
+}
+
+// Both take 60 drops, and both won before the splash. Starting on card 2 no longer does.
+fn past_splash(first_card: Int) -> List<Stroke> {
+  [red((40, first_card), (1, 38)), blue((4, 35), (23, 52))]
+}
+
+fn reopen_second_job(save: Str) -> BrowserTab {
+  tab = open_game()
+  tab.store(:local, "stripe-the-deck", save)
+  tab.reload()
+  open_job(tab, 2)
+  tab
+}
+
+test "a best drawing from before the splash is still given back if it still wins" {
+  set_time_limit(120s)
+  tab = reopen_second_job(won_before_splash(past_splash(1)))
+  for button in ["Clear", "Back to best"] { tab.click(button) }
+  expect stored_record(tab).drawing(:bulb).strokes == past_splash(1)
+  expect try_out(tab) == "Restored!"
+}
+
+test "a win that the splash spoiled keeps its stars and lines, but isn't given back as the best" {
+  set_time_limit(120s)
+  tab = reopen_second_job(won_before_splash(past_splash(2)))
+  expect tab.count(css("[role=tab]:nth-child(2) .earned")) == 2 and tab.is_visible("Best 60")
+  expect supplies(tab) == "Ink 60/140, Lines 2/8" and tab.count(css(".notice")) == 0
+  expect try_out(tab) == "Failed on a tie"
+  tab.click("Clear")
+  expect tab.is_disabled("Back to best")
+
+  // A win with more ink than the Best can't stand in for it.
+  player.rule(tab, past_splash(1) + [red((40, 1), (36, 5))], 52)
+  expect try_out(tab) == "Restored!" and supplies(tab) == "Ink 65/140, Lines 3/8"
+  tab.click("Clear")
+  expect tab.is_disabled("Back to best") and tab.is_visible("Best 60")
+  player.rule(tab, past_splash(1), 52)
+  expect try_out(tab) == "Restored!"
+  for button in ["Clear", "Back to best"] { tab.click(button) }
+  expect stored_record(tab).drawing(:bulb).strokes == past_splash(1)
+}
+
+test "nor is a spoiled win from a tab that's still running the page without the splash" {
+  set_time_limit(120s)
+  tab = reopen_second_job(won_before_splash(past_splash(1)))
+  tab.click("Clear")
+  var newest = stored_record(tab), spoiled = Drawing(Job.bulb.supplies())
+  for line in past_splash(2) { spoiled.add(line) }
+  newest.note_win(:bulb, spoiled)
+  is_heard = each(true, false)
+  tab.store(:local, "stripe-the-deck", json.encode(newest), is_heard: is_heard)
+  if not is_heard { tab.click("Back to best") }
+  expect tab.is_disabled("Back to best") and supplies(tab) == "Ink 0/140, Lines 0/8"
+}
+
 test "Back to best, and undoing it, end the pick even if just that line changes" {
   set_time_limit(120s)
   tab = open_to_adjust(seventy_drops())
