@@ -82,7 +82,13 @@ pub fn supplies(tab: BrowserTab) -> Text { tab.texts(css(".inkwell > span")).joi
 
 // The first columns of one row of the canvas: r and b are ink, ~ is coffee, a dot is bare card, and
 // ? is anything else. It reads `rise` pixels above the middle of each spot.
-pub fn read_row(tab: BrowserTab, place: Int, columns: Int, cards: Int = 48, rise: F64 = 0.0) -> Text {
+pub fn read_row(
+  tab: BrowserTab,
+  place: Int,
+  columns: Int,
+  cards: Int = 48,
+  rise: F64 = 0.0,
+) -> Text {
   var row = ""
   for column in 0..columns {
     (x, y) = pixel_of(tab, at(column, place), cards: cards)
