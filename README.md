@@ -134,7 +134,8 @@ These hold for every input to the functions in site/src/rules, for calls that re
 | A line that takes another's place goes in whole if the ink and markers allow it, and otherwise not at all. The other lines and their order stay as they were. | drawing.stet |
 | Each deck has more cards than columns, and ink for two lines down its whole height but not for four. Saving ink never costs a star. | jobs.stet |
 | A drawing that's kept in the record comes back as it was, and changes no stars and no other job's drawing. It's kept just if the drawing that it was made from is still the job's. Recording a win keeps the least ink, and never takes away a star. | record.stet |
-| A win's drawing is kept as the best unless an earlier win took less ink, and comes back as it was. Keeping a drawing, or winning another job, leaves it alone. If a best drawing takes exactly its job's Best ink, no later win parts the two. | record.stet |
+| A win's drawing is kept as the best unless an earlier win took less ink, and comes back as it was, except as the next row says. Keeping a drawing, or winning another job, leaves it alone. If a best drawing takes exactly its job's Best ink, no later win parts the two. | record.stet |
+| Job 2's best drawing comes back just if it restores the deck as it's stained now. That's checked on every call, and the check is proved to be the clerk's verdict. | record.stet, jobs.stet |
 
 Drawing, erasing, marking the deck, rebuilding it, and working out the report and the doubts are
 also proved never to panic, and the rebuilding always to end.
@@ -155,7 +156,10 @@ The proofs stop at the functions' results. These feed them, or use what they ret
 - **The jobs.** Tests hold each job to the table above, and to totals of where its coffee lies. Every
   job can be done for three stars. Each of the seven hints has a drawing that follows it and works
   within the job's supplies, though not every drawing that follows a hint does. With every end moved
-  at random by up to a column and a card, each still passes at least 1 time in 5.
+  at random by up to a column and a card, each still passes at least 1 time in 5. An end that slips off
+  the deck takes the nearest cell, as it does on the page.
+- **Job 2's splash** is checked spot by spot, and read back from the deck and the glass. With its ends
+  moved, that job's hint passes about 30 times in 100, or 18 if an end that slips off is aimed again.
 - **Job 7's hint** spells out five lines, in 60 words at most, and the tests read its drawing from those
   words. With its ends moved, it has to pass 1 time in 4. It passes about 39 times in 100, or 31 if an
   end that slips off the deck is aimed again. With the hint open at 1280 by 800, **Drop the deck** shows
@@ -171,9 +175,10 @@ The proofs stop at the functions' results. These feed them, or use what they ret
 - **Adjusting on the page.** Which line and which handle a press takes, how long a pick lasts, how far a
   drag slides, and which reason is given for a refusal. So is that the page hands the rules the picked
   line and the job's number of cards. No screen reader has been tried on the line's description.
-- **That a best drawing restores its deck.** The record believes the drawing that it's told has won. In
-  one test, two tabs adjust, undo and drop at random, and the clerk checks the best drawing after each
-  step. Others cover a tab that missed a save, **Back to best**, and opening an older save.
+- **That a best drawing restores its deck.** Outside job 2, the record believes the drawing that it's
+  told has won. In one test, two tabs adjust, undo and drop at random, and the clerk checks the best
+  drawing after each step. Others cover a tab that missed a save, **Back to best**, and opening an older
+  save, including wins from before the splash that it did and didn't spoil.
 - **Who is told of a lost save,** on saves that are cut short, garbled or out of range. The tests see
   that the message is an alert, but no screen reader has been tried.
 - **Coffee's bubbles.** Three cards of each deck are read back in gray at a phone's size, and the

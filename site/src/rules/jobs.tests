@@ -252,8 +252,8 @@ test "job 2's splash hides just its 17 spots" {
   }
 }
 
-// A changed stain could spoil a drawing that a player has saved. These totals were worked out apart
-// from the code, from each oval's equation in exact fractions.
+// A changed stain could spoil a drawing that a player has saved, so add its job to `was_restained`.
+// These totals were worked out apart from the code, from each oval's equation in exact fractions.
 test coffee_totals {
   :rocket    => (0, 0, 0)
   :bulb      => (184, 5087, 5703)
