@@ -112,36 +112,46 @@ drawn or dropped afterward, in any tab. Older saves open with all their drawings
 
 ### Proved
 
-These hold for every input to the functions in site/src/rules, for calls that return.
+These are proved of the functions in site/src/rules, for every call that returns. That the page gives
+those functions the right input, shows their answers, and saves them across a reload is only tested.
 
-| Rule | File |
+| The clerk | File |
 |-|-|
 | The rebuilt deck has every card exactly once, and starts with the top card. | rebuild.stet |
-| No card left on the floor is ever a closer match than the one that the clerk takes. A tie goes to the card that lies first in the heap. | rebuild.stet, clerk.stet |
-| The clerk doesn't know the true order: if two decks have fallen so that they look the same, he picks up the heap in the same order, whichever cards those really are. | rebuild.stet |
-| A match counts just the columns that differ and have coffee on neither card. | slices.stet |
-| A deck passes exactly when it's in order and there was no tie, even one that was guessed right. | verdict.stet, report.stet |
-| That's exactly when each card is closer to the next than to any further down. The shuffle can't change whether a deck passes, or where it first fails. | verdict.stet |
-| After a drop, a place is flagged as a tie just if he had to guess, and otherwise as a wrong card just if it doesn't follow the card above. His counts of ties and misplaced cards are right. | verdict.stet, report.stet |
-| The glass is given the card that he took. Beside a wrong card goes the right one, if that was still on the floor, and otherwise the best of the rest. | report.stet |
-| He has one doubt for each card after which he could go wrong, and no others, from the top down. Each names the best rival, and whether that ties with the true next card or beats it. The first is where a drop would first fail, and of the same kind unless two rivals tie with each other. | verdict.stet |
-| Every spot of the deck shows coffee if a stain hides it, or else the last line that passed within two columns on that card, or else nothing. | deck.stet |
-| A drawing never has more ink than it was given, more than eight lines, or a marker that it wasn't given. Within those limits a line is always added, as far as the ink lasts, and the others stay as they were. | drawing.stet |
-| The eraser takes just the topmost line that passed over its spot, and gives that line's ink back. | drawing.stet, deck.stet |
-| A ruled line joins its ends with no gaps, for the least ink that could. A freehand line keeps its start, reaches the hand, and gains no gaps. | strokes.stet |
-| A line that's moved whole keeps its shape, color and ink. Moving one end leaves the other in place, and joins them with no gaps, for the least ink that could. A line that's on the deck stays on it. | adjustment.stet |
-| A move is refused just if it would leave the deck, put the moved end on the other, or need more than the line's own ink and what's spare. | adjustment.stet |
-| A line that takes another's place goes in whole if the ink and markers allow it, and otherwise not at all. The other lines and their order stay as they were. | drawing.stet |
-| Each deck has more cards than columns, and ink for two lines down its whole height but not for four. Saving ink never costs a star. | jobs.stet |
-| A drawing that's kept in the record comes back as it was, and changes no stars and no other job's drawing. It's kept just if the drawing that it was made from is still the job's. Recording a win keeps the least ink, and never takes away a star. | record.stet |
-| A win's drawing is kept as the best unless an earlier win took less ink, and comes back as it was, except as the next row says. Keeping a drawing, or winning another job, leaves it alone. If a best drawing takes exactly its job's Best ink, no later win parts the two. | record.stet |
-| Job 2's best drawing comes back just if it restores the deck as it's stained now. That's checked on every call, and the check is proved to be the clerk's verdict. | record.stet, jobs.stet |
+| He compares two cards by counting the columns that differ and have coffee on neither. | slices.stet |
+| He always takes the closest match that's left. In a tie, he takes the one that comes first in the shuffled heap. | rebuild.stet, clerk.stet |
+| He doesn't know the true order. Given two heaps and top cards that look the same, he makes the same picks. | rebuild.stet |
+| A deck passes exactly when it ends up in order with no tie, not even one that he guessed right. | verdict.stet, report.stet |
+| That happens exactly when every card matches the next one better than any further down. So the shuffle can't change whether a deck passes, or where it first fails. | verdict.stet |
+| After a drop, each guess is marked as a tie. Any other pick is marked as a wrong card exactly when it doesn't belong after the card above. His counts of ties and misplaced cards are right. | verdict.stet, report.stet |
+| His magnifying glass gets the card that he took, and the best match among those left. After a wrong card, it gets the right one in place of that match, if the right one is left. | report.stet |
+| He has one doubt for each card after which he could go wrong, and no others, from the top down. Each names the best-matching wrong card, and says whether it ties with the right one or beats it. | verdict.stet |
+| His first doubt is where a drop would first fail. The drop names the same kind of fault, unless two wrong cards tie with each other and both beat the right one. | verdict.stet |
 
-Drawing, erasing, marking the deck, rebuilding it, and working out the report and the doubts are
-also proved never to panic, and the rebuilding always to end.
+| Drawing | File |
+|-|-|
+| At each spot the clerk sees coffee if a stain hides it. Otherwise he sees the last line to pass within two columns on that card, or bare card if none did. | deck.stet |
+| A drawing never has more ink than it was given, more than eight lines, or a marker that it wasn't given. Within those limits a new line is always added, as far as the ink lasts, and the others don't change. | drawing.stet |
+| The eraser takes only the top line at its spot, and gives that line's ink back. | drawing.stet, deck.stet |
+| A ruled line joins its ends with no gaps, using the least ink possible. A freehand line runs from its start to the pointer with no gaps. | strokes.stet |
+| Moving a whole line keeps its shape, color and ink. Moving one end leaves the other in place, and joins them as a ruled line does. Neither takes a line off the deck. | adjustment.stet |
+| A move is refused exactly when it would leave the deck, put one end on the other, or need more than the line's own ink plus what's spare. | adjustment.stet |
+| An adjusted line replaces the old one whole, or not at all if the ink or markers don't allow it. The other lines and their order don't change. | drawing.stet |
 
-The compiler checks that only the task that awards stars can call for a win to be recorded (app.stet),
-and that only record.stet can write to a record's lines, scores and best drawings.
+| Jobs and scores | File |
+|-|-|
+| Each job lists more cards than there are columns, and ink for two lines down the whole deck but not for four. Using less ink never earns fewer stars. | jobs.stet |
+| The record of the player's games gives a drawing back as it was put in. Putting one in changes no stars, no best drawing and no other job's drawing. | record.stet |
+| A change to a drawing is recorded exactly when it was made from the job's latest drawing, so it can't overwrite a newer one. | record.stet |
+| Best is the least ink of any recorded win, and a win never takes away a star. | record.stet |
+| A win becomes the job's best drawing unless an earlier win took less ink. Winning another job leaves it alone. If Best is the ink of the best drawing, the two still agree after any later win. | record.stet |
+| A best drawing is given back as it was won. Job 2's is given back exactly when it still restores the deck, now that there's a splash. That's checked each time it's read, by a check that's proved to agree with the clerk. | record.stet, jobs.stet |
+
+Adding or erasing a line, inking the deck, rebuilding it, and finding the faults and doubts are also
+proved never to stop with an error (a panic). Rebuilding is proved always to finish.
+
+The compiler checks that a win is recorded only by the code that awards stars (app.stet), and that
+only record.stet can write to the record's drawings and scores.
 
 ### Only tested
 
@@ -153,19 +163,20 @@ The proofs stop at the functions' results. These feed them, or use what they ret
   beyond its ends, and that two cards below the top that look the same always fail. A test tries every
   line that this leaves, in both colors, which is about 16,000 for each deck. It draws them downward,
   and generated lines test that a line is the same from either end.
-- **The jobs.** Tests hold each job to the table above, and to totals of where its coffee lies. Every
-  job can be done for three stars. Each of the seven hints has a drawing that follows it and works
-  within the job's supplies, though not every drawing that follows a hint does. With every end moved
-  at random by up to a column and a card, each still passes at least 1 time in 5. An end that slips off
-  the deck takes the nearest cell, as it does on the page.
+- **The jobs.** Tests check that each job hands out the cards, markers, ink and stars in the table under
+  "How to play", and check totals of where its coffee lies. Every job can be done for three stars.
+- **The hints.** Each of the seven has a drawing that follows it and works within the job's supplies,
+  though not every drawing that follows a hint does. With every end moved at random by up to a column
+  and a card, each still passes at least 1 time in 5. An end that slips off the deck takes the nearest
+  cell, as it does on the page.
 - **Job 2's splash** is checked spot by spot, and read back from the deck and the glass. With its ends
   moved, that job's hint passes about 30 times in 100, or 18 if an end that slips off is aimed again.
 - **Job 7's hint** spells out five lines, in 60 words at most, and the tests read its drawing from those
   words. With its ends moved, it has to pass 1 time in 4. It passes about 39 times in 100, or 31 if an
   end that slips off the deck is aimed again. With the hint open at 1280 by 800, **Drop the deck** shows
   without scrolling.
-- **Shapes.** That a ruled line is straight, which corners a freehand line cuts, and which spots a
-  stain hides.
+- **Shapes.** That a ruled line is straight, that a freehand line follows the path that the pointer
+  took, apart from the corners that it cuts, and which spots a stain hides.
 - **The clerk's remarks,** which are compared with the cards under the glass on generated decks.
 - **Stars on the page.** Only a restored deck earns them. After every event in the page tests, two
   tested claims in state/game.stet check that the verdict is about the drawing on the desk, and that
