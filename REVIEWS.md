@@ -38,3 +38,61 @@ screen reader or other browser was tried.
 - If another tab changes a drawing and then changes it back, this tab's Undo returns.
 - A tab from before best drawings didn't drop them, as README.md says it does. Beside today's page it
   refused to save, and said "Your changes couldn't be saved on this device."
+
+## 2027-01-08, at 8c100f2: one bug found
+
+Places are (column, card), from 1, and sizes are those of the page's window. Everything was tried on
+the built page in Chromium. No real phone, screen reader, other browser or browser crash was tried.
+
+### Bug: the deck jumps in the middle of a drag, and the line ends up in the wrong place
+
+It happens as the drag clears the clerk's last doubt, so it spoils just the line that would have won.
+
+**Input.** Start a new game at 1366 by 650, about what a small laptop's browser has.
+
+1. In job 1, rule red (3, 1) to (38, 36). Press Drop the deck, and then Keep drawing. He has 11 doubts.
+2. Scroll to the bottom of the page, 58 pixels, to read his remark. The whole deck is still in view.
+3. Pick Blue, and drag from (38, 37) to where (27, 48) was when the drag began. Move about 2 pixels at
+   a time, as a hand does. The pointer has to move again after "No doubts" shows.
+
+**The right answer.** The deck stays still, the line ends at (27, 48), and a drop restores the deck with
+48 drops, for three stars. That's case 6 of TICKET.md, and the same steps give it at 1280 by 800. A line
+should end where it was aimed, and README.md says that a handle moves "as far as the pointer moves".
+
+**What it did.** As "No doubts" showed, the deck jumped 58 pixels down under the pointer, and the
+line's end jumped seven cards up. Blue (38, 37) to (27, 41) was saved, with 7 doubts, and the drop said
+"Failed on a tie". The site that `stet release` makes does the same.
+
+It was also seen in these ways, each dragged slowly with the doubts showing:
+
+| Window | Scrolled | Drag | Aimed at | Got |
+|-|-|-|-|-|
+| 1280 by 600 | to the bottom | the same | (27, 48) | (27, 36), which fails |
+| 1024 by 690, by touch | to the bottom | the same | (27, 48) | (27, 40), which fails |
+| 1366 by 650 | to the bottom | the same, freehand | (27, 48) | a hook to card 41: 21 drops for 12, so two stars |
+| 1366 by 650, hint open | to the bottom | with Adjust, the end of blue (38, 37) to (31, 44) | (27, 48) | (27, 41), which fails |
+| 1280 by 800, hint open | to the bottom | job 7's fifth hinted line, from (1, 50) | (27, 72) | (27, 65), which fails |
+| 1366 by 650 | no | the same as in step 3 | (27, 48) | (26, 48), for a drop more |
+| 1280 by 800, hint open | no | job 7's fifth hinted line | (27, 72) | (26, 71) |
+
+The last two were with scroll bars that take up room, and there the deck shifted sideways or grew. The
+others happen with either kind. In the fourth row's window, a nudge that clears the last doubt also
+moves the arrow buttons 58 pixels from under the pointer. The line was right at 390 by 800 and at 768
+by 950, with the deck at the top of the screen.
+
+### What else was tried, and worked
+
+- Picking a line at 96 window sizes, which never shifted the deck. Slow freehand lines along a straight
+  path, which cost what ruled ones do.
+- Shortcuts after the focused button was disabled or removed, on the slider, in capitals, with Ctrl or
+  Alt, and in the help. Double and triple clicks on the clerk's button. The controls' accessible names.
+- Leaving by a link and coming Back, and a frozen tab, each while another tab changed the game.
+- A drop played to its end through a resize, the help, and another tab's win and save.
+- 1,250 nudges of a five-line drawing in job 7, which grew no slower.
+
+### For the owner to decide
+
+The three questions of the review above are still open.
+
+4. **Should high contrast be supported?** With forced colors, the ink bar and its ticks vanish, and the
+   chosen Blue marker's cap is white. The figures and the deck still show, so the game can be played.
