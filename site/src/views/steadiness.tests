@@ -1,0 +1,138 @@
+// Nothing that's done to a drawing may move the deck or the arrow buttons.
+import test_tabs { BoundingBox, BrowserTab, css, open_blank_tab }
+import ../player { blue, drop, headline, open_job, picked, pixel_of, red, spot }
+import ../rules/strokes { Cell, Stroke }
+
+with test_tabs
+
+// A game in which the clerk has sorted these lines once, and now watches.
+fn open_watched(
+  size: (Int, Int),
+  lines: [Stroke],
+  job: Int = 1,
+  cards: Int = 48,
+  is_finger: Bool = false,
+) -> BrowserTab {
+  tab = open_blank_tab()
+  if is_finger { tab.add_touch_screen() }
+  tab.resize(size.0, size.1)
+  tab.visit("/")
+  open_job(tab, job)
+  player.rule(tab, lines, cards)
+  drop(tab)
+  tab.click("Keep drawing")
+  tab
+}
+
+// The page's own box gives how far it's scrolled and how long it is. The tests' browser has no
+// scroll bars that take up room, but those only come and go as that length changes.
+fn layout(tab: BrowserTab) -> List<BoundingBox> {
+  tab.bounding_boxes(css("html, #deck, .arrows button"))
+}
+
+fn scroll_to_bottom(tab: BrowserTab) {
+  tab.scroll_by(css(".speaker"), 0.0, 5000.0)
+  expect tab.bounding_box(css("html")).y < 0.0
+}
+
+// Moves 2 pixels at a time, as a hand does, and expects nothing to shift under it.
+fn drag_slowly(tab: BrowserTab, from: Cell, to: Cell, cards: Int = 48, is_finger: Bool = false) {
+  deck = css("#deck")
+  before = layout(tab)
+  (left, top) = pixel_of(tab, from, cards: cards)
+  (right, bottom) = pixel_of(tab, to, cards: cards)
+  (across, down) = (right - left, bottom - top)
+
+  // A finger makes eight moves in each step.
+  stride = if is_finger { 16.0 } else { 2.0 }
+  steps = ((across * across + down * down).sqrt() / stride).ceil().to_int() else panic("too far")
+  if is_finger {
+    tab.finger_down(deck, left, top)
+  } else {
+    tab.point_at(deck, left, top)
+    tab.pointer_down()
+  }
+
+  for step in 1..=steps {
+    share = F64(step) / F64(steps)
+    (x, y) = (left + across * share, top + down * share)
+    if is_finger { tab.finger_move(deck, x, y) } else { tab.point_at(deck, x, y) }
+    expect layout(tab) == before
+  }
+
+  if is_finger { tab.finger_up() } else { tab.pointer_up() }
+  expect layout(tab) == before
+}
+
+fn last_line(tab: BrowserTab) -> Text {
+  for button in ["Adjust", "Previous line"] { tab.click(button) }
+  picked(tab)
+}
+
+// Drops the deck, and gives the ink and the stars of the win.
+fn award(tab: BrowserTab) -> (Text, Int) {
+  drop(tab)
+  expect headline(tab)[0] == "Restored!"
+  (tab.texts(css(".award p")).join(""), tab.count(css(".award .earned")))
+}
+
+const winning_line = "Line 2 of 2: blue, (38, 37) to (27, 48), 12 drops"
+
+test "a line that clears the last doubt ends where it was aimed" {
+  set_time_limit(300s)
+  (size, tool, is_scrolled, is_finger) = each(
+    ((1366, 650), "Ruler", true, false),
+    ((1280, 600), "Ruler", true, false),
+    ((1024, 690), "Ruler", true, true),
+    ((1366, 650), "Ruler", false, false),
+    ((1366, 650), "Freehand", true, false),
+  )
+
+  tab = open_watched(size, [red((3, 1), (38, 36))], is_finger: is_finger)
+  expect headline(tab)[0] == "11 doubts"
+  for button in ["Blue", tool] { tab.click(button) }
+  if is_scrolled { scroll_to_bottom(tab) }
+  expect (tab.bounding_box(css("html")).y < 0.0) == is_scrolled
+  drag_slowly(tab, spot(38, 37), spot(27, 48), is_finger: is_finger)
+  expect last_line(tab) == winning_line
+  expect award(tab) == ("48 drops of ink. Fine work.", 3)
+}
+
+test "so does the last line of job 7's hint, with the hint open" {
+  set_time_limit(300s)
+  lines = [
+    red((1, 3), (40, 68)), red((21, 30), (11, 72)), blue((1, 1), (40, 38)), blue((1, 36), (40, 71)),
+  ]
+
+  tab = open_watched((1280, 800), lines, job: 7, cards: 72)
+  expect headline(tab)[0] == "3 doubts"
+  tab.click("Hint")
+  scroll_to_bottom(tab)
+  drag_slowly(tab, spot(1, 50), spot(27, 72), cards: 72)
+  expect last_line(tab) == "Line 5 of 5: blue, (1, 50) to (27, 72), 27 drops"
+  expect award(tab) == ("216 drops of ink. Save 51 for another star.", 1)
+}
+
+test "a nudge that clears the last doubt, or brings it back, moves nothing" {
+  set_time_limit(120s)
+  tab = open_watched((1366, 650), [red((3, 1), (38, 36)), blue((38, 37), (27, 47))])
+  expect headline(tab)[0] == "1 doubt"
+  for button in ["Adjust", "Previous line", "End"] { tab.click(button) }
+  if each(false, true) { tab.click("Hint") }
+  scroll_to_bottom(tab)
+  before = layout(tab)
+  for (button, saying) in [("Nudge down", "No doubts"), ("Nudge up", "1 doubt")] {
+    tab.click(button)
+    expect headline(tab)[0] == saying and layout(tab) == before
+  }
+}
+
+test "a handle that clears the last doubt ends where it was aimed" {
+  set_time_limit(120s)
+  tab = open_watched((1366, 650), [red((3, 1), (38, 36)), blue((38, 37), (31, 44))])
+  expect headline(tab)[0] == "4 doubts"
+  for button in ["Adjust", "Previous line", "End", "Hint"] { tab.click(button) }
+  scroll_to_bottom(tab)
+  drag_slowly(tab, spot(31, 44), spot(27, 48))
+  expect picked(tab) == winning_line and headline(tab)[0] == "No doubts"
+}
