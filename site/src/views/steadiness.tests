@@ -1,4 +1,5 @@
 // Nothing that's done to a drawing may move the deck or the arrow buttons.
+import random
 import test_tabs { BoundingBox, BrowserTab, css, open_blank_tab }
 import ../player { blue, drop, headline, open_job, picked, pixel_of, red, spot }
 import ../rules/strokes { Cell, Stroke }
@@ -135,4 +136,56 @@ test "a handle that clears the last doubt ends where it was aimed" {
   scroll_to_bottom(tab)
   drag_slowly(tab, spot(31, 44), spot(27, 48))
   expect picked(tab) == winning_line and headline(tab)[0] == "No doubts"
+}
+
+// The same boxes, from the page's top, since a test scrolls to each control that it uses.
+fn layout_of_page(tab: BrowserTab) -> List<BoundingBox> {
+  boxes = layout(tab)
+  boxes.map(box => BoundingBox { ..box, x: box.x - boxes[0].x, y: box.y - boxes[0].y })
+}
+
+const adjustments: List<Text> = [
+  "Next line", "Start", "End", "Whole line", "Nudge left", "Nudge up", "Nudge down", "Nudge right",
+  "Red", "Blue", "Undo", "Redo",
+]
+
+test "in any window, no change to the drawing changes the page's length or moves what's aimed at" {
+  set_time_limit(300s)
+  width = each(200, 240, 320, 345, 390, 768, 1024, 1366, 1920)
+  var rng = random.new(u64(width))
+  size = (width, 400 + rng.below(800))
+  tab = open_watched(size, [red((3, 1), (38, 36)), blue((38, 37), (27, 47))])
+  if rng.below(2) == 0 { tab.click("Hint") }
+
+  // This goes through each thing that the clerk says, a refusal, and short and long descriptions.
+  tab.click("Adjust")
+  adjusting = layout_of_page(tab)
+  for (button, saying) in [
+    ("Previous line", "1 doubt"), ("End", "1 doubt"), ("Nudge down", "No doubts"),
+    ("Nudge down", "No doubts"), ("Clear", "The clerk"), ("Undo", "No doubts"),
+  ] {
+    tab.click(button)
+    expect headline(tab)[0] == saying and layout_of_page(tab) == adjusting
+  }
+
+  for _ in 0..10 {
+    button = adjustments[rng.below(adjustments.size)]
+    if tab.is_enabled(button) { tab.click(button) }
+    expect layout_of_page(tab) == adjusting
+  }
+
+  // Long lines take the ink into three figures, and then run out of it.
+  tab.click("Ruler")
+  drawing = layout_of_page(tab)
+  for _ in 0..3 {
+    player.point(tab, spot(1 + rng.below(40), 1))
+    tab.pointer_down()
+    for card in [1 + rng.below(48), 48] {
+      player.point(tab, spot(1 + rng.below(40), card))
+      expect layout_of_page(tab) == drawing
+    }
+
+    tab.pointer_up()
+    expect layout_of_page(tab) == drawing
+  }
 }
