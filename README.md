@@ -25,6 +25,9 @@ It's written in Stet. Stet's pages are experimental, and this one has been tried
 - Press **Keep drawing**, and he marks his doubts in the margin as you draw. A dot is a tie, and a
   wedge is a wrong card. Where two rivals tie with each other and both beat the next card, the margin
   shows a wedge and a drop reports a tie.
+- Drawing, dragging and nudging never move or resize the deck, or move the arrow buttons, in any window,
+  scrolled or not. So once the clerk watches, his panel keeps room for a doubt even when he has none.
+  In a window too narrow for a doubt to fit there, the panel scrolls.
 - A restored deck earns one star, and up to three for using less ink. Stars come with the verdict, so
   leaving during a drop earns none.
 - Earned stars are filled, and the others are outlines. The limits for three and two stars are on the
@@ -106,6 +109,8 @@ The clerk reads an edge in 40 columns, each of them bare, red, blue or hidden by
 differ by the number of columns that are visible on both and don't look the same. In a tie he takes
 the card that he comes to first in the shuffled heap, and goes on, but the drawing has failed.
 
+A line ends where it was aimed, whatever the clerk says while it's drawn or adjusted.
+
 An adjustment changes only the picked line, and never takes a drawing past its ink, its markers or the
 deck's edge. Hand edits aside, a best drawing restores its deck with exactly the Best ink, whatever is
 drawn or dropped afterward, in any tab. Older saves open with all their drawings and stars.
@@ -186,6 +191,9 @@ The proofs stop at the functions' results. These feed them, or use what they ret
 - **Adjusting on the page.** Which line and which handle a press takes, how long a pick lasts, how far a
   drag slides, and which reason is given for a refusal. So is that the page hands the rules the picked
   line and the job's number of cards. No screen reader has been tried on the line's description.
+- **That the deck stays still.** Slow drags and nudges clear the last doubt on a scrolled page, and at ten
+  widths, no move may change the page's length or shift the deck or the arrows. The tests' browser has
+  no scroll bars that take up room, so those were only tried by hand.
 - **That a best drawing restores its deck.** Outside job 2, the record believes the drawing that it's
   told has won. In one test, two tabs adjust, undo and drop at random, and the clerk checks the best
   drawing after each step. Others cover a tab that missed a save, **Back to best**, and opening an older

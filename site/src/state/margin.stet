@@ -11,7 +11,8 @@ var watched_jobs = Set<Job>()
 // Doubts come and go with each move, so this keeps a place in the deck, and the nearest is shown.
 var place_of_interest = 0
 
-pub live is_in_use = @watched_jobs.has(desk.job) and not hand.preview.strokes.is_empty()
+pub live is_watching = @watched_jobs.has(desk.job)
+pub live is_in_use = @is_watching and not hand.preview.strokes.is_empty()
 pub live doubts: List<Doubt> = if @is_in_use { verdict.doubts(hand.marked_deck) } else { [] }
 live current = @doubts.min_by(doubt => (doubt.place() - @place_of_interest).abs())
 pub live position = @doubts.find_where(doubt => @current == doubt)

@@ -11,7 +11,12 @@
   background: var(--panel);
 }
 
-p { font-size: 0.92rem }
+/* The longest texts, unseen, give these two their room. What they really say has no say in it. */
+p { contain: size }
+.controls::before { grid-area: picked; content: attr(data-longest-description); visibility: hidden }
+.controls::after { grid-area: refusal; content: attr(data-longest-excuse); visibility: hidden }
+p, .controls::before, .controls::after { font-size: 0.92rem }
+
 .picked { grid-area: picked }
 .refusal { grid-area: refusal; color: var(--alarm) }
 .lines { grid-area: lines }
@@ -34,9 +39,7 @@ p { font-size: 0.92rem }
 button { flex: auto; padding-inline: 0.4rem; color: var(--faint); touch-action: manipulation }
 button[aria-pressed="true"] { background: var(--edge); color: white }
 
-/* A refusal has a row to itself even when there's none, so that no button moves from under a finger. */
 @media (width < 64rem) {
   .controls { grid-template: "lines" "picked" "parts" "arrows" "refusal" }
-  .refusal { min-height: 1lh }
   .arrows button { min-height: 2.5rem }
 }

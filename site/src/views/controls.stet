@@ -15,6 +15,10 @@ live description: Text = if desk.picked is some(index) and adjuster.line is some
   "No line is picked."
 }
 
+// Room is kept for the longest of each text, so that none moves a button by wrapping.
+const longest_description = "Line 8 of 8: blue, (40, 48) to (40, 48), 240 drops"
+const longest_excuse = excuse(:off_deck)
+
 fn place_of(cell: Cell) -> Text { "({cell.column + 1}, {cell.card + 1})" }
 
 table name_of(part: Part) -> Str {
@@ -33,7 +37,13 @@ table excuse(refusal: Refusal?) -> Str {
 pub view Controls() {
   if hand.tool != :adjust { return }
 
-  <fieldset class="controls" aria-label="Adjust a line" disabled={not game.is_drawing}>
+  <fieldset
+    class="controls"
+    aria-label="Adjust a line"
+    disabled={not game.is_drawing}
+    data-longest-description={longest_description}
+    data-longest-excuse={longest_excuse}
+  >
     <p class="picked" role="status">{@description}</p>
     <p class="refusal" role="status">{excuse(adjuster.refusal)}</p>
     <fieldset class="group lines" aria-label="Lines" disabled={desk.drawn.strokes.is_empty()}>

@@ -6,6 +6,16 @@
 input[type="range"] { width: 100% }
 .stepper { display: flex; align-items: center; justify-content: space-between; margin: -0.3rem 0 }
 
+/* There's always room for a doubt. If the page's length changed as doubts came and went, it would
+   scroll or lose its scroll bar, and so move the deck in the middle of a line. */
+.watching { height: calc(23rem + var(--touch-room, 0rem)); align-content: start; overflow-y: auto }
+
+/* The look's text and buttons are larger on a touch screen. */
+@media (any-pointer: coarse) {
+  .watching { --touch-room: 1rem }
+}
+
 @media (width < 64rem) {
   .office { border-radius: 0 0 14px 14px }
+  .watching { height: calc(25.75rem + var(--touch-room, 0rem)) }
 }

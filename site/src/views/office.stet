@@ -17,7 +17,11 @@ table button_label(phase: Phase) -> Str {
 }
 
 pub view Office() {
-  <section class="office" aria-label="The clerk">
+  <section
+    class="office"
+    class.watching={game.is_drawing and margin.is_watching}
+    aria-label="The clerk"
+  >
     <Buttons/>
     <Speaker/>
     if game.is_won { <Award/> }

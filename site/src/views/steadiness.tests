@@ -151,7 +151,7 @@ const adjustments: List<Text> = [
 
 test "in any window, no change to the drawing changes the page's length or moves what's aimed at" {
   set_time_limit(300s)
-  width = each(200, 240, 320, 345, 390, 768, 1024, 1366, 1920)
+  width = each(196, 200, 240, 320, 345, 390, 768, 1024, 1366, 1920)
   var rng = random.new(u64(width))
   size = (width, 400 + rng.below(800))
   tab = open_watched(size, [red((3, 1), (38, 36)), blue((38, 37), (27, 47))])
@@ -187,5 +187,18 @@ test "in any window, no change to the drawing changes the page's length or moves
 
     tab.pointer_up()
     expect layout_of_page(tab) == drawing
+  }
+}
+
+test "the room that's kept holds a whole doubt, even with a touch screen's larger buttons" {
+  set_time_limit(120s)
+  lines = [red((3, 1), (38, 36)), blue((38, 37), (27, 47))]
+  tab = open_watched((1280, 800), lines, is_finger: each(false, true))
+  for (width, height) in [(280, 650), (390, 800), (1000, 800), (1280, 800)] {
+    tab.resize(width, height)
+    (office, remark) = (tab.bounding_box(css(".office")), tab.bounding_box(css(".remark")))
+
+    // The panel's padding is 16 pixels.
+    expect remark.y + remark.height + 16.0 <= office.y + office.height
   }
 }

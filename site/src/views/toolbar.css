@@ -22,16 +22,19 @@ button[aria-pressed="true"] { background: var(--edge); color: white }
 .red { background: var(--red) }
 .blue { background: var(--blue) }
 
+/* The figures never wrap, which would push the deck down as the ink is used. */
 .inkwell {
   flex: 1 1 11rem;
-  display: flex;
-  flex-wrap: wrap;
-  justify-content: space-between;
+  display: grid;
+  grid-template-columns: 1fr auto;
   gap: 0.3rem;
+  min-width: 0;
+  white-space: nowrap;
   font: bold 0.8rem var(--font-mono);
 }
 
 .gauge {
+  grid-column: 1 / -1;
   position: relative;
   width: 100%;
   height: 9px;
