@@ -1,3 +1,4 @@
+import random
 import test_tabs { BrowserTab, css }
 import ../player { drop, open_game, open_job, red, solve_first_job, supplies }
 
@@ -47,4 +48,81 @@ test "tabs that hold no game mend nothing" {
   first.reload()
   expect supplies(first) == "Ink 10/130, Lines 1/8" and alerts(first) == []
   expect first.stored(:local, "{key}.unread") == "coffee"
+}
+
+fn set_aside(tab: BrowserTab) -> List<Text> {
+  keys = tab.stored_keys(:local).filter(other => other.starts_with("{key}.unread"))
+  keys.filter_map(other => tab.stored(:local, other))
+}
+
+fn any_damage(save: Str, edit rng: random.Rng) -> Text {
+  match rng.below(4) {
+    0 => save[..1 + rng.below(save.size - 1)]
+    1 => save.replace(`"card":`, `"card":99`)
+    2 => "[{save}]"
+    else => "coffee {rng.below(3)}"
+  }
+}
+
+type Step = draw | reload | damage | damage_when_full | edit_by_hand | clear
+
+test "whatever two tabs do, damage is undone just when one of them holds a game and has room" {
+  set_time_limit(300s)
+  var rng = random.new(each(1, 2, 3))
+  tabs = [open_game(), open_game()]
+  solve_first_job(tabs[0])
+  drop(tabs[0])
+  tabs[0].click("Keep drawing")
+  won = tabs[0].stored(:local, key) else panic("the win wasn't saved")
+
+  // The latest save that could be read, what's stored now, and which tabs have seen the former.
+  var sound = copy won, stored: Text? = won, holds = [true, true]
+  for _ in 0..30 {
+    which = rng.below(2)
+    tab = tabs[which]
+    step = if rng.below(4) == 0 { Step.damage } else { Step.all[rng.below(Step.all.size)] }
+    match step {
+      :draw => {
+        tab.press_in(css("#deck"), "c")
+        for press in ["enter", "down", "enter"] { tab.press(press) }
+        sound = tab.stored(:local, key) else panic("the line wasn't saved")
+        (stored, holds) = (sound, [true, true])
+      }
+      :reload => {
+        tab.reload()
+        holds[which] = stored == sound
+      }
+      :damage | :damage_when_full => {
+        damaged = any_damage(sound, edit rng)
+        if stored == damaged { continue }
+        said = tabs.map(it => alerts(it))
+        for it in tabs { it.set_storage_full(step == :damage_when_full) }
+        tab.store(:local, key, damaged)
+        for it in tabs { it.set_storage_full(false) }
+        is_mended = step == :damage and holds.has(true)
+        if is_mended {
+          expect set_aside(tab).has(damaged)
+          (stored, holds) = (sound, [true, true])
+        } else {
+          stored = damaged
+        }
+
+        for i, it in tabs {
+          if holds[i] { expect alerts(it).all(alert => said[i].has(alert)) }
+        }
+      }
+      :edit_by_hand => {
+        sound = won.replace(`"rocket":48`, "\"rocket\": {40 + rng.below(60)}")
+        tab.store(:local, key, sound)
+        (stored, holds) = (sound, [true, true])
+      }
+      :clear => {
+        tab.store(:local, key, none)
+        (stored, holds) = (none, [false, false])
+      }
+    }
+
+    expect tab.stored(:local, key) == stored
+    if holds == [true, true] { expect stars(tabs[0]) == stars(tabs[1]) }
+  }
 }
