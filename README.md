@@ -100,8 +100,12 @@ hidden. It hides column 26 on cards 8 to 14, and columns 25 and 27 on cards 9 to
   screen reader announces that. It covers nothing, and stays until it's dismissed or another tab saves.
   Each visit shows it again until the new game has been saved, which is when the damaged text is set
   aside in the browser.
-- A tab that's open when the save is damaged keeps its game, says nothing, and mends the save with its
-  next change.
+- A tab that holds a game, which it has read or saved, mends a damaged save as soon as it learns of the
+  damage. It says nothing, and the damaged text is set aside. If storage is full, it tries again each
+  second. A tab that holds no game mends nothing, and a save that's been cleared isn't brought back.
+- If the tab can't mend the save in time, as when it's asleep or storage is full, a new game may still
+  replace it. If several tabs were asleep, the first to wake puts back the last save that it saw. A tab
+  that's been open since before the page was updated doesn't mend what the newer page may have saved.
 
 ## The rules that it keeps
 
@@ -109,7 +113,8 @@ The clerk reads an edge in 40 columns, each of them bare, red, blue or hidden by
 differ by the number of columns that are visible on both and don't look the same. In a tie he takes
 the card that he comes to first in the shuffled heap, and goes on, but the drawing has failed.
 
-A line ends where it was aimed, whatever the clerk says while it's drawn or adjusted.
+A line ends where it was aimed, whatever the clerk says while it's drawn or adjusted. If an open tab
+can mend a damaged save, no stars, lines or best drawings are lost to that damage.
 
 An adjustment changes only the picked line, and never takes a drawing past its ink, its markers or the
 deck's edge. Hand edits aside, a best drawing restores its deck with exactly the Best ink, whatever is
@@ -200,6 +205,9 @@ The proofs stop at the functions' results. These feed them, or use what they ret
   save, including wins from before the splash that it did and didn't spoil.
 - **Who is told of a lost save,** on saves that are cut short, garbled or out of range. The tests see
   that the message is an alert, but no screen reader has been tried.
+- **Mending a save.** Two tabs draw and reload at random while the save is damaged, edited and cleared,
+  and what's stored is compared with a plain model. Other tests cover a hidden tab, one that missed the
+  damage, and full storage.
 - **Coffee's bubbles.** Three cards of each deck are read back in gray at a phone's size, and the
   bubbles under the glass are compared with its cards.
 - **How stars are drawn,** and the marks on the ink bar, for every job and score. That the outlines

@@ -7,6 +7,7 @@ import ./rules/record
 import ./state/commands
 import ./state/desk
 import ./state/game
+import ./state/mender { Mender }
 import ./views/bench { Bench }
 import ./views/controls { Controls }
 import ./views/help { Help }
@@ -47,6 +48,7 @@ view Page() {
       <Help/>
     </header>
     <Notice/>
+    <Mender/>
     <tabs.Panel id="jobs" class="room">
       <div class="worktop">
         <Toolbar/>

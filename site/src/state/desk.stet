@@ -6,6 +6,8 @@ import ../rules/jobs { Job }
 import ../rules/record { Record }
 import ../rules/strokes { Cell, Stroke }
 
+pub const save_key = "stripe-the-deck"
+
 // A drawing, and the line that was adjusted to make it, if that's how it was made.
 data Version { drawing: Drawing, adjusted: Int? = none }
 
@@ -19,8 +21,9 @@ var latest_pick: Pick? = none
 var trails = Map<Job, Trail>()
 pub var shows_lost_save = false
 
-live saved = storage.slot("stripe-the-deck", Record(), on.outside_change: hear_other_tab())
+live saved = storage.slot(save_key, Record(), on.outside_change: hear_other_tab())
 pub live progress = @saved.value
+pub live is_save_unreadable = @saved.is_unreadable
 
 // A returning player starts at the first job that they haven't done.
 pub var job: Job = Job.all.first_where(each_job => @saved.value.stars(each_job) == 0) else :rocket
@@ -56,6 +59,12 @@ task report_lost_save {
 }
 
 pub fn dismiss_lost_save() { @shows_lost_save = false }
+
+pub fn retry_failed_save() {
+  if @saved.has_failed {
+    @saved.change(_ => {})
+  }
+}
 
 // Its save may bring back the game that this tab couldn't read. If it has ended the pick, that
 // stays ended even if it puts the drawing back.

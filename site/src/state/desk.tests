@@ -65,7 +65,7 @@ test "an edited save gets no more ink, and a damaged one gives a blank deck" {
   greedy = record.forged(:rocket, List.filled(20, Stroke.ruled(:red, at(2, 0), at(2, 71))))
   tab.store(:local, "stripe-the-deck", json.encode(greedy))
   expect supplies(tab) == "Ink 130/130, Lines 2/8"
-  tab.store(:local, "stripe-the-deck", "coffee")
+  tab.store(:local, "stripe-the-deck", "coffee", is_heard: false)
   tab.reload()
   expect supplies(tab) == "Ink 0/130, Lines 0/8"
 }

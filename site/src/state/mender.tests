@@ -1,5 +1,5 @@
 import random
-import test_tabs { BrowserTab, css }
+import test_tabs { BrowserTab, css, wait }
 import ../player { drop, open_game, open_job, red, solve_first_job, supplies }
 
 with test_tabs
@@ -125,4 +125,101 @@ test "whatever two tabs do, damage is undone just when one of them holds a game 
     expect tab.stored(:local, key) == stored
     if holds == [true, true] { expect stars(tabs[0]) == stars(tabs[1]) }
   }
+}
+
+fn open_won() -> BrowserTab {
+  tab = open_game()
+  solve_first_job(tab)
+  drop(tab)
+  tab
+}
+
+test "a tab mends the save from the background, each time, and keeps its verdict and its Undo" {
+  set_time_limit(120s)
+  tab = open_won()
+  won = tab.stored(:local, key)
+  tab.hide()
+  for damaged in ["coffee", "coffee", "", "null"] {
+    tab.store(:local, key, damaged)
+    expect tab.stored(:local, key) == won
+  }
+
+  tab.show()
+  expect player.headline(tab)[0] == "Restored!" and alerts(tab) == []
+  for button in ["Keep drawing", "Undo"] { tab.click(button) }
+  expect supplies(tab) == "Ink 36/130, Lines 1/8"
+}
+
+test "a tab that missed the damage mends it on finding out, even by a move that changes nothing" {
+  set_time_limit(120s)
+  tab = open_won()
+  won = tab.stored(:local, key)
+  tab.click("Keep drawing")
+  tab.store(:local, key, "coffee", is_heard: false)
+  drop(tab)
+  expect tab.stored(:local, key) == won and set_aside(tab) == ["coffee"]
+}
+
+test "a tab with changes that it couldn't save mends the save too, and loses none of them" {
+  set_time_limit(120s)
+  tab = open_won()
+  tab.click("Keep drawing")
+  tab.set_storage_full(true)
+  player.rule(tab, [red((5, 5), (14, 14))], 48)
+  tab.click("Dismiss")
+  tab.set_storage_full(false)
+  tab.store(:local, key, "coffee")
+  expect alerts(tab) == [] and set_aside(tab) == ["coffee"]
+  tab.reload()
+  open_job(tab, 1)
+  expect stars(tab) == 3 and supplies(tab) == "Ink 58/130, Lines 3/8"
+}
+
+test "a tab with no room to mend the save says nothing, and mends it once there's room" {
+  set_time_limit(120s)
+  tab = open_won()
+  tab.click("Keep drawing")
+  tab.set_storage_full(true)
+  tab.store(:local, key, "coffee")
+  wait(3s)
+  expect alerts(tab) == [] and tab.stored(:local, key) == "coffee"
+  lines_before = each(2, 3)
+  if lines_before == 3 { player.rule(tab, [red((5, 5), (14, 14))], 48) }
+  tab.set_storage_full(false)
+  if each(false, true) {
+    wait(2s)
+    expect stars(open_game()) == 3
+  }
+
+  player.rule(tab, [red((5, 5), (14, 14))], 48)
+  tab.reload()
+  open_job(tab, 1)
+  expect stars(tab) == 3 and supplies(tab).ends_with("Lines {lines_before + 1}/8")
+  expect set_aside(tab) == ["coffee"]
+}
+
+test "a tab's own mending leaves its message about an earlier loss" {
+  set_time_limit(120s)
+  tab = open_game()
+  tab.store(:local, key, "coffee")
+  tab.reload()
+  player.rule(tab, [red((5, 5), (14, 14))], 48)
+  drawn = tab.stored(:local, key)
+  tab.store(:local, key, "tea")
+  expect tab.stored(:local, key) == drawn and alerts(tab) == [message]
+}
+
+test "a tab that couldn't save a change doesn't mend another tab's newer game with its own" {
+  set_time_limit(120s)
+  (stuck, other) = (open_game(), open_game())
+  stuck.set_storage_full(true)
+  player.rule(stuck, [red((5, 5), (14, 14))], 48)
+  stuck.click("Dismiss")
+  stuck.set_storage_full(false)
+  solve_first_job(other)
+  drop(other)
+  won = other.stored(:local, key)
+  other.close()
+  stuck.store(:local, key, "coffee")
+  expect stuck.stored(:local, key) == won and alerts(stuck) == []
 }

@@ -14,7 +14,7 @@ test "a damaged save is explained and set aside, and the new game is kept" {
   tab = open_game()
   solve_first_job(tab)
   drop(tab)
-  tab.store(:local, "stripe-the-deck", "coffee")
+  tab.store(:local, "stripe-the-deck", "coffee", is_heard: false)
   tab.reload()
   expect tab.is_visible(message) and tab.is_visible("Moon Shot")
   expect supplies(tab) == "Ink 0/130, Lines 0/8" and tab.count(css(".earned")) == 0
@@ -54,7 +54,7 @@ test "a player is told just if their save can't be read, however it was damaged"
 
   tab = open_game()
   for save in saves {
-    tab.store(:local, "stripe-the-deck", save)
+    tab.store(:local, "stripe-the-deck", save, is_heard: false)
     tab.reload()
     expected: List<Text> = if json.try_decode<Record>(save) is none { [message] } else { [] }
     expect alerts(tab) == expected
@@ -71,10 +71,10 @@ test "a newcomer isn't told of a lost save, even if nothing can be saved" {
   expect alerts(tab) == ["Your changes couldn't be saved on this device. Dismiss"]
 }
 
-test "a tab that still has the game says nothing, and its next save brings the game back" {
+test "a tab that slept through the damage says nothing, and its next save brings the game back" {
   set_time_limit(120s)
   first = open_with(good_save)
-  first.store(:local, "stripe-the-deck", "coffee")
+  first.store(:local, "stripe-the-deck", "coffee", is_heard: false)
   second = open_game()
   expect alerts(first) == [] and first.count(css("[role=tab] .earned")) == 3
   expect alerts(second) == [message]
