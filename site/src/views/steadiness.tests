@@ -202,3 +202,15 @@ test "the room that's kept holds a whole doubt, even with a touch screen's large
     expect remark.y + remark.height + 16.0 <= office.y + office.height
   }
 }
+
+test "a line that can't be saved moves nothing, nor does the next one that can" {
+  set_time_limit(120s)
+  tab = open_watched((1366, 650), [red((3, 1), (38, 36))])
+  before = layout_of_page(tab)
+  for is_full in [true, false] {
+    tab.set_storage_full(is_full)
+    player.drag(tab, [spot(5, 20), spot(9, 24)])
+    expect tab.is_visible("Your changes couldn't be saved on this device.") == is_full
+    expect layout_of_page(tab) == before
+  }
+}
