@@ -22,6 +22,9 @@ html, body, main { background: #0f1d20 }
 h1, h2, p { margin: 0 }
 h2 { font-family: var(--font-mono) }
 
+/* The look would lengthen the page while it says that a line wasn't saved, and so move the deck. */
+body { padding: 0 }
+
 /* The width also follows the window's height, so that the whole deck is in view. */
 main {
   max-width: clamp(66rem, 158dvh + 7rem, 104rem);
