@@ -34,7 +34,8 @@ It's written in Stet. Stet's pages are experimental, and this one has been tried
   ticket and the ink bar, and a limit's stars fill once the job has been won within it. A mark on the
   bar gives its drops when pointed at and to a screen reader, and turns gray once the drawing is over it.
 
-The **?** button lists the keys. The game can be played by mouse, touch or keyboard.
+The **?** button lists the keys. The game can be played by mouse, touch or keyboard. It isn't designed
+for forced colors (high contrast).
 
 | Job | Cards | Markers | Drops of ink | Two stars within | Three stars within |
 |-|-|-|-|-|-|
@@ -48,6 +49,10 @@ The **?** button lists the keys. The game can be played by mouse, touch or keybo
 
 Job 2 has a small splash on its hint's route, so that the clerk is seen to follow a line that's partly
 hidden. It hides column 26 on cards 8 to 14, and columns 25 and 27 on cards 9 to 13.
+
+A hint's drawing has to pass at least 1 time in 5 with each end moved at random by up to a column and a
+card, and job 7's 1 time in 4. That's measured as the page behaves, where an end that slips off the deck
+takes the nearest cell. A lower figure for an end that's aimed again is no fault.
 
 ### Adjusting a line
 
@@ -90,8 +95,9 @@ hidden. It hides column 26 on cards 8 to 14, and columns 25 and 27 on cards 9 to
   best drawing until it's won again within its Best. A tab that's still running that older page drops
   the best drawings when it saves, though not the stars.
 - A save from before job 2 had its splash keeps its drawings, its stars and its Best. If the splash has
-  spoiled that job's best drawing, **Back to best** is disabled until the job is won again within its
-  Best. The same goes for a win in a tab that's still running the page without the splash.
+  spoiled that job's best drawing, Best stays as it was, and **Back to best** is disabled, with no reason
+  given, until the job is won again within its Best. The same goes for a win in a tab that's still
+  running the page without the splash.
 - A save that's edited by hand is believed, scores and all, except that job 2's best drawing has to
   restore its deck. It's held to the limits on ink and markers, but can get around the one on lines by
   leaving gaps in them. Damage that leaves a save readable, such as a changed digit or a misspelled job,
@@ -176,9 +182,8 @@ The proofs stop at the functions' results. These feed them, or use what they ret
 - **The jobs.** Tests check that each job hands out the cards, markers, ink and stars in the table under
   "How to play", and check totals of where its coffee lies. Every job can be done for three stars.
 - **The hints.** Each of the seven has a drawing that follows it and works within the job's supplies,
-  though not every drawing that follows a hint does. With every end moved at random by up to a column
-  and a card, each still passes at least 1 time in 5. An end that slips off the deck takes the nearest
-  cell, as it does on the page.
+  though not every drawing that follows a hint does. With its ends moved at random, each still passes
+  as often as "How to play" says.
 - **Job 2's splash** is checked spot by spot, and read back from the deck and the glass. With its ends
   moved, that job's hint passes about 30 times in 100, or 18 if an end that slips off is aimed again.
 - **Job 7's hint** spells out five lines, in 60 words at most, and the tests read its drawing from those
