@@ -21,6 +21,7 @@ It's written in Stet. Stet's pages are experimental, and this one has been tried
 - Coffee has pale bubbles, on the deck and under the clerk's glass. They lie on every spot that he
   can't see, and on no other, so ink is always plain.
 - Each job has its own Undo, until the page is reloaded or another tab changes that job's drawing.
+  If that tab changes it back, the Undo returns. It goes back 1,000 steps at most, and each nudge is one.
 - Press **Drop the deck**. Afterward, click a card or move the slider to see why the clerk chose it.
 - Press **Keep drawing**, and he marks his doubts in the margin as you draw. A dot is a tie, and a
   wedge is a wrong card. Where two rivals tie with each other and both beat the next card, the margin
@@ -92,8 +93,9 @@ takes the nearest cell. A lower figure for an end that's aimed again is no fault
 - Drawings, stars and best drawings are kept in the browser. Undo ends at a reload, and a browser that
   crashes may lose the last minute's work.
 - A save from before there were best drawings opens with all its drawings and stars. A job in it has no
-  best drawing until it's won again within its Best. A tab that's still running that older page drops
-  the best drawings when it saves, though not the stars.
+  best drawing until it's won again within its Best. A tab that's still running that older page may
+  drop the best drawings when it saves, though not the stars. Beside today's page, it was also seen to
+  refuse to save.
 - A save from before job 2 had its splash keeps its drawings, its stars and its Best. If the splash has
   spoiled that job's best drawing, Best stays as it was, and **Back to best** is disabled, with no reason
   given, until the job is won again within its Best. The same goes for a win in a tab that's still
@@ -106,6 +108,8 @@ takes the nearest cell. A lower figure for an end that's aimed again is no fault
   screen reader announces that. It covers nothing, and stays until it's dismissed or another tab saves.
   Each visit shows it again until the new game has been saved, which is when the damaged text is set
   aside in the browser.
+- When another tab saves or mends, that message goes, and the deck moves up by its row, even in the
+  middle of a line.
 - A tab that holds a game, which it has read or saved, mends a damaged save as soon as it learns of the
   damage. It says nothing, and the damaged text is set aside. If storage is full, it tries again each
   second. A tab that holds no game mends nothing, and a save that's been cleared isn't brought back.
