@@ -39,17 +39,6 @@ pub fn rule(tab: BrowserTab, lines: [Stroke], cards: Int) {
   }
 }
 
-// A cell as the page names it, counting from 1.
-pub fn spot(column: Int, card: Int) -> Cell { at(column - 1, card - 1) }
-
-pub fn red(from: (Int, Int), to: (Int, Int)) -> Stroke {
-  Stroke.ruled(:red, spot(from.0, from.1), spot(to.0, to.1))
-}
-
-pub fn blue(from: (Int, Int), to: (Int, Int)) -> Stroke {
-  Stroke { ..red(from, to), marker: :blue }
-}
-
 // A new game with these lines on the first deck, and Adjust in hand.
 pub fn open_to_adjust(lines: [Stroke]) -> BrowserTab {
   tab = open_game()

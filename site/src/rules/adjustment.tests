@@ -1,5 +1,5 @@
 import ./drawing { Supplies }
-import ./strokes { at }
+import ./strokes { blue, red, spot }
 
 const up = Offset { down: -1 }
 const down = Offset { down: 1 }
@@ -18,34 +18,34 @@ fn freehand(corners: [Cell]) -> Stroke {
 }
 
 test "an end can go as far as the line's own ink and the spare ink reach" {
-  drawn = drawing_of([Stroke.ruled(:blue, at(5, 5), at(5, 14))], ink: 11)
-  expect moved(drawn, 0, :end, down, 48) == Stroke.ruled(:blue, at(5, 5), at(5, 15))
-  expect moved(drawn, 0, :start, up, 48) == Stroke.ruled(:blue, at(5, 4), at(5, 14))
+  drawn = drawing_of([blue((6, 6), (6, 15))], ink: 11)
+  expect moved(drawn, 0, :end, down, 48) == blue((6, 6), (6, 16))
+  expect moved(drawn, 0, :start, up, 48) == blue((6, 5), (6, 15))
   expect moved(drawn, 0, :end, Offset { down: 2 }, 48) fails Refusal.no_ink
 }
 
 test "an end can't leave the deck or land on the other, though it can pass it" {
-  drawn = drawing_of([Stroke.ruled(:red, at(39, 46), at(39, 47))])
+  drawn = drawing_of([red((40, 47), (40, 48))])
   expect moved(drawn, 0, each(Part.end, Part.whole), down, 48) fails Refusal.off_deck
   expect moved(drawn, 0, :start, right, 48) fails Refusal.off_deck
   expect moved(drawn, 0, :start, down, 48) fails Refusal.ends_meet
   expect moved(drawn, 0, :end, up, 48) fails Refusal.ends_meet
-  expect moved(drawn, 0, :end, Offset { down: -2 }, 48).path == [at(39, 46), at(39, 45)]
+  expect moved(drawn, 0, :end, Offset { down: -2 }, 48).path == [spot(40, 47), spot(40, 46)]
 }
 
 test "a freehand line keeps its bend until an end moves, and the bend has to stay on the deck" {
-  bent = freehand([at(28, 4), at(38, 14), at(28, 24)])
+  bent = freehand([spot(29, 5), spot(39, 15), spot(29, 25)])
   drawn = drawing_of([bent])
-  expect moved(drawn, 0, :whole, right, 48) == freehand([at(29, 4), at(39, 14), at(29, 24)])
+  expect moved(drawn, 0, :whole, right, 48) == freehand([spot(30, 5), spot(40, 15), spot(30, 25)])
   expect moved(drawn, 0, :whole, Offset { across: 2 }, 48) fails Refusal.off_deck
   expect moved(drawn, 0, :end, Offset {}, 48) == bent
-  expect moved(drawn, 0, :end, down, 48) == Stroke.ruled(:red, at(28, 4), at(28, 25))
+  expect moved(drawn, 0, :end, down, 48) == red((29, 5), (29, 26))
 }
 
 test "a dot or a loop, whose ends have already met, can be moved whole or opened" {
-  drawn = drawing_of([freehand(each([at(5, 5)][..], [at(5, 5), at(5, 9), at(5, 5)][..]))])
-  expect moved(drawn, 0, :whole, right, 48).end() == at(6, 5)
-  expect moved(drawn, 0, :end, right, 48).path == [at(5, 5), at(6, 5)]
+  drawn = drawing_of([freehand(each([spot(6, 6)][..], [spot(6, 6), spot(6, 10), spot(6, 6)][..]))])
+  expect moved(drawn, 0, :whole, right, 48).end() == spot(7, 6)
+  expect moved(drawn, 0, :end, right, 48).path == [spot(6, 6), spot(7, 6)]
 }
 
 type Reach = Int where -90 <= it <= 90
@@ -56,7 +56,7 @@ test "a drag goes as far each way as nudges could" (
   across: Reach,
   drop: Reach,
 ) {
-  line = freehand(corners.map(cell => at(cell.column, cell.card % 48)))
+  line = freehand(corners.map(cell => Cell { ..cell, card: cell.card % 48 }))
   cells = match part {
     :start => [line.start()][..]
     :end => [line.end()][..]
@@ -72,8 +72,8 @@ test "a drag goes as far each way as nudges could" (
 }
 
 test "an edited line that's taller than the deck can't be moved whole, but can be shortened" {
-  line = Stroke.ruled(:red, at(2, 0), at(2, 71))
+  line = red((3, 1), (3, 72))
   drawn = drawing_of([line])
   expect moved(drawn, 0, :whole, slid(line, :whole, right, 48), 48) fails Refusal.off_deck
-  expect moved(drawn, 0, :end, slid(line, :end, up, 48), 48).end() == at(2, 47)
+  expect moved(drawn, 0, :end, slid(line, :end, up, 48), 48).end() == spot(3, 48)
 }

@@ -1,18 +1,17 @@
 import ./slices { slice }
-import ./strokes { at }
+import ./strokes { blue, red, spot }
 
 test "each card keeps its own slice of a line, cut off at the deck's side" {
-  expect marked(stained(4, []), [Stroke.ruled(:red, at(1, 0), at(3, 2))])
-    == ["rrrr", "rrrrr", ".rrrrr", ""].map(slice)
+  expect marked(stained(4, []), [red((2, 1), (4, 3))]) == ["rrrr", "rrrrr", ".rrrrr", ""].map(slice)
 }
 
 test "a later line covers an earlier one" {
-  lines = [Stroke.ruled(:red, at(2, 0), at(2, 0)), Stroke.ruled(:blue, at(5, 0), at(5, 0))]
+  lines = [red((3, 1), (3, 1)), blue((6, 1), (6, 1))]
   expect marked(stained(1, []), lines) == [slice("rrrbbbbb")]
 }
 
 test "coffee hides the ink under it" {
-  expect marked(stained(3, [coffee.blot(2, 1, 1, 0)]), [Stroke.ruled(:red, at(2, 0), at(2, 2))])
+  expect marked(stained(3, [coffee.blot(2, 1, 1, 0)]), [red((3, 1), (3, 3))])
     == ["rrrrr", "r~~~r", "rrrrr"].map(slice)
 }
 
@@ -22,12 +21,12 @@ test "a ring is clean inside" {
 }
 
 test "a line that goes on below the deck marks only the deck" {
-  expect marked(stained(1, []), [Stroke.ruled(:red, at(2, 0), at(2, 9))]) == [slice("rrrrr")]
+  expect marked(stained(1, []), [red((3, 1), (3, 10))]) == [slice("rrrrr")]
 }
 
 test "all eight lines reach the cards, down to the last card of the thickest deck" {
   lines = List.filled_by(8, i => {
-    Stroke.ruled(if i % 2 == 0 { :red } else { :blue }, at(5 * i + 2, 0), at(5 * i + 2, 71))
+    Stroke.ruled(if i % 2 == 0 { :red } else { :blue }, spot(5 * i + 3, 1), spot(5 * i + 3, 72))
   })
 
   expect marked(stained(72, []), lines) == List.filled(72, slice("rrrrrbbbbb".repeat(4)))

@@ -1,27 +1,20 @@
 import random
 import ./drawing { Drawing }
 import ./rebuild { rebuild }
-import ./strokes { Cell, Stroke, at }
+import ./strokes { Cell, blue, red, spot }
 import ./verdict
-
-fn red(from: Cell, to: Cell) -> Stroke { Stroke.ruled(:red, from, to) }
-fn blue(from: Cell, to: Cell) -> Stroke { Stroke.ruled(:blue, from, to) }
 
 pub fn solution(job: Job) -> List<Stroke> {
   match job {
-    :rocket => [red(at(2, 0), at(37, 35)), blue(at(37, 36), at(26, 47))]
-    :bulb => [blue(at(2, 39), at(39, 2)), red(at(13, 51), at(2, 40))]
-    :pawn => [red(at(11, 55), at(0, 44)), blue(at(37, 6), at(0, 43)), red(at(33, 0), at(38, 5))]
-    :fir => [red(at(5, 42), at(6, 47)), red(at(24, 47), at(30, 41)), red(at(0, 2), at(39, 41))]
-    :balloon => [
-      red(at(39, 39), at(30, 48)), red(at(23, 49), at(8, 63)), blue(at(0, 38), at(38, 0)),
-    ]
-    :hourglass => [
-      red(at(0, 39), at(3, 52)), red(at(17, 52), at(28, 40)), red(at(1, 38), at(39, 0)),
-    ]
+    :rocket => [red((3, 1), (38, 36)), blue((38, 37), (27, 48))]
+    :bulb => [blue((3, 40), (40, 3)), red((14, 52), (3, 41))]
+    :pawn => [red((12, 56), (1, 45)), blue((38, 7), (1, 44)), red((34, 1), (39, 6))]
+    :fir => [red((6, 43), (7, 48)), red((25, 48), (31, 42)), red((1, 3), (40, 42))]
+    :balloon => [red((40, 40), (31, 49)), red((24, 50), (9, 64)), blue((1, 39), (39, 1))]
+    :hourglass => [red((1, 40), (4, 53)), red((18, 53), (29, 41)), red((2, 39), (40, 1))]
     :trophy => [
-      blue(at(0, 35), at(35, 0)), red(at(8, 62), at(39, 28)), red(at(13, 70), at(19, 64)),
-      blue(at(33, 45), at(38, 68)),
+      blue((1, 36), (36, 1)), red((9, 63), (40, 29)), red((14, 71), (20, 65)),
+      blue((34, 46), (39, 69)),
     ]
   }
 }
@@ -47,18 +40,18 @@ test "every job can be done for three stars, with its own supplies" {
 
 // The deck numbers its cards but not its columns, so a hint gives those in words.
 table column_at(place: Str) -> Int? {
-  "left edge"         => 0
-  "a quarter across"  => 9
-  "halfway across"    => 19
-  "two thirds across" => 26
-  "right edge"        => 39
+  "left edge"         => 1
+  "a quarter across"  => 10
+  "halfway across"    => 20
+  "two thirds across" => 27
+  "right edge"        => 40
   else                => none
 }
 
 // Reads words such as "3 (left edge)".
 fn read_end(words: Str) -> Cell? {
   (card, place) = words.cut_text(" (")
-  at(try column_at(try (try place).strip_suffix(")")), (try card.to_int()) - 1)
+  spot(try column_at(try (try place).strip_suffix(")")), try card.to_int())
 }
 
 // Reads a row such as "Red: 3 (left edge) to 66 (right edge)".
@@ -81,14 +74,12 @@ test "the last job's hint spells out a drawing that passes, in 60 words at most"
 // The drawing that each hint leads to.
 pub fn hinted(job: Job) -> List<Stroke> {
   match job {
-    :rocket => [red(at(0, 0), at(39, 29)), blue(at(39, 27), at(10, 47))]
-    :bulb => [red(at(39, 0), at(0, 37)), blue(at(3, 34), at(22, 51))]
-    :pawn => [red(at(39, 0), at(0, 38)), blue(at(0, 34), at(26, 55)), red(at(39, 0), at(29, 36))]
-    :fir => [red(at(0, 1), at(39, 37)), red(at(0, 31), at(21, 46)), red(at(31, 29), at(36, 47))]
-    :balloon => [
-      red(at(38, 0), at(0, 36)), blue(at(11, 37), at(39, 63)), blue(at(8, 34), at(20, 63)),
-    ]
-    :hourglass => [red(at(10, 0), at(39, 27)), red(at(0, 24), at(31, 53)), red(at(3, 0), at(0, 25))]
+    :rocket => [red((1, 1), (40, 30)), blue((40, 28), (11, 48))]
+    :bulb => [red((40, 1), (1, 38)), blue((4, 35), (23, 52))]
+    :pawn => [red((40, 1), (1, 39)), blue((1, 35), (27, 56)), red((40, 1), (30, 37))]
+    :fir => [red((1, 2), (40, 38)), red((1, 32), (22, 47)), red((32, 30), (37, 48))]
+    :balloon => [red((39, 1), (1, 37)), blue((12, 38), (40, 64)), blue((9, 35), (21, 64))]
+    :hourglass => [red((11, 1), (40, 28)), red((1, 25), (32, 54)), red((4, 1), (1, 26))]
     :trophy => spelled_out(job)
   }
 }
@@ -105,7 +96,11 @@ fn shaken(cell: Cell, job: Job, overshoot: Overshoot, edit rng: random.Rng) -> C
   loop {
     column = cell.column + rng.below(3) - 1
     card = cell.card + rng.below(3) - 1
-    nearest = at(column.clamp(0, slices.columns - 1), card.clamp(0, job.cards - 1))
+    nearest = Cell {
+      column: column.clamp(0, slices.columns - 1),
+      card: card.clamp(0, job.cards - 1),
+    }
+
     if overshoot == :nearest_cell or (nearest.column, nearest.card) == (column, card) {
       return nearest
     }
@@ -144,8 +139,8 @@ test "the last job's hint works one time in four, however the ends are kept on t
 
 test "the last job can also be done by backing up each line where the rings hide it" {
   blank = Job.trophy.blank_deck()
-  stripes = [red(at(0, 0), at(39, 37)), blue(at(0, 34), at(39, 71))]
-  backups = [red(at(0, 2), at(1, 26)), red(at(39, 35), at(39, 58)), red(at(1, 46), at(23, 71))]
+  stripes = [red((1, 1), (40, 38)), blue((1, 35), (40, 72))]
+  backups = [red((1, 3), (2, 27)), red((40, 36), (40, 59)), red((2, 47), (24, 72))]
 
   // A backup crosses each card where the middle of a stripe is hidden, and its own never is.
   backed_up = backups.flat_map(stroke => stroke.path)
@@ -160,13 +155,13 @@ test "the last job can also be done by backing up each line where the rings hide
 
 test "the diagonal from corner to corner fails on every deck" {
   for job in Job.all {
-    expect not is_restored(job, [red(at(0, 0), at(39, job.cards - 1))], 1)
-    expect not is_restored(job, [red(at(39, 0), at(0, job.cards - 1))], 1)
+    expect not is_restored(job, [red((1, 1), (40, job.cards))], 1)
+    expect not is_restored(job, [red((40, 1), (1, job.cards))], 1)
   }
 }
 
 test "so does any other straight line" (job: Job, from: Cell, to: Cell, seed: Int) {
-  expect not is_restored(job, [red(from, to)], seed)
+  expect not is_restored(job, [Stroke.ruled(:red, from, to)], seed)
 }
 
 // A line that goes only from `top` to `bottom` leaves two cards looking the same. Such a line is
@@ -197,8 +192,8 @@ fn passing_lines(blank: [Slice], top: Int, bottom: Int) -> List<Stroke> {
   var lines = List<Stroke>()
   for start in 0..slices.columns {
     for end in 0..slices.columns {
-      (from, to) = (at(start, top), at(end, bottom))
-      lines.extend([red(from, to), blue(from, to)])
+      (from, to) = (Cell { column: start, card: top }, Cell { column: end, card: bottom })
+      lines.extend([Stroke.ruled(:red, from, to), Stroke.ruled(:blue, from, to)])
     }
   }
 

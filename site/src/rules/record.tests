@@ -1,6 +1,6 @@
 import ./deck
 import ./rebuild { rebuild }
-import ./strokes { at }
+import ./strokes { Cell, blue, red, spot }
 import ./verdict
 
 // A record that has been edited by hand.
@@ -13,7 +13,7 @@ pub fn forged(job: Job, lines: List<Stroke>) -> Record {
 // A drawing that takes this much ink, whether or not it could win.
 pub fn scribble(job: Job, ink: Size, column: Int = 0) -> Drawing {
   var drawn = Drawing(job.supplies())
-  drawn.add(Stroke { marker: :red, path: List.filled(ink, at(column, 0)) })
+  drawn.add(Stroke { marker: :red, path: List.filled(ink, Cell { column, card: 0 }) })
   drawn
 }
 
@@ -34,7 +34,7 @@ test "eight lines and a best score for each job come back from what's saved" {
   for job in Job.all {
     var drawn = Drawing(job.supplies())
     for i in 0..8 {
-      drawn.add(Stroke.ruled(:red, at(5 * i, 0), at(5 * i, job.number())))
+      drawn.add(red((5 * i + 1, 1), (5 * i + 1, job.number() + 1)))
     }
 
     expect record.keep(job, Drawing(job.supplies()), drawn)
@@ -67,11 +67,11 @@ test "the best drawing is the latest of the wins that took the least ink" (
 
 test "job 2's best drawing is given back just if a drop would restore the deck" {
   var outcomes = Set<Bool>()
-  for column in 36..40 {
-    for card in 0..4 {
+  for column in 37..=40 {
+    for card in 1..=4 {
       var record = Record(), winner = Drawing(Job.bulb.supplies())
-      winner.add(Stroke.ruled(:red, at(column, card), at(0, 37)))
-      winner.add(Stroke.ruled(:blue, at(3, 34), at(22, 51)))
+      winner.add(red((column, card), (1, 38)))
+      winner.add(blue((4, 35), (23, 52)))
       record.note_win(:bulb, winner)
       marked = deck.marked(Job.bulb.blank_deck(), winner.strokes)
       is_restored = verdict.first_fault(rebuild(marked, 1)) is none
@@ -86,7 +86,7 @@ test "job 2's best drawing is given back just if a drop would restore the deck" 
 
 test "an edited best drawing gets no more ink or markers" {
   var record = Record()
-  line = Stroke.ruled(:red, at(2, 0), at(2, 47))
+  line = red((3, 1), (3, 48))
   record.best_lines["fir"] = [Stroke { ..line, marker: :blue }] + List.filled(9, line)
   expect record.best_drawing(:fir)?.strokes.map(stroke => (stroke.marker, stroke.path.size))
     == [(:red, 48), (:red, 48), (:red, 48), (:red, 6)]

@@ -1,5 +1,16 @@
 pub fn at(column: Int, card: Int) -> Cell { Cell { column, card } }
 
+// The tests name a place as the page does, by its column and its card, both counted from 1.
+pub fn spot(column: Int, card: Int) -> Cell { Cell { column: column - 1, card: card - 1 } }
+
+pub fn red(from: (Int, Int), to: (Int, Int)) -> Stroke {
+  Stroke.ruled(:red, spot(from.0, from.1), spot(to.0, to.1))
+}
+
+pub fn blue(from: (Int, Int), to: (Int, Int)) -> Stroke {
+  Stroke { ..red(from, to), marker: :blue }
+}
+
 test "a ruled line joins its ends, with no gaps" (from: Cell, to: Cell) {
   path = line(from, to)
   expect path.first() == from and path.last() == to
@@ -14,19 +25,22 @@ test "a ruled line is the same from either end" (from: Cell, to: Cell) {
 }
 
 test "a steep line stays in one column for several cards" {
-  expect line(at(0, 0), at(1, 3)) == [at(0, 0), at(0, 1), at(1, 2), at(1, 3)]
+  expect line(spot(1, 1), spot(2, 4)) == [spot(1, 1), spot(1, 2), spot(2, 3), spot(2, 4)]
 }
 
 test "a shaky diagonal comes out as a ruled one" {
-  var stroke = Stroke { marker: :red, path: [at(0, 0)] }
-  for cell in [at(1, 0), at(1, 1), at(1, 1), at(1, 2), at(2, 2), at(5, 5)] { stroke.drag_to(cell) }
-  expect stroke == Stroke.ruled(:red, at(0, 0), at(5, 5))
+  var stroke = Stroke { marker: :red, path: [spot(1, 1)] }
+  for cell in [spot(2, 1), spot(2, 2), spot(2, 2), spot(2, 3), spot(3, 3), spot(6, 6)] {
+    stroke.drag_to(cell)
+  }
+
+  expect stroke == red((1, 1), (6, 6))
 }
 
 test "the nib is five columns wide and one card thin" {
-  dab = Stroke { marker: :red, path: [at(10, 3)] }
-  expect dab.covers(at(each(8..=12), 3))
-  expect not dab.covers(each(at(7, 3), at(13, 3), at(10, 2), at(10, 4)))
+  dab = Stroke { marker: :red, path: [spot(11, 4)] }
+  expect dab.covers(spot(each(9..=13), 4))
+  expect not dab.covers(each(spot(8, 4), spot(14, 4), spot(11, 3), spot(11, 5)))
 }
 
 test "a ruled line is never more than half a cell from straight" (from: Cell, to: Cell) {
@@ -38,7 +52,7 @@ test "a ruled line is never more than half a cell from straight" (from: Cell, to
 }
 
 test "a hand that turns back pays for both ways" {
-  var stroke = Stroke { marker: :red, path: [at(0, 0)] }
-  for cell in [at(0, 2), at(0, 0)] { stroke.drag_to(cell) }
-  expect stroke.path == [0, 1, 2, 1, 0].map(card => at(0, card))
+  var stroke = Stroke { marker: :red, path: [spot(1, 1)] }
+  for cell in [spot(1, 3), spot(1, 1)] { stroke.drag_to(cell) }
+  expect stroke.path == [1, 2, 3, 2, 1].map(card => spot(1, card))
 }

@@ -1,9 +1,9 @@
 import json
 import test_tabs { BrowserTab, css, open_blank_tab }
-import ../player { blue, drag, drop, nothing_picked, open_game, open_job, open_to_adjust, picked }
-import ../player { headline, read_row, red, refusal, spot, supplies }
+import ../player { drag, drop, headline, nothing_picked, open_game, open_job, open_to_adjust }
+import ../player { picked, read_row, refusal, supplies }
 import ../rules/record
-import ../rules/strokes { Cell }
+import ../rules/strokes { blue, red, spot }
 
 with test_tabs
 

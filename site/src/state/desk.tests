@@ -1,9 +1,9 @@
 import json
 import random
 import test_tabs { BrowserTab, css }
-import ../player { drag, drop, open_game, open_job, read_row, solve_first_job, supplies }
-import ../player { blue, nothing_picked, open_to_adjust, picked, red }
-import ../rules/strokes { at }
+import ../player { drag, drop, nothing_picked, open_game, open_job, open_to_adjust, picked }
+import ../player { read_row, solve_first_job, supplies }
+import ../rules/strokes { at, blue, red }
 
 with test_tabs
 

@@ -1,10 +1,10 @@
 import json
 import random
 import test_tabs { BrowserTab, css }
-import ../player { drag, drop, headline, open_game, open_job, point, read_row, spot, supplies }
+import ../player { drag, drop, headline, open_game, open_job, point, read_row, supplies }
 import ../rules/printer
 import ../rules/record { Record }
-import ../rules/strokes { Stroke, at }
+import ../rules/strokes { Stroke, at, blue, red, spot }
 import ../rules/verdict
 
 with test_tabs
@@ -100,14 +100,14 @@ test "job 2 has a splash, which its hint tells of, and job 1 has none" {
   ]
   open_job(tab, 1)
   expect near_splash(tab, 11, cards: 48) == "........"
-  player.rule(tab, [player.red((3, 1), (38, 36)), player.blue((38, 37), (27, 48))], 48)
+  player.rule(tab, [red((3, 1), (38, 36)), blue((38, 37), (27, 48))], 48)
   drop(tab)
   expect headline(tab)[0] == "Restored!" and supplies(tab) == "Ink 48/130, Lines 2/8"
 }
 
 test "the clerk follows the hinted line past the splash" {
   set_time_limit(120s)
-  tab = open_second_job([player.red((40, 1), (1, 38)), player.blue((4, 35), (23, 52))])
+  tab = open_second_job([red((40, 1), (1, 38)), blue((4, 35), (23, 52))])
   expect near_splash(tab, 13) == "..~~~rr."
   drop(tab)
   expect headline(tab)[0] == "Restored!" and supplies(tab) == "Ink 60/140, Lines 2/8"
@@ -122,7 +122,7 @@ test "the clerk follows the hinted line past the splash" {
 
 test "a line that starts a card lower ties at the splash, until it's nudged up" {
   set_time_limit(120s)
-  tab = open_second_job([player.red((40, 2), (1, 38)), player.blue((4, 35), (23, 52))])
+  tab = open_second_job([red((40, 2), (1, 38)), blue((4, 35), (23, 52))])
   drop(tab)
   expect headline(tab)[0] == "Failed on a tie"
   expect tab.texts(css(".loupe b")).sorted() == ["Card 1", "Card 13", "Card 2"]
@@ -137,7 +137,7 @@ test "a line that starts a card lower ties at the splash, until it's nudged up" 
 
 test "job 2 can be won for three stars in spite of the splash" {
   set_time_limit(120s)
-  tab = open_second_job([player.blue((3, 40), (40, 3)), player.red((14, 52), (3, 41))])
+  tab = open_second_job([blue((3, 40), (40, 3)), red((14, 52), (3, 41))])
   drop(tab)
   expect headline(tab)[0] == "Restored!" and supplies(tab) == "Ink 50/140, Lines 2/8"
   expect tab.count(css(".award .earned")) == 3
@@ -145,7 +145,7 @@ test "job 2 can be won for three stars in spite of the splash" {
 
 test "ink under the splash costs its drops, and the eraser takes it but leaves the splash" {
   set_time_limit(120s)
-  tab = open_second_job([player.red((26, 9), (26, 13))])
+  tab = open_second_job([red((26, 9), (26, 13))])
   expect supplies(tab) == "Ink 5/140, Lines 1/8"
   for card in 9..=13 { expect near_splash(tab, card) == ".r~~~r.." }
   for card in [8, 14] { expect near_splash(tab, card) == "...~...." }
@@ -175,7 +175,7 @@ type Play = next_line | nudge | recolor | drag_end | undo | back_to_best | drop 
 
 test "as two tabs adjust and drop at random, only picked lines change, and the best always wins" {
   set_time_limit(600s)
-  lines = [player.red((1, 1), (40, 30)), player.blue((40, 28), (11, 48))]
+  lines = [red((1, 1), (40, 30)), blue((40, 28), (11, 48))]
   tabs = [player.open_to_adjust(lines), open_game()]
   tabs[1].click("Adjust")
   var rng = random.new(1), here = 0, best: List<Stroke>? = none, wins = 0

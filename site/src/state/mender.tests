@@ -1,6 +1,7 @@
 import random
 import test_tabs { BrowserTab, css, wait }
-import ../player { drop, open_game, open_job, red, solve_first_job, supplies }
+import ../player { drop, open_game, open_job, solve_first_job, supplies }
+import ../rules/strokes { red }
 
 with test_tabs
 

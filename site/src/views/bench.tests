@@ -1,7 +1,7 @@
 import test_tabs { BrowserTab, css, open_blank_tab }
-import ../player { drag, open_game, open_job, pixel_of, point, read_row, supplies }
-import ../player { blue, nothing_picked, open_to_adjust, picked, red, spot }
-import ../rules/strokes { Cell, Stroke, at }
+import ../player { drag, nothing_picked, open_game, open_job, open_to_adjust, picked, pixel_of }
+import ../player { point, read_row, supplies }
+import ../rules/strokes { Stroke, at, blue, red, spot }
 
 with test_tabs
 

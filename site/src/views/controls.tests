@@ -1,5 +1,6 @@
 import test_tabs { css, open_blank_tab }
-import ../player { drop, open_job, red }
+import ../player { drop, open_job }
+import ../rules/strokes { red }
 
 with test_tabs
 

@@ -1,6 +1,6 @@
 import test_tabs { BrowserTab, css }
 import ../player { open_game, point }
-import ../rules/strokes { at }
+import ../rules/strokes { at, blue, red }
 
 with test_tabs
 
@@ -32,7 +32,7 @@ test "the picked line is outlined under coffee and other lines, with a handle on
   set_time_limit(120s)
   tab = open_game()
   player.open_job(tab, 2)
-  player.rule(tab, [player.red((29, 10), (29, 45)), player.blue((27, 15), (27, 20))], 52)
+  player.rule(tab, [red((29, 10), (29, 45)), blue((27, 15), (27, 20))], 52)
   tab.click("Adjust")
   for is_picked in [false, true] {
     if is_picked { tab.click("Next line") }

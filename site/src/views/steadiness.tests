@@ -1,8 +1,8 @@
 // Nothing that's done to a drawing may move the deck or the arrow buttons.
 import random
 import test_tabs { BoundingBox, BrowserTab, css, open_blank_tab }
-import ../player { blue, drop, headline, open_job, picked, pixel_of, red, spot }
-import ../rules/strokes { Cell, Stroke }
+import ../player { drop, headline, open_job, picked, pixel_of }
+import ../rules/strokes { Cell, Stroke, blue, red, spot }
 
 with test_tabs
 
