@@ -8,12 +8,12 @@ test "each job shows its own ticket and its own stains" {
   expect tab.texts(css(".ticket .eyebrow")) == ["Job 1 · 48 cards · 2 markers"]
 
   // Only the first job has a dashed line to invite a newcomer.
-  expect read_row(tab, 13, 15) == "...........?..."
+  expect read_row(tab, 14, 15) == "...........?..."
   open_job(tab, 4)
-  expect read_row(tab, 13, 15) == "..............."
+  expect read_row(tab, 14, 15) == "..............."
   open_job(tab, 6)
   expect tab.texts(css(".ticket .eyebrow")) == ["Job 6 · 54 cards · 1 marker"]
-  expect read_row(tab, 15, 15, cards: 54) == "....~~~~~~~~~.."
+  expect read_row(tab, 16, 15, cards: 54) == "....~~~~~~~~~.."
 }
 
 test "the help opens and closes, and keeps its keys from the game" {

@@ -1,7 +1,7 @@
 // What the page tests share: ways to act as a player, and to read the canvas.
 import test_tabs { BrowserTab, css, open_blank_tab }
 import ./paint/stage
-import ./rules/strokes { Cell, Stroke, at }
+import ./rules/strokes { Cell, Stroke, spot }
 
 pub fn open_game() -> BrowserTab {
   tab = open_blank_tab()
@@ -55,9 +55,9 @@ pub fn refusal(tab: BrowserTab) -> Text { tab.texts(css(".refusal[role=status]")
 
 pub fn solve_first_job(tab: BrowserTab) {
   tab.click("Red")
-  drag(tab, [at(2, 0), at(37, 35)])
+  drag(tab, [spot(3, 1), spot(38, 36)])
   tab.click("Blue")
-  drag(tab, [at(37, 36), at(26, 47)])
+  drag(tab, [spot(38, 37), spot(27, 48)])
 }
 
 pub fn drop(tab: BrowserTab) {
@@ -69,18 +69,18 @@ pub fn headline(tab: BrowserTab) -> List<Text> { tab.texts(css(".verdict > *")) 
 
 pub fn supplies(tab: BrowserTab) -> Text { tab.texts(css(".inkwell > span")).join(", ") }
 
-// The first columns of one row of the canvas: r and b are ink, ~ is coffee, a dot is bare card, and
-// ? is anything else. It reads `rise` pixels above the middle of each spot.
+// The first columns of a card on the canvas, counted from 1: r and b are ink, ~ is coffee, a dot is
+// bare card, and ? is anything else. It reads `rise` pixels above the middle of each spot.
 pub fn read_row(
   tab: BrowserTab,
-  place: Int,
+  card: Int,
   columns: Int,
   cards: Int = 48,
   rise: F64 = 0.0,
 ) -> Text {
   var row = ""
-  for column in 0..columns {
-    (x, y) = pixel_of(tab, at(column, place), cards: cards)
+  for column in 1..=columns {
+    (x, y) = pixel_of(tab, spot(column, card), cards: cards)
     color = tab.color_at(css("#deck"), x, y - rise)
     row.add(match (color.r, color.g, color.b) {
       (200..=230, 40..=70, 30..=60) => "r"

@@ -1,7 +1,7 @@
 import test_tabs { BrowserTab, css }
 import ../player { drag, drop, open_game, open_job, pixel_of }
 import ../rules/jobs { Job }
-import ../rules/strokes { Cell, Stroke, at }
+import ../rules/strokes { Cell, Stroke, spot }
 
 with test_tabs
 
@@ -28,9 +28,9 @@ fn specks_under_glass(tab: BrowserTab) -> List<Bool> {
   var has_speck = List.filled(spots.size, false)
   if tab.count(css(".loupe .froth")) == 0 { return has_speck }
   for speck in tab.bounding_boxes(css(".loupe .froth")) {
-    home = spots.find_where(spot => {
-      spot.x <= speck.x < speck.x + speck.width <= spot.x + spot.width
-        and spot.y <= speck.y < speck.y + speck.height <= spot.y + spot.height
+    home = spots.find_where(box => {
+      box.x <= speck.x < speck.x + speck.width <= box.x + box.width
+        and box.y <= speck.y < speck.y + speck.height <= box.y + box.height
     })
 
     has_speck[home else panic("a speck strays from its spot")] = true
@@ -43,13 +43,13 @@ test "coffee over a red line is speckled and the line is plain, on the deck and 
   set_time_limit(120s)
   tab = open_game()
   open_job(tab, 2)
-  drag(tab, [at(28, 0), at(28, 51)], cards: 52)
-  expect is_speckled(tab, at(28, 33), 52) and not is_speckled(tab, at(28, 10), 52)
-  expect player.read_row(tab, 10, 29, cards: 52).ends_with("r")
+  drag(tab, [spot(29, 1), spot(29, 52)], cards: 52)
+  expect is_speckled(tab, spot(29, 34), 52) and not is_speckled(tab, spot(29, 11), 52)
+  expect player.read_row(tab, 11, 29, cards: 52).ends_with("r")
   drop(tab)
   tab.click("Keep drawing")
   for (card, color, has_speck) in [(34, "#6b4020", true), (11, "#d8352a", false)] {
-    drag(tab, [at(3, card)], cards: 52)
+    drag(tab, [spot(4, card + 1)], cards: 52)
     expect tab.texts(css(".held b")) == ["Card {card}"]
     expect tab.attribute(css(".held rect:nth-of-type(29)"), "fill") == color
     expect specks_under_glass(tab)[28] == has_speck
@@ -66,25 +66,24 @@ test "on a phone, just the hidden spots are speckled, on the deck and under the 
   // The card with the most edges of coffee is left bare, and the two below it are inked across.
   edges =
     blank.map(slice => List.filled_by(columns - 1, i => slice[i] != slice[i + 1]).count(it => it))
-  top = edges.find(edges.max() else 0) else 0
+  top = 1 + (edges.find(edges.max() else 0) else 0)
   lines = job.supplies().markers.map(marker => {
     card = top + 1 + Int(marker)
-    Stroke.ruled(marker, at(0, card), at(39, card))
+    Stroke.ruled(marker, spot(1, card), spot(40, card))
   })
 
   player.rule(tab, lines, job.cards)
   tab.hover("Hint")
   tab.resize(360, 800)
   for card in top..top + 3 {
-    shown = List.filled_by(columns, column => is_speckled(tab, at(column, card), job.cards))
-    expect shown == blank[card].map(spot => spot == :coffee)
+    shown = List.filled_by(columns, i => is_speckled(tab, spot(i + 1, card), job.cards))
+    expect shown == blank[card - 1].map(it => it == :coffee)
   }
 
   drop(tab)
   tab.click("Keep drawing")
-  drag(tab, [at(3, top + 1)], cards: job.cards)
+  drag(tab, [spot(4, top + 1)], cards: job.cards)
   cards = tab.texts(css(".loupe b")).filter_map(label => label.replace("Card ", "").to_int())
   expect cards.size == 3
-  expect specks_under_glass(tab)
-    == cards.flat_map(card => blank[card - 1].map(spot => spot == :coffee))
+  expect specks_under_glass(tab) == cards.flat_map(card => blank[card - 1].map(it => it == :coffee))
 }

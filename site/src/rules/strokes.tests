@@ -1,5 +1,3 @@
-pub fn at(column: Int, card: Int) -> Cell { Cell { column, card } }
-
 // The tests name a place as the page does, by its column and its card, both counted from 1.
 pub fn spot(column: Int, card: Int) -> Cell { Cell { column: column - 1, card: card - 1 } }
 

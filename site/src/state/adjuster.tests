@@ -166,12 +166,12 @@ test "a freehand line keeps its bend when it's moved whole, and loses it when an
   }
 
   bent = "Line 1 of 1: red, (8, 5) to (8, 25), 21 drops"
-  expect picked(tab) == bent and read_row(tab, 14, 21) == "...............rrrrr."
+  expect picked(tab) == bent and read_row(tab, 15, 21) == "...............rrrrr."
   for button in ["End", "Nudge down"] { tab.click(button) }
   expect picked(tab) == "Line 1 of 1: red, (8, 5) to (8, 26), 22 drops"
-  expect read_row(tab, 14, 21) == ".....rrrrr..........."
+  expect read_row(tab, 15, 21) == ".....rrrrr..........."
   tab.click("Undo")
-  expect picked(tab) == bent and read_row(tab, 14, 21) == "...............rrrrr."
+  expect picked(tab) == bent and read_row(tab, 15, 21) == "...............rrrrr."
 }
 
 test "a refused nudge and a missing marker change nothing, and aren't steps of Undo" {
@@ -192,10 +192,10 @@ test "a recolored line stays under the others, and Undo keeps the pick only on t
   set_time_limit(120s)
   tab = open_to_adjust([red((3, 1), (3, 20)), red((5, 1), (5, 20))])
   for button in ["Next line", "Start", "Blue", "Next line"] { tab.click(button) }
-  expect read_row(tab, 10, 8) == "bbrrrrr."
+  expect read_row(tab, 11, 8) == "bbrrrrr."
   expect tab.texts(css("[aria-pressed=true]")) == ["Red", "Adjust", "Whole line"]
   tab.click("Undo")
-  expect picked(tab) == nothing_picked and read_row(tab, 10, 8) == "rrrrrrr."
+  expect picked(tab) == nothing_picked and read_row(tab, 11, 8) == "rrrrrrr."
   for button in ["Next line", "Redo"] { tab.click(button) }
   expect picked(tab) == "Line 1 of 2: blue, (3, 1) to (3, 20), 20 drops"
 }

@@ -1,16 +1,16 @@
 import test_tabs { BrowserTab, css }
 import ../player { drag, drop, headline, open_game, open_job, point, read_row, supplies }
-import ../rules/strokes { at }
+import ../rules/strokes { spot }
 
 with test_tabs
 
 test "Undo takes back a clearing, and isn't spent on an eraser that missed" {
   tab = open_game()
   expect tab.is_disabled("Undo") and tab.is_disabled("Clear")
-  drag(tab, [at(2, 0), at(11, 9)])
+  drag(tab, [spot(3, 1), spot(12, 10)])
   tab.click("Clear")
   tab.press("e")
-  drag(tab, [at(30, 30)])
+  drag(tab, [spot(31, 31)])
   tab.click("Undo")
   expect supplies(tab) == "Ink 10/130, Lines 1/8"
   tab.click("Redo")
@@ -21,11 +21,11 @@ test "Undo takes back a clearing, and isn't spent on an eraser that missed" {
 
 test "a key that interrupts a line abandons it, and leaves the others" {
   tab = open_game()
-  drag(tab, [at(2, 0), at(11, 9)])
+  drag(tab, [spot(3, 1), spot(12, 10)])
   for key in ["escape", "ctrl+z", "f", "d"] {
-    point(tab, at(20, 0))
+    point(tab, spot(21, 1))
     tab.pointer_down()
-    point(tab, at(20, 4))
+    point(tab, spot(21, 5))
     expect supplies(tab) == "Ink 15/130, Lines 2/8"
     tab.press(key)
     tab.pointer_up()
@@ -35,7 +35,7 @@ test "a key that interrupts a line abandons it, and leaves the others" {
 
 test "the drawing can't be changed by a key while the clerk has the deck" {
   tab = open_game()
-  drag(tab, [at(2, 0), at(11, 9)])
+  drag(tab, [spot(3, 1), spot(12, 10)])
   drop(tab)
   tab.press("ctrl+z")
   tab.press("c")
@@ -56,17 +56,17 @@ test "a job can be done with the keyboard alone" {
   }
 
   for key in ["space", "d", "d"] { tab.press(key) }
-  expect supplies(tab) == "Ink 48/130, Lines 2/8" and read_row(tab, 3, 7) == ".rrrrr."
+  expect supplies(tab) == "Ink 48/130, Lines 2/8" and read_row(tab, 4, 7) == ".rrrrr."
   expect headline(tab)[0] == "Restored!"
 }
 
 test "a line that isn't finished when the deck is dropped doesn't help the clerk" {
   tab = open_game()
-  drag(tab, [at(2, 0), at(37, 35)])
+  drag(tab, [spot(3, 1), spot(38, 36)])
   tab.press("b")
-  point(tab, at(37, 36))
+  point(tab, spot(38, 37))
   tab.pointer_down()
-  point(tab, at(26, 47))
+  point(tab, spot(27, 48))
   tab.press("d")
   tab.press("d")
   expect headline(tab)[0] == "Failed on a tie"
@@ -83,21 +83,21 @@ test "the arrows reach the last card of the thickest deck, and stop there" {
 
 test "a marker that's picked in the middle of a line colors all of it" {
   tab = open_game()
-  point(tab, at(2, 0))
+  point(tab, spot(3, 1))
   tab.pointer_down()
-  point(tab, at(2, 9))
+  point(tab, spot(3, 10))
   tab.press("b")
   tab.pointer_up()
-  expect read_row(tab, 1, 6) == "bbbbb."
+  expect read_row(tab, 2, 6) == "bbbbb."
 }
 
 test "Undo and Redo go through every change, and a new line ends the Redo" {
   tab = open_game()
-  drag(tab, [at(2, 0), at(2, 9)])
-  drag(tab, [at(12, 0), at(12, 4)])
-  drag(tab, [at(22, 0), at(22, 1)])
+  drag(tab, [spot(3, 1), spot(3, 10)])
+  drag(tab, [spot(13, 1), spot(13, 5)])
+  drag(tab, [spot(23, 1), spot(23, 2)])
   tab.press("e")
-  drag(tab, [at(12, 0)])
+  drag(tab, [spot(13, 1)])
   for (ink, lines) in [(17, 3), (15, 2), (10, 1), (0, 0)] {
     tab.press("ctrl+z")
     expect supplies(tab) == "Ink {ink}/130, Lines {lines}/8"
@@ -109,7 +109,7 @@ test "Undo and Redo go through every change, and a new line ends the Redo" {
   }
 
   for key in ["ctrl+z", "l"] { tab.press(key) }
-  drag(tab, [at(32, 0), at(32, 2)])
+  drag(tab, [spot(33, 1), spot(33, 3)])
   expect supplies(tab) == "Ink 20/130, Lines 4/8" and tab.is_disabled("Redo")
 }
 
@@ -124,7 +124,7 @@ test "holding D drops the deck once" {
 test "of all the shortcuts, only Undo and Redo go on while they're held" {
   set_time_limit(120s)
   tab = open_game()
-  for column in [2, 12] { drag(tab, [at(column, 0), at(column, 4)]) }
+  for column in [3, 13] { drag(tab, [spot(column, 1), spot(column, 5)]) }
   for command in all {
     keys = command.keys.replace("mod", "ctrl").split('+').list().map(key => "{key}")
     for key in keys { tab.key_down(key) }

@@ -3,7 +3,7 @@ import random
 import test_tabs { BrowserTab, css }
 import ../player { drag, drop, nothing_picked, open_game, open_job, open_to_adjust, picked }
 import ../player { read_row, solve_first_job, supplies }
-import ../rules/strokes { at, blue, red }
+import ../rules/strokes { blue, red, spot }
 
 with test_tabs
 
@@ -11,12 +11,12 @@ fn first_jobs_stars(tab: BrowserTab) -> Int { tab.count(css("[role=tab]:first-ch
 
 test "each job keeps its own drawing, even after a reload" {
   tab = open_game()
-  drag(tab, [at(2, 0), at(11, 9)])
+  drag(tab, [spot(3, 1), spot(12, 10)])
   open_job(tab, 4)
   expect supplies(tab) == "Ink 0/150, Lines 0/8"
-  drag(tab, [at(2, 0), at(2, 4)])
+  drag(tab, [spot(3, 1), spot(3, 5)])
   tab.reload()
-  expect supplies(tab) == "Ink 10/130, Lines 1/8" and read_row(tab, 1, 7) == ".rrrrr."
+  expect supplies(tab) == "Ink 10/130, Lines 1/8" and read_row(tab, 2, 7) == ".rrrrr."
   open_job(tab, 4)
   expect supplies(tab) == "Ink 5/150, Lines 1/8"
 }
@@ -36,13 +36,13 @@ test "stars come with the verdict, and a worse win doesn't take them away" {
   tab.click("Keep drawing")
 
   // Going over the blue line again changes nothing but the ink.
-  drag(tab, [at(37, 36), at(26, 47)])
+  drag(tab, [spot(38, 37), spot(27, 48)])
   drop(tab)
   expect tab.texts(css(".award p")) == ["60 drops of ink. Save 8 for another star."]
   expect tab.count(css(".award .earned")) == 2
   tab.click("Keep drawing")
-  drag(tab, [at(37, 36), at(26, 47)])
-  drag(tab, [at(37, 36), at(26, 47)])
+  drag(tab, [spot(38, 37), spot(27, 48)])
+  drag(tab, [spot(38, 37), spot(27, 48)])
   drop(tab)
   expect tab.texts(css(".award p")) == ["84 drops of ink. Save 9 for another star."]
   expect tab.texts(css(".targets > *")) == ["75 drops", "52 drops", "Best 48"]
@@ -52,17 +52,17 @@ test "stars come with the verdict, and a worse win doesn't take them away" {
 
 test "two tabs add to the same drawing" {
   (first, second) = (open_game(), open_game())
-  player.point(first, at(2, 0))
+  player.point(first, spot(3, 1))
   first.pointer_down()
-  player.point(first, at(11, 9))
-  drag(second, [at(20, 0), at(20, 4)])
+  player.point(first, spot(12, 10))
+  drag(second, [spot(21, 1), spot(21, 5)])
   first.pointer_up()
   expect [supplies(first), supplies(second)] == ["Ink 15/130, Lines 2/8"; 2]
 }
 
 test "an edited save gets no more ink, and a damaged one gives a blank deck" {
   tab = open_game()
-  greedy = record.forged(:rocket, List.filled(20, Stroke.ruled(:red, at(2, 0), at(2, 71))))
+  greedy = record.forged(:rocket, List.filled(20, red((3, 1), (3, 72))))
   tab.store(:local, "stripe-the-deck", json.encode(greedy))
   expect supplies(tab) == "Ink 130/130, Lines 2/8"
   tab.store(:local, "stripe-the-deck", "coffee", is_heard: false)
@@ -82,7 +82,7 @@ test "erasing a line in another tab during a drop wins nothing" {
   solve_first_job(first)
   first.click("Drop the deck")
   second.click("Eraser")
-  drag(second, [at(2, 0)])
+  drag(second, [spot(3, 1)])
   expect first.is_visible("Drop the deck") and first_jobs_stars(first) == 0
 }
 
@@ -101,9 +101,9 @@ test "winning the only job that's left gives the total of the stars" {
 
 test "Undo can't take back another tab's line" {
   (first, second) = (open_game(), open_game())
-  drag(first, [at(2, 0), at(11, 9)])
+  drag(first, [spot(3, 1), spot(12, 10)])
   expect first.is_enabled("Undo")
-  drag(second, [at(20, 0), at(20, 4)])
+  drag(second, [spot(21, 1), spot(21, 5)])
   expect first.is_disabled("Undo")
 }
 
@@ -112,10 +112,10 @@ test "a lucky guess earns no stars" {
   tab = open_game()
 
   // The last two cards are twins, so the clerk gets them right half of the time.
-  drag(tab, [at(2, 0), at(37, 35)])
+  drag(tab, [spot(3, 1), spot(38, 36)])
   tab.click("Blue")
-  drag(tab, [at(37, 36), at(28, 45)])
-  drag(tab, [at(27, 46), at(27, 47)])
+  drag(tab, [spot(38, 37), spot(29, 46)])
+  drag(tab, [spot(28, 47), spot(28, 48)])
   for _ in 0..12 {
     drop(tab)
     if tab.is_visible("1 tie, 0 cards out of place") { break }
@@ -142,8 +142,8 @@ fn stored_record(tab: BrowserTab) -> Record {
 
 test "a tab that missed a save doesn't draw over it" {
   tab = open_game()
-  draw_elsewhere(tab, :rocket, Stroke.ruled(:red, at(20, 0), at(20, 4)), is_heard: false)
-  drag(tab, [at(2, 0), at(11, 9)])
+  draw_elsewhere(tab, :rocket, red((21, 1), (21, 5)), is_heard: false)
+  drag(tab, [spot(3, 1), spot(12, 10)])
   expect supplies(tab) == "Ink 15/130, Lines 2/8"
 }
 
@@ -151,13 +151,13 @@ test "no move loses a line that this tab hadn't shown" {
   set_time_limit(120s)
   tab = open_game()
   solve_first_job(tab)
-  drag(tab, [at(2, 40), at(2, 44)])
+  drag(tab, [spot(3, 41), spot(3, 45)])
   tab.click("Undo")
-  unseen = Stroke.ruled(:red, at(2, 0), at(6, 4))
+  unseen = red((3, 1), (7, 5))
   draw_elsewhere(tab, :rocket, unseen, is_heard: false)
   move = each("Ruler", "Eraser", "Clear", "Undo", "Redo", "Drop the deck")
   tab.click(move)
-  if move is "Ruler" | "Eraser" { drag(tab, [at(2, 0), at(2, 4)]) }
+  if move is "Ruler" | "Eraser" { drag(tab, [spot(3, 1), spot(3, 5)]) }
   if move == "Drop the deck" { tab.click("Skip to the end") }
   kept = stored_record(tab).drawing(:rocket)
   expect kept.strokes.has(unseen)
@@ -170,7 +170,7 @@ test "no move loses a line that this tab hadn't shown" {
 
 test "a cleared drawing can still be brought back after a look at another job" {
   tab = open_game()
-  drag(tab, [at(2, 0), at(11, 9)])
+  drag(tab, [spot(3, 1), spot(12, 10)])
   tab.press("c")
   open_job(tab, 2)
   open_job(tab, 1)
@@ -180,9 +180,9 @@ test "a cleared drawing can still be brought back after a look at another job" {
 
 test "a cleared drawing can still be brought back after another tab draws on another job" {
   tab = open_game()
-  drag(tab, [at(2, 0), at(11, 9)])
+  drag(tab, [spot(3, 1), spot(12, 10)])
   tab.press("c")
-  draw_elsewhere(tab, :fir, Stroke.ruled(:red, at(20, 0), at(20, 4)))
+  draw_elsewhere(tab, :fir, red((21, 1), (21, 5)))
   tab.press("ctrl+z")
   expect supplies(tab) == "Ink 10/130, Lines 1/8"
 }
@@ -227,7 +227,7 @@ test "each job has its own Undo, which only another tab's change to that job end
       :other_tab_here | :other_tab_there => {
         which = if step == :other_tab_here { here } else { 1 - here }
         if models[which].lines() == 8 { continue }
-        draw_elsewhere(tab, Job.all[which], Stroke.ruled(:red, at(20, 0), at(20, 1)))
+        draw_elsewhere(tab, Job.all[which], red((21, 1), (21, 2)))
         models[which] = Versions { line_counts: [models[which].lines() + 1] }
       }
     }

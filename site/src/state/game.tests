@@ -4,7 +4,7 @@ import test_tabs { BrowserTab, css }
 import ../player { drag, drop, headline, open_game, open_job, point, read_row, supplies }
 import ../rules/printer
 import ../rules/record { Record }
-import ../rules/strokes { Stroke, at, blue, red, spot }
+import ../rules/strokes { Stroke, blue, red, spot }
 import ../rules/verdict
 
 with test_tabs
@@ -53,11 +53,11 @@ test "five lines and 230 drops win the last job one star" {
   tab = open_game()
   open_job(tab, 7)
   lines = [
-    Stroke.ruled(:red, at(9, 0), at(13, 56)),
-    Stroke.ruled(:red, at(0, 2), at(39, 65)),
-    Stroke.ruled(:blue, at(0, 0), at(39, 37)),
-    Stroke.ruled(:blue, at(0, 35), at(39, 70)),
-    Stroke.ruled(:blue, at(0, 49), at(28, 71)),
+    red((10, 1), (14, 57)),
+    red((1, 3), (40, 66)),
+    blue((1, 1), (40, 38)),
+    blue((1, 36), (40, 71)),
+    blue((1, 50), (29, 72)),
   ]
   player.rule(tab, lines, 72)
   drop(tab)
@@ -68,7 +68,7 @@ test "five lines and 230 drops win the last job one star" {
 test "a drawing that would do on a clean deck fails under coffee" {
   tab = open_game()
   open_job(tab, 3)
-  lines = [Stroke.ruled(:red, at(2, 0), at(37, 35)), Stroke.ruled(:blue, at(37, 36), at(18, 55))]
+  lines = [red((3, 1), (38, 36)), blue((38, 37), (19, 56))]
   expect verdict.doubts(deck.marked(deck.stained(56, []), lines)) == []
   player.rule(tab, lines, 56)
   drop(tab)
@@ -83,9 +83,9 @@ fn open_second_job(lines: [Stroke]) -> BrowserTab {
   tab
 }
 
-// Columns 23 to 30 of a card, counted from 1. The rim of a bubble can touch a spot's very middle.
+// Columns 23 to 30 of a card. The rim of a bubble can touch a spot's very middle.
 fn near_splash(tab: BrowserTab, card: Int, cards: Int = 52) -> Text {
-  read_row(tab, card - 1, 30, cards: cards, rise: 2.0)[22..]
+  read_row(tab, card, 30, cards: cards, rise: 2.0)[22..]
 }
 
 test "job 2 has a splash, which its hint tells of, and job 1 has none" {
@@ -158,9 +158,9 @@ test "ink under the splash costs its drops, and the eraser takes it but leaves t
 
 test "a line that isn't finished doesn't follow the player to another job" {
   tab = open_game()
-  point(tab, at(2, 0))
+  point(tab, spot(3, 1))
   tab.pointer_down()
-  point(tab, at(11, 9))
+  point(tab, spot(12, 10))
   tab.press_in(css("[role=tab]:first-child"), "right")
   tab.press("enter")
   tab.pointer_up()
@@ -194,7 +194,7 @@ test "as two tabs adjust and drop at random, only picked lines change, and the b
       :recolor => tab.press(["r", "b"][rng.below(2)])
       :drag_end => {
         end = before[index].end()
-        drag(tab, [end, at(min(39, end.column + 1), end.card)])
+        drag(tab, [end, Cell { ..end, column: min(39, end.column + 1) }])
       }
       :undo => tab.press("ctrl+z")
       :back_to_best => if tab.is_enabled("Back to best") { tab.click("Back to best") }

@@ -1,17 +1,17 @@
 import test_tabs { BrowserTab, css }
 import ../player { drag, drop, open_game, point, supplies, headline }
-import ../rules/strokes { at }
+import ../rules/strokes { spot }
 
 with test_tabs
 
-// The cards, counted from 1, that have a tie's dot or a wrong card's wedge beside them.
+// The cards that have a tie's dot or a wrong card's wedge beside them.
 fn flagged(tab: BrowserTab) -> List<Text> {
   var found = List<Text>()
-  for place in 0..48 {
-    (x, y) = player.pixel_of(tab, at(39, place))
+  for card in 1..=48 {
+    (x, y) = player.pixel_of(tab, spot(40, card))
     color = tab.color_at(css("#deck"), x + 19.0, y)
     if color.r > 230 and color.a > 200 {
-      found.push("{place + 1} {if color.g > 160 { "tie" } else { "wrong" }}")
+      found.push("{card} {if color.g > 160 { "tie" } else { "wrong" }}")
     }
   }
 
@@ -20,7 +20,7 @@ fn flagged(tab: BrowserTab) -> List<Text> {
 
 fn after_one_diagonal() -> BrowserTab {
   tab = open_game()
-  drag(tab, [at(0, 0), at(39, 47)])
+  drag(tab, [spot(1, 1), spot(40, 48)])
   expect headline(tab)[0] == "The clerk"
   drop(tab)
   tab.click("Keep drawing")
@@ -38,19 +38,19 @@ test "after a drop, each pair of twins is flagged, and can be looked at" {
   tab.click("Previous doubt")
   tab.click("Previous doubt")
   expect tab.texts(css(".loupe b")) == ["Card 44", "Card 45", "Card 46"]
-  drag(tab, [at(5, 21)])
+  drag(tab, [spot(6, 22)])
   expect tab.is_visible("Doubt 4 of 8")
 }
 
 test "doubts clear while a line is still being drawn, and then the drop succeeds" {
   tab = after_one_diagonal()
   tab.click("Blue")
-  point(tab, at(39, 0))
+  point(tab, spot(40, 1))
   tab.pointer_down()
-  point(tab, at(20, 22))
+  point(tab, spot(21, 23))
   expect headline(tab)[0] == "4 doubts"
   tab.pointer_up()
-  drag(tab, [at(0, 24), at(23, 47)])
+  drag(tab, [spot(1, 25), spot(24, 48)])
   expect headline(tab)[0] == "No doubts"
   drop(tab)
   expect headline(tab)[0] == "Restored!"
@@ -59,9 +59,9 @@ test "doubts clear while a line is still being drawn, and then the drop succeeds
 test "a closer card is flagged differently from a tie" {
   set_time_limit(120s)
   tab = open_game()
-  drag(tab, [at(37, 0), at(2, 35)])
+  drag(tab, [spot(38, 1), spot(3, 36)])
   tab.click("Blue")
-  drag(tab, [at(13, 36), at(2, 47)])
+  drag(tab, [spot(14, 37), spot(3, 48)])
   drop(tab)
   expect flagged(tab) == List.filled_by(12, i => "{37 + i} wrong")
   tab.click("Keep drawing")
@@ -72,7 +72,7 @@ test "a closer card is flagged differently from a tie" {
 
 test "clicking a mark neither draws nor erases" {
   tab = after_one_diagonal()
-  (x, y) = player.pixel_of(tab, at(39, 44))
+  (x, y) = player.pixel_of(tab, spot(40, 45))
   for tool in ["Ruler", "Eraser", "Adjust"] {
     tab.click(tool)
     tab.click("Next doubt")
@@ -87,9 +87,9 @@ test "clicking a mark neither draws nor erases" {
 test "two rivals that tie and both beat the next card are a tie in a drop, and then a wedge" {
   set_time_limit(120s)
   tab = open_game()
-  drag(tab, [at(2, 0), at(39, 32)])
+  drag(tab, [spot(3, 1), spot(40, 33)])
   tab.click("Blue")
-  drag(tab, [at(38, 26), at(8, 45)])
+  drag(tab, [spot(39, 27), spot(9, 46)])
   drop(tab)
   expect headline(tab)[0] == "Failed on a tie"
   expect tab.texts(css(".loupe b")).sorted() == ["Card 26", "Card 47", "Card 48"]

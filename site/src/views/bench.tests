@@ -1,56 +1,56 @@
 import test_tabs { BrowserTab, css, open_blank_tab }
 import ../player { drag, nothing_picked, open_game, open_job, open_to_adjust, picked, pixel_of }
 import ../player { point, read_row, supplies }
-import ../rules/strokes { Stroke, at, blue, red, spot }
+import ../rules/strokes { Stroke, blue, red, spot }
 
 with test_tabs
 
 test "a ruled line ignores the way that the pointer took, and inks each card's slice" {
   tab = open_game()
-  drag(tab, [at(2, 0), at(30, 5), at(11, 9)])
+  drag(tab, [spot(3, 1), spot(31, 6), spot(12, 10)])
   tab.click("Blue")
-  drag(tab, [at(8, 2), at(8, 4)])
+  drag(tab, [spot(9, 3), spot(9, 5)])
   expect supplies(tab) == "Ink 13/130, Lines 2/8"
   share = tab.bounding_box(css(".gauge .used")).width / tab.bounding_box(css(".gauge")).width
   expect share.to_fixed(2) == "0.10"
-  expect read_row(tab, 0, 12) == "rrrrr......."
-  expect read_row(tab, 3, 12) == "...rrrbbbbb."
+  expect read_row(tab, 1, 12) == "rrrrr......."
+  expect read_row(tab, 4, 12) == "...rrrbbbbb."
 }
 
 test "a freehand line follows the pointer" {
   tab = open_game()
   tab.click("Freehand")
-  drag(tab, [at(2, 0), at(7, 5), at(2, 10)])
+  drag(tab, [spot(3, 1), spot(8, 6), spot(3, 11)])
   expect supplies(tab) == "Ink 11/130, Lines 1/8"
-  expect read_row(tab, 5, 11) == ".....rrrrr."
+  expect read_row(tab, 6, 11) == ".....rrrrr."
 }
 
 test "a line stops where the ink runs out, and the page says so" {
   tab = open_game()
-  for column in [20, 30, 2] { drag(tab, [at(column, 0), at(column, 47)]) }
+  for column in [21, 31, 3] { drag(tab, [spot(column, 1), spot(column, 48)]) }
   expect supplies(tab) == "Ink 130/130, Lines 3/8"
-  expect read_row(tab, 33, 2) == "rr" and read_row(tab, 34, 2) == ".."
+  expect read_row(tab, 34, 2) == "rr" and read_row(tab, 35, 2) == ".."
   expect tab.is_visible("The ink ran out. Erase a line to get its ink back.")
 }
 
 test "a ninth line is refused until one is erased" {
   tab = open_game()
-  for card in 0..9 { drag(tab, [at(2, card), at(3, card)]) }
+  for card in 1..=9 { drag(tab, [spot(3, card), spot(4, card)]) }
   expect supplies(tab) == "Ink 16/130, Lines 8/8"
   expect tab.is_visible("You've drawn all 8 lines. Erase one to draw another.")
   tab.click("Eraser")
-  drag(tab, [at(4, 2)])
+  drag(tab, [spot(5, 3)])
   tab.click("Blue")
-  drag(tab, [at(2, 20), at(6, 20)])
+  drag(tab, [spot(3, 21), spot(7, 21)])
   expect supplies(tab) == "Ink 19/130, Lines 8/8"
-  expect [1, 2, 3].map(card => read_row(tab, card, 1)) == ["r", ".", "r"]
+  expect [2, 3, 4].map(card => read_row(tab, card, 1)) == ["r", ".", "r"]
 }
 
 test "a click draws nothing, and a line that's let go off the canvas ends at the deck's side" {
   tab = open_game()
-  drag(tab, [at(5, 5)])
+  drag(tab, [spot(6, 6)])
   expect supplies(tab) == "Ink 0/130, Lines 0/8"
-  point(tab, at(30, 40))
+  point(tab, spot(31, 41))
   tab.pointer_down()
   tab.point_at(css("#deck"), 800.0, 620.0)
   tab.pointer_up()
@@ -61,8 +61,8 @@ test "a second finger is ignored, and an interrupted touch draws nothing" {
   tab = open_blank_tab()
   tab.add_touch_screen()
   tab.visit("/")
-  [start, end, other] =
-    [at(2, 0), at(11, 9), at(30, 20)].map(cell => pixel_of(tab, cell)) else panic("three cells")
+  [start, end, other] = [spot(3, 1), spot(12, 10), spot(31, 21)].map(cell => pixel_of(tab, cell))
+    else panic("three cells")
   tab.finger_down(css("#deck"), start.0, start.1)
   tab.finger_down(css("#deck"), other.0, other.1, finger: 2)
   tab.finger_up(finger: 2)
@@ -80,8 +80,8 @@ test "a job with no blue marker is drawn in red" {
   tab = open_game()
   tab.click("Blue")
   open_job(tab, 4)
-  drag(tab, [at(2, 0), at(2, 5)])
-  expect tab.is_disabled("Blue") and read_row(tab, 1, 6) == "rrrrr."
+  drag(tab, [spot(3, 1), spot(3, 6)])
+  expect tab.is_disabled("Blue") and read_row(tab, 2, 6) == "rrrrr."
 }
 
 test "eight lines show from side to side, and the eraser picks out the one that it will take" {
@@ -89,30 +89,30 @@ test "eight lines show from side to side, and the eraser picks out the one that 
   tab = open_game()
   open_job(tab, 7)
   lines = List.filled_by(8, i => {
-    Stroke.ruled(if i % 2 == 0 { :red } else { :blue }, at(5 * i + 2, 69), at(5 * i + 2, 71))
+    Stroke.ruled(if i % 2 == 0 { :red } else { :blue }, spot(5 * i + 3, 70), spot(5 * i + 3, 72))
   })
 
   player.rule(tab, lines, 72)
-  point(tab, at(0, 0))
-  expect read_row(tab, 71, 40, cards: 72) == "rrrrrbbbbb".repeat(4)
+  point(tab, spot(1, 1))
+  expect read_row(tab, 72, 40, cards: 72) == "rrrrrbbbbb".repeat(4)
 
   // Only the thick trace reaches three pixels from the middle of its line.
   tab.click("Eraser")
-  point(tab, at(15, 69), cards: 72)
+  point(tab, spot(16, 70), cards: 72)
   for index, line in lines {
     (x, y) = pixel_of(tab, line.path[1], cards: 72)
     expect (tab.color_at(css("#deck"), x + 3.0, y).g == 255) == (index == 3)
   }
 
-  for column in [15, 29] { drag(tab, [at(column, 69)], cards: 72) }
+  for column in [16, 30] { drag(tab, [spot(column, 70)], cards: 72) }
   tab.click("Ruler")
-  expect read_row(tab, 71, 40, cards: 72) == "rrrrrbbbbbrrrrr.....rrrrr.....rrrrrbbbbb"
+  expect read_row(tab, 72, 40, cards: 72) == "rrrrrbbbbbrrrrr.....rrrrr.....rrrrrbbbbb"
   expect supplies(tab) == "Ink 18/240, Lines 6/8"
 }
 
 test "a right click erases nothing" {
   tab = open_game()
-  drag(tab, [at(20, 0), at(20, 47)])
+  drag(tab, [spot(21, 1), spot(21, 48)])
   tab.click("Eraser")
   tab.right_click(css("#deck"))
   expect supplies(tab) == "Ink 48/130, Lines 1/8"
@@ -122,7 +122,7 @@ test "a right click erases nothing" {
 
 test "a click that slips by a pixel onto the next card draws nothing" {
   tab = open_game()
-  (x, y) = corner_of(tab, at(20, 13))
+  (x, y) = corner_of(tab, spot(21, 14))
   tab.point_at(css("#deck"), x + 5.0, y - 0.5)
   tab.pointer_down()
   tab.point_at(css("#deck"), x + 5.0, y + 0.5)
@@ -132,9 +132,9 @@ test "a click that slips by a pixel onto the next card draws nothing" {
 
 test "a short line down the deck's side is kept, even if it's let go in the margin" {
   tab = open_game()
-  point(tab, at(39, 10))
+  point(tab, spot(40, 11))
   tab.pointer_down()
-  (x, y) = pixel_of(tab, at(39, 12))
+  (x, y) = pixel_of(tab, spot(40, 13))
   tab.point_at(css("#deck"), x + 12.0, y)
   tab.pointer_up()
   expect supplies(tab) == "Ink 3/130, Lines 1/8"
@@ -142,7 +142,8 @@ test "a short line down the deck's side is kept, even if it's let go in the marg
 
 // A cell's top left corner, where the least slip leads into another.
 fn corner_of(tab: BrowserTab, cell: Cell) -> (F64, F64) {
-  (own, other) = (pixel_of(tab, cell), pixel_of(tab, at(cell.column - 1, cell.card - 1)))
+  own = pixel_of(tab, cell)
+  other = pixel_of(tab, Cell { column: cell.column - 1, card: cell.card - 1 })
   ((own.0 + other.0) / 2.0, (own.1 + other.1) / 2.0)
 }
 
@@ -168,8 +169,8 @@ test "a tremor never draws, a drag always does, and letting go keeps what showed
   tab = open_game()
   if is_finger { tab.resize(360, 800) }
   (blank, tremor) = ("Ink 0/130, Lines 0/8", if is_finger { 5.0 } else { 2.0 })
-  side = corner_of(tab, at(39, 20))
-  for (x, y) in [corner_of(tab, at(20, 20)), side, (side.0 + 20.0, side.1)] {
+  side = corner_of(tab, spot(40, 21))
+  for (x, y) in [corner_of(tab, spot(21, 21)), side, (side.0 + 20.0, side.1)] {
     for reach in [tremor, -tremor, 15.0, -15.0, 25.0, -25.0] {
       shown = swipe(tab, (x, y), (x + reach, y + reach), is_finger)
       expect supplies(tab) == shown
@@ -184,13 +185,13 @@ test "the eraser shows a line under coffee, even one that had ink for just a dot
   set_time_limit(120s)
   tab = open_game()
   open_job(tab, 2)
-  for (column, bottom) in [(2, 51), (7, 51), (12, 34)] {
-    drag(tab, [at(column, 0), at(column, bottom)], cards: 52)
+  for (column, bottom) in [(3, 52), (8, 52), (13, 35)] {
+    drag(tab, [spot(column, 1), spot(column, bottom)], cards: 52)
   }
 
-  drag(tab, [at(28, 33), at(28, 50)], cards: 52)
+  drag(tab, [spot(29, 34), spot(29, 51)], cards: 52)
   expect supplies(tab) == "Ink 140/140, Lines 4/8"
-  (x, y) = pixel_of(tab, at(28, 33), cards: 52)
+  (x, y) = pixel_of(tab, spot(29, 34), cards: 52)
   expect tab.color_at(css("#deck"), x, y).g < 100
   tab.click("Eraser")
   expect tab.color_at(css("#deck"), x, y).g > 200
@@ -222,14 +223,14 @@ test "a line that's dragged whole slides along the edge, stays under the others,
   tab = open_to_adjust([red((1, 1), (40, 40)), blue((40, 1), (1, 40))])
   drag(tab, [spot(10, 10), spot(15, 13)])
   moved = "Line 1 of 2: red, (1, 4) to (40, 43), 40 drops"
-  expect picked(tab) == moved and read_row(tab, 21, 19).ends_with(".bbb")
+  expect picked(tab) == moved and read_row(tab, 22, 19).ends_with(".bbb")
   drag(tab, [spot(19, 22)])
   expect picked(tab) == "Line 2 of 2: blue, (40, 1) to (1, 40), 40 drops"
   tab.click("Next line")
   expect picked(tab) == moved
   tab.reload()
   for button in ["Adjust", "Next line"] { tab.click(button) }
-  expect picked(tab) == moved and read_row(tab, 21, 19).ends_with(".bbb")
+  expect picked(tab) == moved and read_row(tab, 22, 19).ends_with(".bbb")
 }
 
 test "the deck, the ink and the doubts follow a drag, and a key that interrupts it abandons it" {
@@ -242,7 +243,7 @@ test "the deck, the ink and the doubts follow a drag, and a key that interrupts 
     tab.pointer_down()
     point(tab, spot(8, 48))
     expect supplies(tab) == "Ink 70/130, Lines 2/8" and player.headline(tab)[0] == "No doubts"
-    expect read_row(tab, 47, 6) == ".....b"
+    expect read_row(tab, 48, 6) == ".....b"
     tab.press(key)
     point(tab, spot(9, 48))
     tab.pointer_up()
@@ -287,7 +288,7 @@ test "a handle is 24 pixels across, outranks the line on top, and doesn't jump o
     }
   }
 
-  expect read_row(tab, 19, 30).ends_with("rr")
+  expect read_row(tab, 20, 30).ends_with("rr")
   expect picked(tab) == "Line 1 of 2: red, (20, 10) to (40, 20), 21 drops"
 
   // This holds the end from the margin, and takes it two cards up.

@@ -3,7 +3,7 @@ import random
 import test_tabs { BrowserTab, css, wait }
 import ../player { drag, drop, open_game, solve_first_job, supplies }
 import ../rules/record { Record }
-import ../rules/strokes { at }
+import ../rules/strokes { spot }
 
 with test_tabs
 
@@ -18,7 +18,7 @@ test "a damaged save is explained and set aside, and the new game is kept" {
   tab.reload()
   expect tab.is_visible(message) and tab.is_visible("Moon Shot")
   expect supplies(tab) == "Ink 0/130, Lines 0/8" and tab.count(css(".earned")) == 0
-  drag(tab, [at(2, 0), at(11, 9)])
+  drag(tab, [spot(3, 1), spot(12, 10)])
   tab.reload()
   expect supplies(tab) == "Ink 10/130, Lines 1/8" and not tab.is_visible(message)
   expect tab.stored(:local, "stripe-the-deck.unread") == "coffee"
@@ -67,7 +67,7 @@ test "a newcomer isn't told of a lost save, even if nothing can be saved" {
   tab.reload()
   expect alerts(tab) == []
   tab.set_storage_full(true)
-  drag(tab, [at(2, 0), at(11, 9)])
+  drag(tab, [spot(3, 1), spot(12, 10)])
   expect alerts(tab) == ["Your changes couldn't be saved on this device. Dismiss"]
 }
 
@@ -78,7 +78,7 @@ test "a tab that slept through the damage says nothing, and its next save brings
   second = open_game()
   expect alerts(first) == [] and first.count(css("[role=tab] .earned")) == 3
   expect alerts(second) == [message]
-  drag(first, [at(2, 0), at(11, 9)], cards: 52)
+  drag(first, [spot(3, 1), spot(12, 10)], cards: 52)
   expect alerts(second) == [] and second.count(css("[role=tab] .earned")) == 3
   expect supplies(second) == "Ink 2/130, Lines 1/8"
 }
@@ -99,7 +99,7 @@ test "a dismissed message comes back only on a visit that still finds the damage
   tab.press_in("Dismiss", "enter")
   expect alerts(tab) == []
   tab.set_storage_full(true)
-  drag(tab, [at(2, 0), at(11, 9)])
+  drag(tab, [spot(3, 1), spot(12, 10)])
   expect not tab.is_visible(message)
   tab.reload()
   expect alerts(tab) == [message]

@@ -2,7 +2,7 @@ import test_tabs { css, wait }
 import ../player {
   drag, drop, open_game, open_job, point, read_row, solve_first_job, supplies, headline,
 }
-import ../rules/strokes { at }
+import ../rules/strokes { spot }
 
 with test_tabs
 
@@ -26,7 +26,7 @@ test "a good drawing is restored, and leads to the next job" {
 
 test "one diagonal fails on a tie" {
   tab = open_game()
-  drag(tab, [at(0, 0), at(39, 47)])
+  drag(tab, [spot(1, 1), spot(40, 48)])
   drop(tab)
 
   // The 48 cards share 40 columns, so eight have a twin. The first twins are both in column 2.
@@ -40,24 +40,24 @@ test "the canvas shows the clerk's order, and then the true one again" {
   tab = open_game()
 
   // The blue line runs toward the end of the red one, so the clerk stacks it from the bottom up.
-  drag(tab, [at(37, 0), at(2, 35)])
+  drag(tab, [spot(38, 1), spot(3, 36)])
   tab.click("Blue")
-  drag(tab, [at(13, 36), at(2, 47)])
+  drag(tab, [spot(14, 37), spot(3, 48)])
   drop(tab)
   expect headline(tab) == ["Out of order", "0 ties, 12 cards out of place"]
   expect tab.texts(css(".remark")) == ["After card 36, card 48 looks closer than card 37."]
-  expect read_row(tab, 38, 15) == "..bbbbb........"
+  expect read_row(tab, 39, 15) == "..bbbbb........"
   tab.click("Keep drawing")
-  expect read_row(tab, 38, 15) == ".........bbbbb."
+  expect read_row(tab, 39, 15) == ".........bbbbb."
 }
 
 test "pressing a rebuilt deck inspects it, and draws nothing" {
   tab = open_game()
   solve_first_job(tab)
   drop(tab)
-  drag(tab, [at(5, 20), at(15, 30)])
+  drag(tab, [spot(6, 21), spot(16, 31)])
   expect tab.texts(css(".remark")) == ["After card 20, card 21 was the closest match."]
-  drag(tab, [at(5, 0)])
+  drag(tab, [spot(6, 1)])
   expect tab.texts(css(".remark")) == ["After card 1, card 2 was the closest match."]
   expect supplies(tab) == "Ink 48/130, Lines 2/8" and tab.is_disabled("Eraser")
 }
@@ -71,7 +71,7 @@ test "the drop plays out by itself, and gives no verdict until it's over" {
   expect headline(tab)[0] == "Whoops!"
   wait(4s)
   expect headline(tab)[0] == "Sorting…" and not tab.is_visible("Next job")
-  expect read_row(tab, 1, 7) == ".rrrrr."
+  expect read_row(tab, 2, 7) == ".rrrrr."
   wait(5s)
   expect headline(tab)[0] == "Restored!" and tab.is_visible("Next job")
 }
@@ -84,7 +84,7 @@ test "opening another job in the middle of a drop ends the drop" {
   wait(2s)
   open_job(tab, 1)
   wait(20s)
-  expect headline(tab)[0] == "The clerk" and read_row(tab, 47, 3) == "..."
+  expect headline(tab)[0] == "The clerk" and read_row(tab, 48, 3) == "..."
 }
 
 test "someone who asks for less motion gets the verdict at once" {
@@ -100,10 +100,10 @@ test "the verdict names the first fault, and still counts the ties after it" {
   tab = open_game()
 
   // Cards 37 and 38 are twins, which the clerk comes to last.
-  drag(tab, [at(37, 0), at(2, 35)])
+  drag(tab, [spot(38, 1), spot(3, 36)])
   tab.click("Blue")
-  drag(tab, [at(12, 36), at(12, 37)])
-  drag(tab, [at(11, 38), at(2, 47)])
+  drag(tab, [spot(13, 37), spot(13, 38)])
+  drag(tab, [spot(12, 39), spot(3, 48)])
   drop(tab)
   expect headline(tab) == ["Out of order", "1 tie, 12 cards out of place"]
 }
@@ -111,9 +111,9 @@ test "the verdict names the first fault, and still counts the ties after it" {
 test "the cards under the glass are outlined where the clerk stacked them" {
   set_time_limit(120s)
   tab = open_game()
-  drag(tab, [at(37, 0), at(2, 35)])
+  drag(tab, [spot(38, 1), spot(3, 36)])
   tab.click("Blue")
-  drag(tab, [at(13, 36), at(2, 47)])
+  drag(tab, [spot(14, 37), spot(3, 48)])
   drop(tab)
   tab.type("Place in the stack", "39")
   expect tab.texts(css(".loupe b")) == ["Card 47", "Card 46", "Card 45"]
@@ -121,8 +121,8 @@ test "the cards under the glass are outlined where the clerk stacked them" {
   // Cards 46 and 45 lie 39th and 40th, so there's a line under 38, 39 and 40 cards.
   var lines = List<Int>()
   for cards_above in 36..48 {
-    (x, upper) = player.pixel_of(tab, at(30, cards_above - 1))
-    (_, lower) = player.pixel_of(tab, at(30, cards_above))
+    (x, upper) = player.pixel_of(tab, spot(31, cards_above))
+    (_, lower) = player.pixel_of(tab, spot(31, cards_above + 1))
     if tab.color_at(css("#deck"), x, (upper + lower) / 2.0).r < 60 { lines.push(cards_above) }
   }
 

@@ -1,15 +1,15 @@
 import test_tabs { css }
 import ../player { drag, drop, open_game }
-import ../rules/strokes { at }
+import ../rules/strokes { spot }
 
 test "the paper has the lines in the clerk's order, with the misplaced ones marked" with test_tabs {
   tab = open_game()
   wanted = tab.texts(css(".printout .line"))
 
   // The clerk stacks the blue line's cards from the bottom up.
-  drag(tab, [at(37, 0), at(2, 35)])
+  drag(tab, [spot(38, 1), spot(3, 36)])
   tab.click("Blue")
-  drag(tab, [at(13, 36), at(2, 47)])
+  drag(tab, [spot(14, 37), spot(3, 48)])
   drop(tab)
   expect tab.texts(css(".printout .line")) == wanted[..36] + wanted[36..].reversed()
   expect tab.texts(css(".printout .line")) != wanted

@@ -1,6 +1,6 @@
 import test_tabs { BrowserTab, css }
 import ../player { open_game, point }
-import ../rules/strokes { at, blue, red }
+import ../rules/strokes { blue, red, spot }
 
 with test_tabs
 
@@ -14,7 +14,7 @@ fn is_white(tab: BrowserTab, x: F64, y: F64) -> Bool {
 test "with every tool, one tag points at the marker's column and another at its card" {
   set_time_limit(120s)
   tab = open_game()
-  cells = [at(0, 47), at(17, 20), at(39, 0)]
+  cells = [spot(1, 48), spot(18, 21), spot(40, 1)]
   for tool in ["Ruler", "Freehand", "Eraser", "Adjust"] {
     tab.click(tool)
     for aimed in cells {
@@ -45,7 +45,7 @@ test "the picked line is outlined under coffee and other lines, with a handle on
 
   for width in [1280, 390] {
     tab.resize(width, 800)
-    for (cell, away) in [(at(28, 9), -12.0), (at(28, 44), 12.0)] {
+    for (cell, away) in [(spot(29, 10), -12.0), (spot(29, 45), 12.0)] {
       (x, y) = player.pixel_of(tab, cell, cards: 52)
       expect tab.color_at(css("#deck"), x, y + away).b > 240
     }

@@ -3,7 +3,7 @@ import test_tabs { BrowserTab, css, role, wait }
 import ../player { drag, drop, open_game, open_job, supplies }
 import ../rules/jobs { Job }
 import ../rules/record { Record }
-import ../rules/strokes { at }
+import ../rules/strokes { spot }
 
 with test_tabs
 
@@ -35,9 +35,9 @@ test "job 1's ink bar names both limits, and its tab's outlines fill as stars ar
     expect tip_of(tab, role(:img, label)) == [label]
   }
 
-  drag(tab, [at(0, 0), at(39, 29)])
+  drag(tab, [spot(1, 1), spot(40, 30)])
   tab.click("Blue")
-  drag(tab, [at(39, 27), at(10, 47)])
+  drag(tab, [spot(40, 28), spot(11, 48)])
   drop(tab)
   expect supplies(tab) == "Ink 70/130, Lines 2/8"
   expect stars_in(tab, "[role=tab]:first-child") == "★★☆" and stars_in(tab, ".award") == "★★☆"
