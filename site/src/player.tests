@@ -3,9 +3,10 @@ import test_tabs { BrowserTab, css, open_blank_tab }
 import ./paint/stage
 import ./rules/strokes { Cell, Stroke, spot }
 
-pub fn open_game() -> BrowserTab {
+pub fn open_game(size: (Int, Int) = (1280, 800), has_touch_screen: Bool = false) -> BrowserTab {
   tab = open_blank_tab()
-  tab.resize(1280, 800)
+  if has_touch_screen { tab.add_touch_screen() }
+  tab.resize(size.0, size.1)
   tab.visit("/")
   tab
 }
@@ -23,12 +24,37 @@ pub fn point(tab: BrowserTab, cell: Cell, cards: Int = 48) {
   tab.point_at(css("#deck"), x, y)
 }
 
+pub type Pointer = mouse | finger
+
+pub fn press_at(tab: BrowserTab, pixel: (F64, F64), pointer: Pointer) {
+  match pointer {
+    :mouse => {
+      tab.point_at(css("#deck"), pixel.0, pixel.1)
+      tab.pointer_down()
+    }
+    :finger => tab.finger_down(css("#deck"), pixel.0, pixel.1)
+  }
+}
+
+pub fn slide_to(tab: BrowserTab, pixel: (F64, F64), pointer: Pointer) {
+  match pointer {
+    :mouse => tab.point_at(css("#deck"), pixel.0, pixel.1)
+    :finger => tab.finger_move(css("#deck"), pixel.0, pixel.1)
+  }
+}
+
+pub fn let_go(tab: BrowserTab, pointer: Pointer) {
+  match pointer {
+    :mouse => tab.pointer_up()
+    :finger => tab.finger_up()
+  }
+}
+
 // Presses at the first cell, drags through the rest, and lets go.
-pub fn drag(tab: BrowserTab, cells: [Cell], cards: Int = 48) {
-  point(tab, cells[0], cards: cards)
-  tab.pointer_down()
-  for cell in cells[1..] { point(tab, cell, cards: cards) }
-  tab.pointer_up()
+pub fn drag(tab: BrowserTab, cells: [Cell], cards: Int = 48, pointer: Pointer = :mouse) {
+  press_at(tab, pixel_of(tab, cells[0], cards: cards), pointer)
+  for cell in cells[1..] { slide_to(tab, pixel_of(tab, cell, cards: cards), pointer) }
+  let_go(tab, pointer)
 }
 
 // Picks each line's marker, and drags from its start to its end.

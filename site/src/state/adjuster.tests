@@ -1,7 +1,7 @@
 import json
-import test_tabs { BrowserTab, css, open_blank_tab }
+import test_tabs { BrowserTab, css }
 import ../player { drag, drop, headline, nothing_picked, open_game, open_job, open_to_adjust }
-import ../player { picked, read_row, refusal, supplies }
+import ../player { picked, pixel_of, read_row, refusal, supplies }
 import ../rules/record
 import ../rules/strokes { blue, red, spot }
 
@@ -29,7 +29,7 @@ test "a press picks the top line there or none, and the buttons go round them al
   expect picked(tab).starts_with("Line 3 of 3")
 
   // The eraser takes nothing from the margin, even beside a line.
-  (x, y) = player.pixel_of(tab, spot(40, 35))
+  (x, y) = pixel_of(tab, spot(40, 35))
   tab.point_at(css("#deck"), x + 19.0, y)
   tab.pointer_down()
   tab.pointer_up()
@@ -81,6 +81,7 @@ fn use(tab: BrowserTab, device: Device, button: Str) {
 fn trace_by(tab: BrowserTab, device: Device, from: Cell, to: Cell) {
   match device {
     :mouse => drag(tab, [from, to])
+    :finger => drag(tab, [from, to], pointer: :finger)
     :keyboard => {
       // The marker starts from the corner each time that the deck gets the focus.
       tab.focus("Red")
@@ -89,12 +90,6 @@ fn trace_by(tab: BrowserTab, device: Device, from: Cell, to: Cell) {
       tab.press("enter")
       walk(tab, from, to)
       if from != to { tab.press("enter") }
-    }
-    :finger => {
-      (start, end) = (player.pixel_of(tab, from), player.pixel_of(tab, to))
-      tab.finger_down(css("#deck"), start.0, start.1)
-      tab.finger_move(css("#deck"), end.0, end.1)
-      tab.finger_up()
     }
   }
 }
@@ -113,10 +108,8 @@ fn walk(tab: BrowserTab, from: Cell, to: Cell) {
 test "two nudges mend a drawing, by mouse, by keyboard alone, or by touch on a phone" {
   set_time_limit(300s)
   device = each(Device.mouse, Device.keyboard, Device.finger)
-  tab = open_blank_tab()
-  if device == :finger { tab.add_touch_screen() }
-  tab.resize(if device == :finger { 390 } else { 1280 }, 800)
-  tab.visit("/")
+  is_phone = device == :finger
+  tab = open_game(size: (if is_phone { 390 } else { 1280 }, 800), has_touch_screen: is_phone)
   trace_by(tab, device, spot(3, 1), spot(40, 33))
   use(tab, device, "Blue")
   trace_by(tab, device, spot(39, 27), spot(9, 46))

@@ -1,6 +1,7 @@
-import test_tabs { BrowserTab, css, open_blank_tab }
-import ../player { drag, nothing_picked, open_game, open_job, open_to_adjust, picked, pixel_of }
-import ../player { point, read_row, supplies }
+import test_tabs { BrowserTab, css }
+import ../player { Pointer, drag, drop, headline, let_go, nothing_picked, open_game, open_job }
+import ../player { open_to_adjust, picked, pixel_of, point, press_at, read_row, refusal, rule }
+import ../player { slide_to, supplies }
 import ../rules/strokes { Stroke, blue, red, spot }
 
 with test_tabs
@@ -58,9 +59,7 @@ test "a click draws nothing, and a line that's let go off the canvas ends at the
 }
 
 test "a second finger is ignored, and an interrupted touch draws nothing" {
-  tab = open_blank_tab()
-  tab.add_touch_screen()
-  tab.visit("/")
+  tab = open_game(has_touch_screen: true)
   [start, end, other] = [spot(3, 1), spot(12, 10), spot(31, 21)].map(cell => pixel_of(tab, cell))
     else panic("three cells")
   tab.finger_down(css("#deck"), start.0, start.1)
@@ -92,7 +91,7 @@ test "eight lines show from side to side, and the eraser picks out the one that 
     Stroke.ruled(if i % 2 == 0 { :red } else { :blue }, spot(5 * i + 3, 70), spot(5 * i + 3, 72))
   })
 
-  player.rule(tab, lines, 72)
+  rule(tab, lines, 72)
   point(tab, spot(1, 1))
   expect read_row(tab, 72, 40, cards: 72) == "rrrrrbbbbb".repeat(4)
 
@@ -148,31 +147,24 @@ fn corner_of(tab: BrowserTab, cell: Cell) -> (F64, F64) {
 }
 
 // Presses, moves and lets go. It returns the supplies that showed just before letting go.
-fn swipe(tab: BrowserTab, from: (F64, F64), to: (F64, F64), is_finger: Bool) -> Text {
-  if is_finger {
-    tab.finger_down(css("#deck"), from.0, from.1)
-    tab.finger_move(css("#deck"), to.0, to.1)
-  } else {
-    tab.point_at(css("#deck"), from.0, from.1)
-    tab.pointer_down()
-    tab.point_at(css("#deck"), to.0, to.1)
-  }
-
+fn swipe(tab: BrowserTab, from: (F64, F64), to: (F64, F64), pointer: Pointer) -> Text {
+  press_at(tab, from, pointer)
+  slide_to(tab, to, pointer)
   shown = supplies(tab)
-  if is_finger { tab.finger_up() } else { tab.pointer_up() }
+  let_go(tab, pointer)
   shown
 }
 
 test "a tremor never draws, a drag always does, and letting go keeps what showed" {
   set_time_limit(300s)
-  is_finger = each(false, true)
+  pointer = each(Pointer.mouse, Pointer.finger)
   tab = open_game()
-  if is_finger { tab.resize(360, 800) }
-  (blank, tremor) = ("Ink 0/130, Lines 0/8", if is_finger { 5.0 } else { 2.0 })
+  if pointer == :finger { tab.resize(360, 800) }
+  (blank, tremor) = ("Ink 0/130, Lines 0/8", if pointer == :finger { 5.0 } else { 2.0 })
   side = corner_of(tab, spot(40, 21))
   for (x, y) in [corner_of(tab, spot(21, 21)), side, (side.0 + 20.0, side.1)] {
     for reach in [tremor, -tremor, 15.0, -15.0, 25.0, -25.0] {
-      shown = swipe(tab, (x, y), (x + reach, y + reach), is_finger)
+      shown = swipe(tab, (x, y), (x + reach, y + reach), pointer)
       expect supplies(tab) == shown
       if reach.abs() == tremor { expect shown == blank }
       if reach.abs() == 25.0 { expect shown.ends_with("Lines 1/8") }
@@ -202,7 +194,7 @@ test "a line that's out of ink can swing but not grow, and a drag that's held ba
   tab = open_to_adjust([red((1, 1), (1, 48)), red((10, 1), (10, 48)), blue((20, 1), (20, 33))])
   for button in ["Previous line", "End", "Nudge down", "Nudge down"] { tab.click(button) }
   expect supplies(tab) == "Ink 130/130, Lines 3/8"
-  expect player.refusal(tab) == "There isn't enough ink."
+  expect refusal(tab) == "There isn't enough ink."
   tab.click("Nudge right")
   swung = "Line 3 of 3: blue, (20, 1) to (21, 34), 34 drops"
   expect picked(tab) == swung
@@ -236,13 +228,13 @@ test "a line that's dragged whole slides along the edge, stays under the others,
 test "the deck, the ink and the doubts follow a drag, and a key that interrupts it abandons it" {
   set_time_limit(120s)
   tab = open_to_adjust([red((3, 1), (40, 33)), blue((39, 27), (9, 46))])
-  player.drop(tab)
+  drop(tab)
   for button in ["Keep drawing", "Previous line"] { tab.click(button) }
   for key in ["escape", "ctrl+z", "d"] {
     point(tab, spot(9, 46))
     tab.pointer_down()
     point(tab, spot(8, 48))
-    expect supplies(tab) == "Ink 70/130, Lines 2/8" and player.headline(tab)[0] == "No doubts"
+    expect supplies(tab) == "Ink 70/130, Lines 2/8" and headline(tab)[0] == "No doubts"
     expect read_row(tab, 48, 6) == ".....b"
     tab.press(key)
     point(tab, spot(9, 48))
@@ -271,19 +263,19 @@ test "a drag is one step of Undo, and a recoloring in the middle of it is anothe
 
 test "a handle is 24 pixels across, outranks the line on top, and doesn't jump or heed a tremor" {
   set_time_limit(120s)
-  is_finger = each(false, true)
+  pointer = each(Pointer.mouse, Pointer.finger)
   tab = open_game()
   tab.click("Freehand")
   drag(tab, [spot(20, 10), spot(30, 20), spot(40, 20)])
   tab.click("Ruler")
-  player.rule(tab, [blue((20, 1), (20, 30))], 48)
+  rule(tab, [blue((20, 1), (20, 30))], 48)
   for button in ["Adjust", "Next line"] { tab.click(button) }
-  if is_finger { tab.resize(390, 800) }
+  if pointer == :finger { tab.resize(390, 800) }
   for (cell, part) in [(spot(20, 10), "Start"), (spot(40, 20), "End")] {
     (x, y) = pixel_of(tab, cell)
     for (across, down) in [(-11.5, 0.0), (11.5, 0.0), (0.0, -11.5), (0.0, 11.5)] {
       tab.click("Whole line")
-      _ = swipe(tab, (x + across, y + down), (x + across + 2.0, y + down + 2.0), is_finger)
+      _ = swipe(tab, (x + across, y + down), (x + across + 2.0, y + down + 2.0), pointer)
       expect tab.texts(css(".parts [aria-pressed=true]")) == [part]
     }
   }
@@ -293,7 +285,7 @@ test "a handle is 24 pixels across, outranks the line on top, and doesn't jump o
 
   // This holds the end from the margin, and takes it two cards up.
   (x, y) = pixel_of(tab, spot(40, 20))
-  _ = swipe(tab, (x + 11.0, y), (x + 11.0, pixel_of(tab, spot(40, 18)).1), is_finger)
+  _ = swipe(tab, (x + 11.0, y), (x + 11.0, pixel_of(tab, spot(40, 18)).1), pointer)
   expect picked(tab) == "Line 1 of 2: red, (20, 10) to (40, 18), 21 drops"
 }
 

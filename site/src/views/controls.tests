@@ -1,5 +1,5 @@
-import test_tabs { css, open_blank_tab }
-import ../player { drop, open_job }
+import test_tabs { css }
+import ../player { drop, open_game, open_job, open_to_adjust, rule }
 import ../rules/strokes { red }
 
 with test_tabs
@@ -7,13 +7,11 @@ with test_tabs
 test "the deck, the arrows and the count of doubts fit a screen together, and stay where they are" {
   set_time_limit(120s)
   width = each(1280, 390)
-  tab = open_blank_tab()
-  if width == 390 { tab.add_touch_screen() }
-  tab.visit("/")
+  tab = open_game(has_touch_screen: width == 390)
   open_job(tab, 7)
 
   // This has the longest description, on the job with the longest hint.
-  player.rule(tab, [red((20, 10), (40, 72))], 72)
+  rule(tab, [red((20, 10), (40, 72))], 72)
   drop(tab)
   for button in ["Keep drawing", "Hint", "Adjust"] { tab.click(button) }
   tab.resize(width, 800)
@@ -35,7 +33,7 @@ test "the deck, the arrows and the count of doubts fit a screen together, and st
 
 test "no control spills out of its group, on narrow screens too" {
   set_time_limit(120s)
-  tab = player.open_to_adjust([red((20, 10), (40, 48))])
+  tab = open_to_adjust([red((20, 10), (40, 48))])
   for button in ["Next line", "Nudge down"] { tab.click(button) }
   for (width, height) in [(320, 568), (390, 800), (667, 375), (1024, 600), (1280, 800)] {
     tab.resize(width, height)

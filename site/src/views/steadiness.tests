@@ -1,7 +1,8 @@
 // Nothing that's done to a drawing may move the deck or the arrow buttons.
 import random
-import test_tabs { BoundingBox, BrowserTab, css, open_blank_tab }
-import ../player { drop, headline, open_job, picked, pixel_of }
+import test_tabs { BoundingBox, BrowserTab, css }
+import ../player { Pointer, drag, drop, headline, let_go, open_game, open_job, picked, pixel_of }
+import ../player { point, press_at, rule, slide_to }
 import ../rules/strokes { Cell, Stroke, blue, red, spot }
 
 with test_tabs
@@ -12,14 +13,11 @@ fn open_watched(
   lines: [Stroke],
   job: Int = 1,
   cards: Int = 48,
-  is_finger: Bool = false,
+  has_touch_screen: Bool = false,
 ) -> BrowserTab {
-  tab = open_blank_tab()
-  if is_finger { tab.add_touch_screen() }
-  tab.resize(size.0, size.1)
-  tab.visit("/")
+  tab = open_game(size: size, has_touch_screen: has_touch_screen)
   open_job(tab, job)
-  player.rule(tab, lines, cards)
+  rule(tab, lines, cards)
   drop(tab)
   tab.click("Keep drawing")
   tab
@@ -37,31 +35,23 @@ fn scroll_to_bottom(tab: BrowserTab) {
 }
 
 // Moves 2 pixels at a time, as a hand does, and expects nothing to shift under it.
-fn drag_slowly(tab: BrowserTab, from: Cell, to: Cell, cards: Int = 48, is_finger: Bool = false) {
-  deck = css("#deck")
+fn drag_slowly(tab: BrowserTab, from: Cell, to: Cell, cards: Int = 48, pointer: Pointer = :mouse) {
   before = layout(tab)
   (left, top) = pixel_of(tab, from, cards: cards)
   (right, bottom) = pixel_of(tab, to, cards: cards)
   (across, down) = (right - left, bottom - top)
 
   // A finger makes eight moves in each step.
-  stride = if is_finger { 16.0 } else { 2.0 }
+  stride = if pointer == :finger { 16.0 } else { 2.0 }
   steps = ((across * across + down * down).sqrt() / stride).ceil().to_int() else panic("too far")
-  if is_finger {
-    tab.finger_down(deck, left, top)
-  } else {
-    tab.point_at(deck, left, top)
-    tab.pointer_down()
-  }
-
+  press_at(tab, (left, top), pointer)
   for step in 1..=steps {
     share = F64(step) / F64(steps)
-    (x, y) = (left + across * share, top + down * share)
-    if is_finger { tab.finger_move(deck, x, y) } else { tab.point_at(deck, x, y) }
+    slide_to(tab, (left + across * share, top + down * share), pointer)
     expect layout(tab) == before
   }
 
-  if is_finger { tab.finger_up() } else { tab.pointer_up() }
+  let_go(tab, pointer)
   expect layout(tab) == before
 }
 
@@ -81,20 +71,20 @@ const winning_line = "Line 2 of 2: blue, (38, 37) to (27, 48), 12 drops"
 
 test "a line that clears the last doubt ends where it was aimed" {
   set_time_limit(300s)
-  (size, tool, is_scrolled, is_finger) = each(
-    ((1366, 650), "Ruler", true, false),
-    ((1280, 600), "Ruler", true, false),
-    ((1024, 690), "Ruler", true, true),
-    ((1366, 650), "Ruler", false, false),
-    ((1366, 650), "Freehand", true, false),
+  (size, tool, is_scrolled, pointer) = each(
+    ((1366, 650), "Ruler", true, Pointer.mouse),
+    ((1280, 600), "Ruler", true, Pointer.mouse),
+    ((1024, 690), "Ruler", true, Pointer.finger),
+    ((1366, 650), "Ruler", false, Pointer.mouse),
+    ((1366, 650), "Freehand", true, Pointer.mouse),
   )
 
-  tab = open_watched(size, [red((3, 1), (38, 36))], is_finger: is_finger)
+  tab = open_watched(size, [red((3, 1), (38, 36))], has_touch_screen: pointer == :finger)
   expect headline(tab)[0] == "11 doubts"
   for button in ["Blue", tool] { tab.click(button) }
   if is_scrolled { scroll_to_bottom(tab) }
   expect (tab.bounding_box(css("html")).y < 0.0) == is_scrolled
-  drag_slowly(tab, spot(38, 37), spot(27, 48), is_finger: is_finger)
+  drag_slowly(tab, spot(38, 37), spot(27, 48), pointer: pointer)
   expect last_line(tab) == winning_line
   expect award(tab) == ("48 drops of ink. Fine work.", 3)
 }
@@ -178,10 +168,10 @@ test "in any window, no change to the drawing changes the page's length or moves
   tab.click("Ruler")
   drawing = layout_of_page(tab)
   for _ in 0..3 {
-    player.point(tab, spot(1 + rng.below(40), 1))
+    point(tab, spot(1 + rng.below(40), 1))
     tab.pointer_down()
     for card in [1 + rng.below(48), 48] {
-      player.point(tab, spot(1 + rng.below(40), card))
+      point(tab, spot(1 + rng.below(40), card))
       expect layout_of_page(tab) == drawing
     }
 
@@ -193,7 +183,7 @@ test "in any window, no change to the drawing changes the page's length or moves
 test "the room that's kept holds a whole doubt, even with a touch screen's larger buttons" {
   set_time_limit(120s)
   lines = [red((3, 1), (38, 36)), blue((38, 37), (27, 47))]
-  tab = open_watched((1280, 800), lines, is_finger: each(false, true))
+  tab = open_watched((1280, 800), lines, has_touch_screen: each(false, true))
   for (width, height) in [(280, 650), (390, 800), (1000, 800), (1280, 800)] {
     tab.resize(width, height)
     (office, remark) = (tab.bounding_box(css(".office")), tab.bounding_box(css(".remark")))
@@ -209,7 +199,7 @@ test "a line that can't be saved moves nothing, nor does the next one that can" 
   before = layout_of_page(tab)
   for is_full in [true, false] {
     tab.set_storage_full(is_full)
-    player.drag(tab, [spot(5, 20), spot(9, 24)])
+    drag(tab, [spot(5, 20), spot(9, 24)])
     expect tab.is_visible("Your changes couldn't be saved on this device.") == is_full
     expect layout_of_page(tab) == before
   }
