@@ -93,6 +93,18 @@ pub fn drop(tab: BrowserTab) {
 
 pub fn headline(tab: BrowserTab) -> List<Text> { tab.texts(css(".verdict > *")) }
 
+// What a screen reader announces.
+pub fn alerts(tab: BrowserTab) -> List<Text> {
+  tab.texts(css("[role=alert]")).filter(text => not text.is_empty())
+}
+
+// The stars that are filled on one job's tab, and on all of them.
+pub fn stars_of(tab: BrowserTab, job: Int) -> Int {
+  tab.count(css("[role=tab]:nth-child({job}) .earned"))
+}
+
+pub fn stars_in_all(tab: BrowserTab) -> Int { tab.count(css("[role=tab] .earned")) }
+
 pub fn supplies(tab: BrowserTab) -> Text { tab.texts(css(".inkwell > span")).join(", ") }
 
 // The first columns of a card on the canvas, counted from 1: r and b are ink, ~ is coffee, a dot is

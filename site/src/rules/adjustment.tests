@@ -1,15 +1,9 @@
-import ./drawing { Supplies }
+import ./drawing { both_markers, drawing_of }
 import ./strokes { blue, red, spot }
 
 const up = Offset { down: -1 }
 const down = Offset { down: 1 }
 const right = Offset { across: 1 }
-
-fn drawing_of(lines: [Stroke], ink: Size = 130) -> Drawing {
-  var drawn = Drawing(Supplies { ink, markers: [:red, :blue] })
-  for line in lines { drawn.add(line) }
-  drawn
-}
 
 fn freehand(corners: [Cell]) -> Stroke {
   var line = Stroke { marker: :red, path: [corners[0]] }
@@ -18,14 +12,14 @@ fn freehand(corners: [Cell]) -> Stroke {
 }
 
 test "an end can go as far as the line's own ink and the spare ink reach" {
-  drawn = drawing_of([blue((6, 6), (6, 15))], ink: 11)
+  drawn = drawing_of(both_markers(11), [blue((6, 6), (6, 15))])
   expect moved(drawn, 0, :end, down, 48) == blue((6, 6), (6, 16))
   expect moved(drawn, 0, :start, up, 48) == blue((6, 5), (6, 15))
   expect moved(drawn, 0, :end, Offset { down: 2 }, 48) fails Refusal.no_ink
 }
 
 test "an end can't leave the deck or land on the other, though it can pass it" {
-  drawn = drawing_of([red((40, 47), (40, 48))])
+  drawn = drawing_of(both_markers(130), [red((40, 47), (40, 48))])
   expect moved(drawn, 0, each(Part.end, Part.whole), down, 48) fails Refusal.off_deck
   expect moved(drawn, 0, :start, right, 48) fails Refusal.off_deck
   expect moved(drawn, 0, :start, down, 48) fails Refusal.ends_meet
@@ -35,7 +29,7 @@ test "an end can't leave the deck or land on the other, though it can pass it" {
 
 test "a freehand line keeps its bend until an end moves, and the bend has to stay on the deck" {
   bent = freehand([spot(29, 5), spot(39, 15), spot(29, 25)])
-  drawn = drawing_of([bent])
+  drawn = drawing_of(both_markers(130), [bent])
   expect moved(drawn, 0, :whole, right, 48) == freehand([spot(30, 5), spot(40, 15), spot(30, 25)])
   expect moved(drawn, 0, :whole, Offset { across: 2 }, 48) fails Refusal.off_deck
   expect moved(drawn, 0, :end, Offset {}, 48) == bent
@@ -43,7 +37,8 @@ test "a freehand line keeps its bend until an end moves, and the bend has to sta
 }
 
 test "a dot or a loop, whose ends have already met, can be moved whole or opened" {
-  drawn = drawing_of([freehand(each([spot(6, 6)][..], [spot(6, 6), spot(6, 10), spot(6, 6)][..]))])
+  line = freehand(each([spot(6, 6)][..], [spot(6, 6), spot(6, 10), spot(6, 6)][..]))
+  drawn = drawing_of(both_markers(130), [line])
   expect moved(drawn, 0, :whole, right, 48).end() == spot(7, 6)
   expect moved(drawn, 0, :end, right, 48).path == [spot(6, 6), spot(7, 6)]
 }
@@ -73,7 +68,7 @@ test "a drag goes as far each way as nudges could" (
 
 test "an edited line that's taller than the deck can't be moved whole, but can be shortened" {
   line = red((3, 1), (3, 72))
-  drawn = drawing_of([line])
+  drawn = drawing_of(both_markers(130), [line])
   expect moved(drawn, 0, :whole, slid(line, :whole, right, 48), 48) fails Refusal.off_deck
   expect moved(drawn, 0, :end, slid(line, :end, up, 48), 48).end() == spot(3, 48)
 }

@@ -1,5 +1,5 @@
 import random
-import ./drawing { Drawing }
+import ./drawing { drawing_of }
 import ./rebuild { rebuild }
 import ./strokes { Cell, blue, red, spot }
 import ./verdict
@@ -19,22 +19,15 @@ pub fn solution(job: Job) -> List<Stroke> {
   }
 }
 
-fn drawn(job: Job, lines: [Stroke]) -> Drawing {
-  var drawing = Drawing(job.supplies())
-  for stroke in lines { drawing.add(stroke) }
-  if drawing.strokes != lines { panic("these lines need more than the job's supplies") }
-  drawing
-}
-
 fn is_restored(job: Job, lines: [Stroke], seed: Int) -> Bool {
-  marked = deck.marked(job.blank_deck(), drawn(job, lines).strokes)
+  marked = deck.marked(job.blank_deck(), drawing_of(job.supplies(), lines).strokes)
   verdict.first_fault(rebuild(marked, seed)) is none
 }
 
 test "every job can be done for three stars, with its own supplies" {
   for job in Job.all {
     expect is_restored(job, solution(job), 1)
-    expect job.stars(drawn(job, solution(job)).ink_used()) == 3
+    expect job.stars(drawing_of(job.supplies(), solution(job)).ink_used()) == 3
   }
 }
 
@@ -119,7 +112,7 @@ fn shaky_passes(job: Job, overshoot: Overshoot) -> Int {
       tried.push(Stroke.ruled(line.marker, from, to))
     }
 
-    if would_pass(deck.marked(blank, drawn(job, tried).strokes)) { passes += 1 }
+    if would_pass(deck.marked(blank, drawing_of(job.supplies(), tried).strokes)) { passes += 1 }
   }
 
   passes

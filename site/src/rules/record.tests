@@ -1,4 +1,5 @@
 import ./deck
+import ./drawing { drawing_of }
 import ./rebuild { rebuild }
 import ./strokes { Cell, blue, red, spot }
 import ./verdict
@@ -12,16 +13,14 @@ pub fn forged(job: Job, lines: List<Stroke>) -> Record {
 
 // A drawing that takes this much ink, whether or not it could win.
 pub fn scribble(job: Job, ink: Size, column: Int = 0) -> Drawing {
-  var drawn = Drawing(job.supplies())
-  drawn.add(Stroke { marker: :red, path: List.filled(ink, Cell { column, card: 0 }) })
-  drawn
+  line = Stroke { marker: :red, path: List.filled(ink, Cell { column, card: 0 }) }
+  drawing_of(job.supplies(), [line])
 }
 
 // Job 2's best drawing has to win, so it's the solution with the rest of the ink spent on one spot.
 fn taken_for_win(job: Job, ink: Size) -> Drawing {
   if job != :bulb { return scribble(job, ink) }
-  var drawn = Drawing(job.supplies())
-  for line in jobs.solution(job) { drawn.add(line) }
+  var drawn = drawing_of(job.supplies(), jobs.solution(job))
   top = drawn.strokes[drawn.strokes.size - 1]
   drawn.add(Stroke { ..top, path: List.filled(ink - drawn.ink_used(), top.end()) })
   drawn
@@ -32,11 +31,8 @@ test "a new record has no stars" { expect Job.all.all(job => Record {}.stars(job
 test "eight lines and a best score for each job come back from what's saved" {
   var record = Record {}, drawings = List<Drawing>()
   for job in Job.all {
-    var drawn = Drawing(job.supplies())
-    for i in 0..8 {
-      drawn.add(red((5 * i + 1, 1), (5 * i + 1, job.number() + 1)))
-    }
-
+    lines = List.filled_by(8, i => red((5 * i + 1, 1), (5 * i + 1, job.number() + 1)))
+    drawn = drawing_of(job.supplies(), lines)
     expect record.keep(job, Drawing(job.supplies()), drawn)
     for ink in [100, 90 + job.number(), 99] { record.note_win(job, taken_for_win(job, ink)) }
     drawings.push(drawn)
@@ -69,9 +65,9 @@ test "job 2's best drawing is given back just if a drop would restore the deck" 
   var outcomes = Set<Bool>()
   for column in 37..=40 {
     for card in 1..=4 {
-      var record = Record(), winner = Drawing(Job.bulb.supplies())
-      winner.add(red((column, card), (1, 38)))
-      winner.add(blue((4, 35), (23, 52)))
+      var record = Record()
+      lines = [red((column, card), (1, 38)), blue((4, 35), (23, 52))]
+      winner = drawing_of(Job.bulb.supplies(), lines)
       record.note_win(:bulb, winner)
       marked = deck.marked(Job.bulb.blank_deck(), winner.strokes)
       is_restored = verdict.first_fault(rebuild(marked, 1)) is none

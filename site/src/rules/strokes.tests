@@ -9,6 +9,8 @@ pub fn blue(from: (Int, Int), to: (Int, Int)) -> Stroke {
   Stroke { ..red(from, to), marker: :blue }
 }
 
+pub fn ink_of(lines: [Stroke]) -> Int { lines.sum(line => line.path.size) }
+
 test "a ruled line joins its ends, with no gaps" (from: Cell, to: Cell) {
   path = line(from, to)
   expect path.first() == from and path.last() == to

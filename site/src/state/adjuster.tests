@@ -1,9 +1,9 @@
-import json
 import test_tabs { BrowserTab, css }
 import ../player { drag, drop, headline, nothing_picked, open_game, open_job, open_to_adjust }
 import ../player { picked, pixel_of, read_row, refusal, supplies }
 import ../rules/record
 import ../rules/strokes { blue, red, spot }
+import ../saved_game { store_record }
 
 with test_tabs
 
@@ -202,7 +202,7 @@ test "an adjustment never overwrites another tab's change, whether or not it was
     drag(second, [spot(3, 1)])
   } else {
     erased = record.forged(:rocket, two_lines()[1..])
-    first.store(:local, "stripe-the-deck", json.encode(erased), is_heard: false)
+    store_record(first, erased, is_heard: false)
     expect picked(first) == first_red
   }
 

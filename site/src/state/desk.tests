@@ -1,13 +1,12 @@
-import json
 import random
 import test_tabs { BrowserTab, css }
-import ../player { drag, drop, nothing_picked, open_game, open_job, open_to_adjust, picked }
-import ../player { read_row, solve_first_job, supplies }
-import ../rules/strokes { blue, red, spot }
+import ../player { drag, drop, headline, nothing_picked, open_game, open_job, open_to_adjust }
+import ../player { picked, point, read_row, rule, solve_first_job, stars_of, supplies }
+import ../rules/strokes { blue, ink_of, red, spot }
+import ../saved_game { draw_elsewhere, open_with, store_record, store_text, stored_lines }
+import ../saved_game { stored_record, win_elsewhere }
 
 with test_tabs
-
-fn first_jobs_stars(tab: BrowserTab) -> Int { tab.count(css("[role=tab]:first-child .earned")) }
 
 test "each job keeps its own drawing, even after a reload" {
   tab = open_game()
@@ -25,11 +24,11 @@ test "stars come with the verdict, and a worse win doesn't take them away" {
   set_time_limit(120s)
   tab = open_game()
   drop(tab)
-  expect first_jobs_stars(tab) == 0 and tab.count(css(".award")) == 0
+  expect stars_of(tab, 1) == 0 and tab.count(css(".award")) == 0
   tab.click("Keep drawing")
   solve_first_job(tab)
   tab.click("Drop the deck")
-  expect first_jobs_stars(tab) == 0
+  expect stars_of(tab, 1) == 0
   tab.click("Skip to the end")
   expect tab.texts(css(".award p")) == ["48 drops of ink. Fine work."]
   expect tab.count(css(".finale")) == 0
@@ -47,14 +46,14 @@ test "stars come with the verdict, and a worse win doesn't take them away" {
   expect tab.texts(css(".award p")) == ["84 drops of ink. Save 9 for another star."]
   expect tab.texts(css(".targets > *")) == ["75 drops", "52 drops", "Best 48"]
   tab.reload()
-  expect first_jobs_stars(tab) == 3 and tab.is_visible("Bright Idea")
+  expect stars_of(tab, 1) == 3 and tab.is_visible("Bright Idea")
 }
 
 test "two tabs add to the same drawing" {
   (first, second) = (open_game(), open_game())
-  player.point(first, spot(3, 1))
+  point(first, spot(3, 1))
   first.pointer_down()
-  player.point(first, spot(12, 10))
+  point(first, spot(12, 10))
   drag(second, [spot(21, 1), spot(21, 5)])
   first.pointer_up()
   expect [supplies(first), supplies(second)] == ["Ink 15/130, Lines 2/8"; 2]
@@ -63,9 +62,9 @@ test "two tabs add to the same drawing" {
 test "an edited save gets no more ink, and a damaged one gives a blank deck" {
   tab = open_game()
   greedy = record.forged(:rocket, List.filled(20, red((3, 1), (3, 72))))
-  tab.store(:local, "stripe-the-deck", json.encode(greedy))
+  store_record(tab, greedy)
   expect supplies(tab) == "Ink 130/130, Lines 2/8"
-  tab.store(:local, "stripe-the-deck", "coffee", is_heard: false)
+  store_text(tab, "coffee", is_heard: false)
   tab.reload()
   expect supplies(tab) == "Ink 0/130, Lines 0/8"
 }
@@ -83,7 +82,7 @@ test "erasing a line in another tab during a drop wins nothing" {
   first.click("Drop the deck")
   second.click("Eraser")
   drag(second, [spot(3, 1)])
-  expect first.is_visible("Drop the deck") and first_jobs_stars(first) == 0
+  expect first.is_visible("Drop the deck") and stars_of(first, 1) == 0
 }
 
 test "winning the only job that's left gives the total of the stars" {
@@ -92,7 +91,7 @@ test "winning the only job that's left gives the total of the stars" {
 
   // With 100 drops, jobs 2 to 7 earn 1, 2, 1, 2, 2 and 3 stars.
   for other in Job.all[1..] { nearly_done.note_win(other, record.scribble(other, 100)) }
-  tab.store(:local, "stripe-the-deck", json.encode(nearly_done))
+  store_record(tab, nearly_done)
   solve_first_job(tab)
   drop(tab)
   expect tab.texts(css(".finale"))
@@ -122,22 +121,8 @@ test "a lucky guess earns no stars" {
     tab.click("Keep drawing")
   }
 
-  expect player.headline(tab) == ["Failed on a tie", "1 tie, 0 cards out of place"]
-  expect tab.texts(css(".stamp")) == ["REJECTED"] and first_jobs_stars(tab) == 0
-}
-
-// Another tab adds a line, which this one may not have heard of yet.
-fn draw_elsewhere(tab: BrowserTab, chosen: Job, line: Stroke, is_heard: Bool = true) {
-  var newest = stored_record(tab)
-  seen = newest.drawing(chosen)
-  var longer = copy seen
-  longer.add(line)
-  _ = newest.keep(chosen, seen, longer)
-  tab.store(:local, "stripe-the-deck", json.encode(newest), is_heard: is_heard)
-}
-
-fn stored_record(tab: BrowserTab) -> Record {
-  json.decode<Record>(tab.stored(:local, "stripe-the-deck") else return Record())
+  expect headline(tab) == ["Failed on a tie", "1 tie, 0 cards out of place"]
+  expect tab.texts(css(".stamp")) == ["REJECTED"] and stars_of(tab, 1) == 0
 }
 
 test "a tab that missed a save doesn't draw over it" {
@@ -165,7 +150,7 @@ test "no move loses a line that this tab hadn't shown" {
 
   // Nor does going back over that move.
   for _ in 0..3 { tab.press("ctrl+z") }
-  expect stored_record(tab).drawing(:rocket).strokes.has(unseen)
+  expect stored_lines(tab, :rocket).has(unseen)
 }
 
 test "a cleared drawing can still be brought back after a look at another job" {
@@ -241,15 +226,13 @@ test "each job has its own Undo, which only another tab's change to that job end
 
 fn seventy_drops() -> List<Stroke> { [red((1, 1), (40, 30)), blue((40, 28), (11, 48))] }
 
-fn on_deck(tab: BrowserTab) -> List<Stroke> { stored_record(tab).drawing(:rocket).strokes }
-
 // Drops the deck, and gives the clerk's verdict.
 fn try_out(tab: BrowserTab) -> Text {
   tab.click("Drop the deck")
   expect tab.is_disabled("Back to best")
   tab.click("Skip to the end")
   expect tab.is_disabled("Back to best")
-  verdict = player.headline(tab)[0]
+  verdict = headline(tab)[0]
   tab.click("Keep drawing")
   verdict
 }
@@ -259,7 +242,7 @@ test "the best drawing outlasts a loss, a worse win and a reload, until a better
   tab = open_to_adjust(seventy_drops())
   expect try_out(tab) == "Restored!" and tab.is_visible("Best 70")
   for button in ["Previous line", "Red"] { tab.click(button) }
-  expect player.headline(tab)[0] == "21 doubts" and tab.is_enabled("Back to best")
+  expect headline(tab)[0] == "21 doubts" and tab.is_enabled("Back to best")
   expect try_out(tab) != "Restored!"
   for button in ["Blue", "End", "Nudge left"] { tab.click(button) }
   expect try_out(tab) == "Restored!" and supplies(tab) == "Ink 71/130, Lines 2/8"
@@ -268,13 +251,13 @@ test "the best drawing outlasts a loss, a worse win and a reload, until a better
   expect tab.is_disabled("Back to best")
   open_job(tab, 1)
   tab.click("Back to best")
-  expect on_deck(tab) == seventy_drops() and tab.is_disabled("Back to best")
+  expect stored_lines(tab, :rocket) == seventy_drops() and tab.is_disabled("Back to best")
   tab.click("Undo")
   expect supplies(tab) == "Ink 0/130, Lines 0/8"
   for button in ["Redo", "Adjust", "Next line", "Start", "Nudge right"] { tab.click(button) }
   expect try_out(tab) == "Restored!" and tab.is_visible("Best 69")
   for button in ["Clear", "Back to best"] { tab.click(button) }
-  expect on_deck(tab) == [red((2, 1), (40, 30)), blue((40, 28), (11, 48))]
+  expect stored_lines(tab, :rocket) == [red((2, 1), (40, 30)), blue((40, 28), (11, 48))]
 }
 
 // A line as it has always been saved, written out so that a change of format would show.
@@ -285,16 +268,10 @@ fn as_saved(line: Stroke) -> Text {
 
 test "an older save keeps its stars and lines, and has no best drawing until its Best is matched" {
   set_time_limit(120s)
-  tab = open_game()
   lines = seventy_drops().map(line => as_saved(line)).join(",")
-  tab.store(
-    :local,
-    "stripe-the-deck",
-    `{"lines":{"rocket":[` + lines + `]},"least_ink":{"rocket":48}}`,
-  )
-  tab.reload()
+  tab = open_with(`{"lines":{"rocket":[` + lines + `]},"least_ink":{"rocket":48}}`)
   open_job(tab, 1)
-  expect first_jobs_stars(tab) == 3 and supplies(tab) == "Ink 70/130, Lines 2/8"
+  expect stars_of(tab, 1) == 3 and supplies(tab) == "Ink 70/130, Lines 2/8"
   expect tab.count(css(".notice")) == 0 and tab.is_disabled("Back to best")
   expect try_out(tab) == "Restored!"
   tab.click("Clear")
@@ -302,14 +279,13 @@ test "an older save keeps its stars and lines, and has no best drawing until its
   solve_first_job(tab)
   expect try_out(tab) == "Restored!"
   for button in ["Clear", "Back to best"] { tab.click(button) }
-  expect on_deck(tab) == [red((3, 1), (38, 36)), blue((38, 37), (27, 48))]
+  expect stored_lines(tab, :rocket) == [red((3, 1), (38, 36)), blue((38, 37), (27, 48))]
 }
 
 // Job 2 as the page without the splash saved it, after a win with these lines.
 fn won_before_splash(lines: [Stroke]) -> Text {
   by_job = `{"bulb":[` + lines.map(line => as_saved(line)).join(",") + "]}"
-  ink = lines.sum(line => line.path.size)
-  "\{\"lines\":{by_job},\"least_ink\":\{\"bulb\":{ink}},\"best_lines\":{by_job}}"
+  "\{\"lines\":{by_job},\"least_ink\":\{\"bulb\":{ink_of(lines)}},\"best_lines\":{by_job}}"
 }
 
 // Both take 60 drops, and both won before the splash. Starting on card 2 no longer does.
@@ -317,51 +293,43 @@ fn past_splash(first_card: Int) -> List<Stroke> {
   [red((40, first_card), (1, 38)), blue((4, 35), (23, 52))]
 }
 
-fn reopen_second_job(save: Str) -> BrowserTab {
-  tab = open_game()
-  tab.store(:local, "stripe-the-deck", save)
-  tab.reload()
-  open_job(tab, 2)
-  tab
-}
-
 test "a best drawing from before the splash is still given back if it still wins" {
   set_time_limit(120s)
-  tab = reopen_second_job(won_before_splash(past_splash(1)))
+  tab = open_with(won_before_splash(past_splash(1)))
+  open_job(tab, 2)
   for button in ["Clear", "Back to best"] { tab.click(button) }
-  expect stored_record(tab).drawing(:bulb).strokes == past_splash(1)
+  expect stored_lines(tab, :bulb) == past_splash(1)
   expect try_out(tab) == "Restored!"
 }
 
 test "a win that the splash spoiled keeps its stars and lines, but isn't given back as the best" {
   set_time_limit(120s)
-  tab = reopen_second_job(won_before_splash(past_splash(2)))
-  expect tab.count(css("[role=tab]:nth-child(2) .earned")) == 2 and tab.is_visible("Best 60")
+  tab = open_with(won_before_splash(past_splash(2)))
+  open_job(tab, 2)
+  expect stars_of(tab, 2) == 2 and tab.is_visible("Best 60")
   expect supplies(tab) == "Ink 60/140, Lines 2/8" and tab.count(css(".notice")) == 0
   expect try_out(tab) == "Failed on a tie"
   tab.click("Clear")
   expect tab.is_disabled("Back to best")
 
   // A win with more ink than the Best can't stand in for it.
-  player.rule(tab, past_splash(1) + [red((40, 1), (36, 5))], 52)
+  rule(tab, past_splash(1) + [red((40, 1), (36, 5))], 52)
   expect try_out(tab) == "Restored!" and supplies(tab) == "Ink 65/140, Lines 3/8"
   tab.click("Clear")
   expect tab.is_disabled("Back to best") and tab.is_visible("Best 60")
-  player.rule(tab, past_splash(1), 52)
+  rule(tab, past_splash(1), 52)
   expect try_out(tab) == "Restored!"
   for button in ["Clear", "Back to best"] { tab.click(button) }
-  expect stored_record(tab).drawing(:bulb).strokes == past_splash(1)
+  expect stored_lines(tab, :bulb) == past_splash(1)
 }
 
 test "nor is a spoiled win from a tab that's still running the page without the splash" {
   set_time_limit(120s)
-  tab = reopen_second_job(won_before_splash(past_splash(1)))
+  tab = open_with(won_before_splash(past_splash(1)))
+  open_job(tab, 2)
   tab.click("Clear")
-  var newest = stored_record(tab), spoiled = Drawing(Job.bulb.supplies())
-  for line in past_splash(2) { spoiled.add(line) }
-  newest.note_win(:bulb, spoiled)
   is_heard = each(true, false)
-  tab.store(:local, "stripe-the-deck", json.encode(newest), is_heard: is_heard)
+  win_elsewhere(tab, :bulb, past_splash(2), is_heard: is_heard)
   if not is_heard { tab.click("Back to best") }
   expect tab.is_disabled("Back to best") and supplies(tab) == "Ink 0/140, Lines 0/8"
 }
@@ -373,7 +341,7 @@ test "Back to best, and undoing it, end the pick even if just that line changes"
   for button in ["Next line", "Nudge down", "Back to best"] { tab.click(button) }
   expect picked(tab) == nothing_picked
   for button in ["Next line", "Undo"] { tab.click(button) }
-  expect picked(tab) == nothing_picked and on_deck(tab)[0] == red((1, 2), (40, 31))
+  expect picked(tab) == nothing_picked and stored_lines(tab, :rocket)[0] == red((1, 2), (40, 31))
 }
 
 test "leaving during a drop keeps no best drawing" {
@@ -390,13 +358,11 @@ test "a tab that missed a better win neither replaces it nor goes back to its ow
   _ = try_out(tab)
   is_dropped_again = each(true, false)
   if not is_dropped_again { tab.click("Clear") }
-  var newest = stored_record(tab), better = Drawing(Job.rocket.supplies())
-  for line in jobs.solution(:rocket) { better.add(line) }
-  newest.note_win(:rocket, better)
-  tab.store(:local, "stripe-the-deck", json.encode(newest), is_heard: false)
+  better = jobs.solution(:rocket)
+  win_elsewhere(tab, :rocket, better, is_heard: false)
   if is_dropped_again { expect try_out(tab) == "Restored!" }
   tab.click("Back to best")
-  expect on_deck(tab) == better.strokes and tab.is_visible("Best 48")
+  expect stored_lines(tab, :rocket) == better and tab.is_visible("Best 48")
 }
 
 test "a line that this tab hadn't shown isn't lost to Back to best, or kept with a win" {
@@ -405,10 +371,10 @@ test "a line that this tab hadn't shown isn't lost to Back to best, or kept with
   unseen = red((20, 1), (20, 5))
   draw_elsewhere(tab, :rocket, unseen, is_heard: false)
   drop(tab)
-  expect on_deck(tab) == seventy_drops() + [unseen]
+  expect stored_lines(tab, :rocket) == seventy_drops() + [unseen]
   draw_elsewhere(tab, :rocket, unseen, is_heard: false)
   tab.click("Back to best")
-  expect on_deck(tab) == seventy_drops() + [unseen, unseen]
+  expect stored_lines(tab, :rocket) == seventy_drops() + [unseen, unseen]
   tab.click("Back to best")
-  expect on_deck(tab) == seventy_drops() and tab.is_visible("Best 70")
+  expect stored_lines(tab, :rocket) == seventy_drops() and tab.is_visible("Best 70")
 }

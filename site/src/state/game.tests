@@ -1,11 +1,11 @@
-import json
 import random
 import test_tabs { BrowserTab, css }
-import ../player { drag, drop, headline, open_game, open_job, point, read_row, supplies }
+import ../player { drag, drop, headline, nothing_picked, open_game, open_job, open_to_adjust }
+import ../player { picked, point, read_row, rule, stars_in_all, supplies }
 import ../rules/printer
-import ../rules/record { Record }
-import ../rules/strokes { Stroke, blue, red, spot }
+import ../rules/strokes { Stroke, blue, ink_of, red, spot }
 import ../rules/verdict
+import ../saved_game { stored_lines, stored_record }
 
 with test_tabs
 
@@ -16,19 +16,19 @@ test "all seven jobs can be played through, for three stars each" {
     tab.click("Hint")
     expect tab.texts(css(".ticket details p")) == [jobs.hint(job).replace("\n", " ")]
     lines = jobs.solution(job)
-    player.rule(tab, lines, job.cards)
+    rule(tab, lines, job.cards)
 
     // The clerk has no opinion of a deck that he hasn't sorted yet.
     expect headline(tab)[0] == "The clerk"
     drop(tab)
-    ink = lines.sum(line => line.path.size)
+    ink = ink_of(lines)
     expect headline(tab) == ["Restored!", "0 ties, 0 cards out of place"]
     expect supplies(tab) == "Ink {ink}/{job.ink}, Lines {lines.size}/8"
     expect tab.texts(css(".targets > *"))
       == ["{job.tidy_ink} drops", "{job.thrifty_ink} drops", "Best {ink}"]
     expect tab.texts(css(".printout .line")) == printer.lines(job).map(line => "{line.trim()}")
     expect tab.count(css("[role=tab][aria-selected=true] .earned")) == 3
-    expect tab.count(css("[role=tab] .earned")) == 3 * job.number()
+    expect stars_in_all(tab) == 3 * job.number()
     if job != :trophy { tab.click("Next job") }
   }
 
@@ -43,7 +43,7 @@ test "the last job can be won with its hint open, and without scrolling" {
   tab.click("Hint")
   button = tab.bounding_box("Drop the deck")
   expect tab.bounding_box(css("main")).y == 0.0 and button.y + button.height <= 800.0
-  player.rule(tab, jobs.hinted(:trophy), 72)
+  rule(tab, jobs.hinted(:trophy), 72)
   drop(tab)
   expect headline(tab)[0] == "Restored!" and supplies(tab) == "Ink 216/240, Lines 5/8"
 }
@@ -59,7 +59,7 @@ test "five lines and 230 drops win the last job one star" {
     blue((1, 36), (40, 71)),
     blue((1, 50), (29, 72)),
   ]
-  player.rule(tab, lines, 72)
+  rule(tab, lines, 72)
   drop(tab)
   expect headline(tab)[0] == "Restored!" and supplies(tab) == "Ink 230/240, Lines 5/8"
   expect tab.count(css(".award .earned")) == 1
@@ -70,7 +70,7 @@ test "a drawing that would do on a clean deck fails under coffee" {
   open_job(tab, 3)
   lines = [red((3, 1), (38, 36)), blue((38, 37), (19, 56))]
   expect verdict.doubts(deck.marked(deck.stained(56, []), lines)) == []
-  player.rule(tab, lines, 56)
+  rule(tab, lines, 56)
   drop(tab)
   expect tab.texts(css(".stamp")) == ["REJECTED"] and tab.count(css(".earned")) == 0
 }
@@ -78,7 +78,7 @@ test "a drawing that would do on a clean deck fails under coffee" {
 fn open_second_job(lines: [Stroke]) -> BrowserTab {
   tab = open_game()
   open_job(tab, 2)
-  player.rule(tab, lines, 52)
+  rule(tab, lines, 52)
   tab.hover("Hint")
   tab
 }
@@ -100,7 +100,7 @@ test "job 2 has a splash, which its hint tells of, and job 1 has none" {
   ]
   open_job(tab, 1)
   expect near_splash(tab, 11, cards: 48) == "........"
-  player.rule(tab, [red((3, 1), (38, 36)), blue((38, 37), (27, 48))], 48)
+  rule(tab, [red((3, 1), (38, 36)), blue((38, 37), (27, 48))], 48)
   drop(tab)
   expect headline(tab)[0] == "Restored!" and supplies(tab) == "Ink 48/130, Lines 2/8"
 }
@@ -167,23 +167,19 @@ test "a line that isn't finished doesn't follow the player to another job" {
   expect supplies(tab) == "Ink 0/140, Lines 0/8"
 }
 
-fn saved_game(tab: BrowserTab) -> Record {
-  json.decode<Record>(tab.stored(:local, "stripe-the-deck") else panic("the lines were saved"))
-}
-
 type Play = next_line | nudge | recolor | drag_end | undo | back_to_best | drop | other_tab
 
 test "as two tabs adjust and drop at random, only picked lines change, and the best always wins" {
   set_time_limit(600s)
   lines = [red((1, 1), (40, 30)), blue((40, 28), (11, 48))]
-  tabs = [player.open_to_adjust(lines), open_game()]
+  tabs = [open_to_adjust(lines), open_game()]
   tabs[1].click("Adjust")
   var rng = random.new(1), here = 0, best: List<Stroke>? = none, wins = 0
   for _ in 0..90 {
     tab = tabs[here]
-    if player.picked(tab) == player.nothing_picked { tab.click("Next line") }
-    index = if player.picked(tab).starts_with("Line 1") { 0 } else { 1 }
-    before = saved_game(tab).drawing(:rocket).strokes
+    if picked(tab) == nothing_picked { tab.click("Next line") }
+    index = if picked(tab).starts_with("Line 1") { 0 } else { 1 }
+    before = stored_lines(tab, :rocket)
     play = if best is none { Play.drop } else { Play.all[rng.below(Play.all.size)] }
     match play {
       :next_line => tab.click("Next line")
@@ -210,13 +206,11 @@ test "as two tabs adjust and drop at random, only picked lines change, and the b
       :other_tab => here = 1 - here
     }
 
-    saved = saved_game(tab)
+    saved = stored_record(tab)
     after = saved.drawing(:rocket).strokes
     if play is :nudge | :recolor | :drag_end { expect after[1 - index] == before[1 - index] }
     if play == :back_to_best { expect after == best }
-    if after != before {
-      expect player.picked(tabs[1 - here]) == player.nothing_picked
-    }
+    if after != before { expect picked(tabs[1 - here]) == nothing_picked }
 
     if after.size < 2 { tab.press("ctrl+shift+z") }
     kept = saved.best_drawing(:rocket) else panic("the first drop wins")
@@ -226,5 +220,3 @@ test "as two tabs adjust and drop at random, only picked lines change, and the b
 
   expect wins > 2 and best != lines
 }
-
-fn ink_of(lines: [Stroke]) -> Int { lines.sum(line => line.path.size) }

@@ -1,30 +1,23 @@
 import random
 import test_tabs { BrowserTab, css, wait }
-import ../player { drop, open_game, open_job, solve_first_job, supplies }
+import ../player { alerts, drop, headline, open_game, open_job, rule, solve_first_job }
+import ../player { stars_in_all, supplies }
 import ../rules/strokes { red }
+import ../saved_game { lost_save_message, open_with, save_key, store_text, stored_text }
 
 with test_tabs
-
-const key = "stripe-the-deck"
-const message = "Your saved game couldn't be read, so this is a new one."
-
-fn alerts(tab: BrowserTab) -> List<Text> {
-  tab.texts(css("[role=alert]")).filter(text => not text.is_empty())
-}
-
-fn stars(tab: BrowserTab) -> Int { tab.count(css("[role=tab] .earned")) }
 
 test "an open tab mends a damaged save at once, so a second tab can't wipe its game" {
   set_time_limit(120s)
   first = open_game()
   solve_first_job(first)
   drop(first)
-  first.store(:local, key, "coffee")
+  store_text(first, "coffee")
   second = open_game()
-  for tab in [first, second] { expect alerts(tab) == [] and stars(tab) == 3 }
-  expect second.stored(:local, "{key}.unread") == "coffee"
+  for tab in [first, second] { expect alerts(tab) == [] and stars_in_all(tab) == 3 }
+  expect second.stored(:local, "{save_key}.unread") == "coffee"
   open_job(second, 2)
-  player.rule(second, [red((5, 5), (14, 14))], 52)
+  rule(second, [red((5, 5), (14, 14))], 52)
   for tab in [first, second] { tab.reload() }
   for tab in [first, second] {
     open_job(tab, 2)
@@ -41,18 +34,18 @@ test "an open tab mends a damaged save at once, so a second tab can't wipe its g
 test "tabs that hold no game mend nothing" {
   set_time_limit(120s)
   blank = test_tabs.open_blank_tab()
-  blank.store(:local, key, "coffee")
+  store_text(blank, "coffee")
   (first, second) = (open_game(), open_game())
-  expect alerts(first) == [message] and alerts(second) == [message]
-  expect first.stored(:local, key) == "coffee" and first.stored(:local, "{key}.unread") is none
-  player.rule(first, [red((5, 5), (14, 14))], 48)
+  expect alerts(first) == [lost_save_message] and alerts(second) == [lost_save_message]
+  expect stored_text(first) == "coffee" and first.stored(:local, "{save_key}.unread") is none
+  rule(first, [red((5, 5), (14, 14))], 48)
   first.reload()
   expect supplies(first) == "Ink 10/130, Lines 1/8" and alerts(first) == []
-  expect first.stored(:local, "{key}.unread") == "coffee"
+  expect first.stored(:local, "{save_key}.unread") == "coffee"
 }
 
 fn set_aside(tab: BrowserTab) -> List<Text> {
-  keys = tab.stored_keys(:local).filter(other => other.starts_with("{key}.unread"))
+  keys = tab.stored_keys(:local).filter(other => other.starts_with("{save_key}.unread"))
   keys.filter_map(other => tab.stored(:local, other))
 }
 
@@ -74,7 +67,7 @@ test "whatever two tabs do, damage is undone just when one of them holds a game 
   solve_first_job(tabs[0])
   drop(tabs[0])
   tabs[0].click("Keep drawing")
-  won = tabs[0].stored(:local, key) else panic("the win wasn't saved")
+  won = stored_text(tabs[0]) else panic("the win wasn't saved")
 
   // The latest save that could be read, what's stored now, and which tabs have seen the former.
   var sound = copy won, stored: Text? = won, holds = [true, true]
@@ -86,7 +79,7 @@ test "whatever two tabs do, damage is undone just when one of them holds a game 
       :draw => {
         tab.press_in(css("#deck"), "c")
         for press in ["enter", "down", "enter"] { tab.press(press) }
-        sound = tab.stored(:local, key) else panic("the line wasn't saved")
+        sound = stored_text(tab) else panic("the line wasn't saved")
         (stored, holds) = (sound, [true, true])
       }
       :reload => {
@@ -98,7 +91,7 @@ test "whatever two tabs do, damage is undone just when one of them holds a game 
         if stored == damaged { continue }
         said = tabs.map(it => alerts(it))
         for it in tabs { it.set_storage_full(step == :damage_when_full) }
-        tab.store(:local, key, damaged)
+        store_text(tab, damaged)
         for it in tabs { it.set_storage_full(false) }
         is_mended = step == :damage and holds.has(true)
         if is_mended {
@@ -114,17 +107,17 @@ test "whatever two tabs do, damage is undone just when one of them holds a game 
       }
       :edit_by_hand => {
         sound = won.replace(`"rocket":48`, "\"rocket\": {40 + rng.below(60)}")
-        tab.store(:local, key, sound)
+        store_text(tab, sound)
         (stored, holds) = (sound, [true, true])
       }
       :clear => {
-        tab.store(:local, key, none)
+        store_text(tab, none)
         (stored, holds) = (none, [false, false])
       }
     }
 
-    expect tab.stored(:local, key) == stored
-    if holds == [true, true] { expect stars(tabs[0]) == stars(tabs[1]) }
+    expect stored_text(tab) == stored
+    if holds == [true, true] { expect stars_in_all(tabs[0]) == stars_in_all(tabs[1]) }
   }
 }
 
@@ -138,15 +131,15 @@ fn open_won() -> BrowserTab {
 test "a tab mends the save from the background, each time, and keeps its verdict and its Undo" {
   set_time_limit(120s)
   tab = open_won()
-  won = tab.stored(:local, key)
+  won = stored_text(tab)
   tab.hide()
   for damaged in ["coffee", "coffee", "", "null"] {
-    tab.store(:local, key, damaged)
-    expect tab.stored(:local, key) == won
+    store_text(tab, damaged)
+    expect stored_text(tab) == won
   }
 
   tab.show()
-  expect player.headline(tab)[0] == "Restored!" and alerts(tab) == []
+  expect headline(tab)[0] == "Restored!" and alerts(tab) == []
   for button in ["Keep drawing", "Undo"] { tab.click(button) }
   expect supplies(tab) == "Ink 36/130, Lines 1/8"
 }
@@ -154,11 +147,11 @@ test "a tab mends the save from the background, each time, and keeps its verdict
 test "a tab that missed the damage mends it on finding out, even by a move that changes nothing" {
   set_time_limit(120s)
   tab = open_won()
-  won = tab.stored(:local, key)
+  won = stored_text(tab)
   tab.click("Keep drawing")
-  tab.store(:local, key, "coffee", is_heard: false)
+  store_text(tab, "coffee", is_heard: false)
   drop(tab)
-  expect tab.stored(:local, key) == won and set_aside(tab) == ["coffee"]
+  expect stored_text(tab) == won and set_aside(tab) == ["coffee"]
 }
 
 test "a tab with changes that it couldn't save mends the save too, and loses none of them" {
@@ -166,14 +159,14 @@ test "a tab with changes that it couldn't save mends the save too, and loses non
   tab = open_won()
   tab.click("Keep drawing")
   tab.set_storage_full(true)
-  player.rule(tab, [red((5, 5), (14, 14))], 48)
+  rule(tab, [red((5, 5), (14, 14))], 48)
   tab.click("Dismiss")
   tab.set_storage_full(false)
-  tab.store(:local, key, "coffee")
+  store_text(tab, "coffee")
   expect alerts(tab) == [] and set_aside(tab) == ["coffee"]
   tab.reload()
   open_job(tab, 1)
-  expect stars(tab) == 3 and supplies(tab) == "Ink 58/130, Lines 3/8"
+  expect stars_in_all(tab) == 3 and supplies(tab) == "Ink 58/130, Lines 3/8"
 }
 
 test "a tab with no room to mend the save says nothing, and mends it once there's room" {
@@ -181,46 +174,44 @@ test "a tab with no room to mend the save says nothing, and mends it once there'
   tab = open_won()
   tab.click("Keep drawing")
   tab.set_storage_full(true)
-  tab.store(:local, key, "coffee")
+  store_text(tab, "coffee")
   wait(3s)
-  expect alerts(tab) == [] and tab.stored(:local, key) == "coffee"
+  expect alerts(tab) == [] and stored_text(tab) == "coffee"
   lines_before = each(2, 3)
-  if lines_before == 3 { player.rule(tab, [red((5, 5), (14, 14))], 48) }
+  if lines_before == 3 { rule(tab, [red((5, 5), (14, 14))], 48) }
   tab.set_storage_full(false)
   if each(false, true) {
     wait(2s)
-    expect stars(open_game()) == 3
+    expect stars_in_all(open_game()) == 3
   }
 
-  player.rule(tab, [red((5, 5), (14, 14))], 48)
+  rule(tab, [red((5, 5), (14, 14))], 48)
   tab.reload()
   open_job(tab, 1)
-  expect stars(tab) == 3 and supplies(tab).ends_with("Lines {lines_before + 1}/8")
+  expect stars_in_all(tab) == 3 and supplies(tab).ends_with("Lines {lines_before + 1}/8")
   expect set_aside(tab) == ["coffee"]
 }
 
 test "a tab's own mending leaves its message about an earlier loss" {
   set_time_limit(120s)
-  tab = open_game()
-  tab.store(:local, key, "coffee")
-  tab.reload()
-  player.rule(tab, [red((5, 5), (14, 14))], 48)
-  drawn = tab.stored(:local, key)
-  tab.store(:local, key, "tea")
-  expect tab.stored(:local, key) == drawn and alerts(tab) == [message]
+  tab = open_with("coffee")
+  rule(tab, [red((5, 5), (14, 14))], 48)
+  drawn = stored_text(tab)
+  store_text(tab, "tea")
+  expect stored_text(tab) == drawn and alerts(tab) == [lost_save_message]
 }
 
 test "a tab that couldn't save a change doesn't mend another tab's newer game with its own" {
   set_time_limit(120s)
   (stuck, other) = (open_game(), open_game())
   stuck.set_storage_full(true)
-  player.rule(stuck, [red((5, 5), (14, 14))], 48)
+  rule(stuck, [red((5, 5), (14, 14))], 48)
   stuck.click("Dismiss")
   stuck.set_storage_full(false)
   solve_first_job(other)
   drop(other)
-  won = other.stored(:local, key)
+  won = stored_text(other)
   other.close()
-  stuck.store(:local, key, "coffee")
-  expect stuck.stored(:local, key) == won and alerts(stuck) == []
+  store_text(stuck, "coffee")
+  expect stored_text(stuck) == won and alerts(stuck) == []
 }

@@ -1,43 +1,30 @@
 import json
 import random
-import test_tabs { BrowserTab, css, wait }
-import ../player { drag, drop, open_game, solve_first_job, supplies }
+import test_tabs { css, wait }
+import ../player { alerts, drag, drop, open_game, solve_first_job, stars_in_all, supplies }
 import ../rules/record { Record }
 import ../rules/strokes { spot }
+import ../saved_game { lost_save_message, open_with, save_key, store_text }
 
 with test_tabs
-
-const message = "Your saved game couldn't be read, so this is a new one."
 
 test "a damaged save is explained and set aside, and the new game is kept" {
   set_time_limit(120s)
   tab = open_game()
   solve_first_job(tab)
   drop(tab)
-  tab.store(:local, "stripe-the-deck", "coffee", is_heard: false)
+  store_text(tab, "coffee", is_heard: false)
   tab.reload()
-  expect tab.is_visible(message) and tab.is_visible("Moon Shot")
+  expect tab.is_visible(lost_save_message) and tab.is_visible("Moon Shot")
   expect supplies(tab) == "Ink 0/130, Lines 0/8" and tab.count(css(".earned")) == 0
   drag(tab, [spot(3, 1), spot(12, 10)])
   tab.reload()
-  expect supplies(tab) == "Ink 10/130, Lines 1/8" and not tab.is_visible(message)
-  expect tab.stored(:local, "stripe-the-deck.unread") == "coffee"
+  expect supplies(tab) == "Ink 10/130, Lines 1/8" and not tab.is_visible(lost_save_message)
+  expect tab.stored(:local, "{save_key}.unread") == "coffee"
 }
 
 // Three stars and a line of two drops in job 1, written out so that a change of format would show.
 const good_save = `{"lines":{"rocket":[{"marker":"red","path":[{"column":2,"card":0},{"column":3,"card":1}]}]},"least_ink":{"rocket":48}}`
-
-fn open_with(save: Str) -> BrowserTab {
-  tab = open_game()
-  tab.store(:local, "stripe-the-deck", save)
-  tab.reload()
-  tab
-}
-
-// What a screen reader announces.
-fn alerts(tab: BrowserTab) -> List<Text> {
-  tab.texts(css("[role=alert]")).filter(text => not text.is_empty())
-}
 
 test "a player is told just if their save can't be read, however it was damaged" {
   set_time_limit(300s)
@@ -54,9 +41,14 @@ test "a player is told just if their save can't be read, however it was damaged"
 
   tab = open_game()
   for save in saves {
-    tab.store(:local, "stripe-the-deck", save, is_heard: false)
+    store_text(tab, save, is_heard: false)
     tab.reload()
-    expected: List<Text> = if json.try_decode<Record>(save) is none { [message] } else { [] }
+    expected: List<Text> = if json.try_decode<Record>(save) is none {
+      [lost_save_message]
+    } else {
+      []
+    }
+
     expect alerts(tab) == expected
   }
 }
@@ -74,12 +66,12 @@ test "a newcomer isn't told of a lost save, even if nothing can be saved" {
 test "a tab that slept through the damage says nothing, and its next save brings the game back" {
   set_time_limit(120s)
   first = open_with(good_save)
-  first.store(:local, "stripe-the-deck", "coffee", is_heard: false)
+  store_text(first, "coffee", is_heard: false)
   second = open_game()
-  expect alerts(first) == [] and first.count(css("[role=tab] .earned")) == 3
-  expect alerts(second) == [message]
+  expect alerts(first) == [] and stars_in_all(first) == 3
+  expect alerts(second) == [lost_save_message]
   drag(first, [spot(3, 1), spot(12, 10)], cards: 52)
-  expect alerts(second) == [] and second.count(css("[role=tab] .earned")) == 3
+  expect alerts(second) == [] and stars_in_all(second) == 3
   expect supplies(second) == "Ink 2/130, Lines 1/8"
 }
 
@@ -90,7 +82,7 @@ test "the message stays through a wait, a win and the next job" {
   solve_first_job(tab)
   drop(tab)
   tab.click("Next job")
-  expect alerts(tab) == [message]
+  expect alerts(tab) == [lost_save_message]
 }
 
 test "a dismissed message comes back only on a visit that still finds the damaged save" {
@@ -100,9 +92,9 @@ test "a dismissed message comes back only on a visit that still finds the damage
   expect alerts(tab) == []
   tab.set_storage_full(true)
   drag(tab, [spot(3, 1), spot(12, 10)])
-  expect not tab.is_visible(message)
+  expect not tab.is_visible(lost_save_message)
   tab.reload()
-  expect alerts(tab) == [message]
+  expect alerts(tab) == [lost_save_message]
 }
 
 test "the message covers none of the game" {
@@ -110,7 +102,7 @@ test "the message covers none of the game" {
   tab = open_with("coffee")
   for (width, height) in [(1280, 800), (360, 800), (320, 568), (667, 375)] {
     tab.resize(width, height)
-    notice = tab.bounding_box(css("p", text: message))
+    notice = tab.bounding_box(css("p", text: lost_save_message))
     expect tab.bounding_boxes(css(".masthead, .room")).all(part => not part.overlaps(notice))
     expect notice.y + notice.height <= F64(height) and not tab.overflows_horizontally(css("html"))
   }

@@ -1,9 +1,9 @@
-import json
 import test_tabs { BrowserTab, css, role, wait }
 import ../player { drag, drop, open_game, open_job, supplies }
 import ../rules/jobs { Job }
 import ../rules/record { Record }
 import ../rules/strokes { spot }
+import ../saved_game { store_record }
 
 with test_tabs
 
@@ -58,7 +58,7 @@ test "in every job, a star is filled just if it's earned, and each limit is mark
   }
 
   tab = open_game()
-  tab.store(:local, "stripe-the-deck", json.encode(scores))
+  store_record(tab, scores)
   for job in Job.all {
     open_job(tab, job.number())
     expect stars_in(tab, "[aria-selected=true]") == "★".repeat(earned) + "☆".repeat(3 - earned)
