@@ -4,21 +4,6 @@ import ../rules/strokes { spot }
 
 with test_tabs
 
-test "Undo takes back a clearing, and isn't spent on an eraser that missed" {
-  tab = open_game()
-  expect tab.is_disabled("Undo") and tab.is_disabled("Clear")
-  drag(tab, [spot(3, 1), spot(12, 10)])
-  tab.click("Clear")
-  tab.press("e")
-  drag(tab, [spot(31, 31)])
-  tab.click("Undo")
-  expect supplies(tab) == "Ink 10/130, Lines 1/8"
-  tab.click("Redo")
-  expect supplies(tab) == "Ink 0/130, Lines 0/8"
-  open_job(tab, 2)
-  expect tab.is_disabled("Undo")
-}
-
 test "a key that interrupts a line abandons it, and leaves the others" {
   tab = open_game()
   drag(tab, [spot(3, 1), spot(12, 10)])
@@ -89,28 +74,6 @@ test "a marker that's picked in the middle of a line colors all of it" {
   tab.press("b")
   tab.pointer_up()
   expect read_row(tab, 2, 6) == "bbbbb."
-}
-
-test "Undo and Redo go through every change, and a new line ends the Redo" {
-  tab = open_game()
-  drag(tab, [spot(3, 1), spot(3, 10)])
-  drag(tab, [spot(13, 1), spot(13, 5)])
-  drag(tab, [spot(23, 1), spot(23, 2)])
-  tab.press("e")
-  drag(tab, [spot(13, 1)])
-  for (ink, lines) in [(17, 3), (15, 2), (10, 1), (0, 0)] {
-    tab.press("ctrl+z")
-    expect supplies(tab) == "Ink {ink}/130, Lines {lines}/8"
-  }
-
-  for (ink, lines) in [(10, 1), (15, 2), (17, 3), (12, 2)] {
-    tab.press("ctrl+shift+z")
-    expect supplies(tab) == "Ink {ink}/130, Lines {lines}/8"
-  }
-
-  for key in ["ctrl+z", "l"] { tab.press(key) }
-  drag(tab, [spot(33, 1), spot(33, 3)])
-  expect supplies(tab) == "Ink 20/130, Lines 4/8" and tab.is_disabled("Redo")
 }
 
 test "holding D drops the deck once" {

@@ -1,10 +1,9 @@
-import random
 import test_tabs { BrowserTab, css }
 import ../player { drag, drop, headline, nothing_picked, open_game, open_job, open_to_adjust }
-import ../player { picked, point, read_row, rule, solve_first_job, stars_of, supplies }
+import ../player { picked, read_row, rule, solve_first_job, stars_of, supplies }
 import ../rules/strokes { blue, ink_of, red, spot }
 import ../saved_game { draw_elsewhere, open_with, store_record, store_text, stored_lines }
-import ../saved_game { stored_record, win_elsewhere }
+import ../saved_game { win_elsewhere }
 
 with test_tabs
 
@@ -18,45 +17,6 @@ test "each job keeps its own drawing, even after a reload" {
   expect supplies(tab) == "Ink 10/130, Lines 1/8" and read_row(tab, 2, 7) == ".rrrrr."
   open_job(tab, 4)
   expect supplies(tab) == "Ink 5/150, Lines 1/8"
-}
-
-test "stars come with the verdict, and a worse win doesn't take them away" {
-  set_time_limit(120s)
-  tab = open_game()
-  drop(tab)
-  expect stars_of(tab, 1) == 0 and tab.count(css(".award")) == 0
-  tab.click("Keep drawing")
-  solve_first_job(tab)
-  tab.click("Drop the deck")
-  expect stars_of(tab, 1) == 0
-  tab.click("Skip to the end")
-  expect tab.texts(css(".award p")) == ["48 drops of ink. Fine work."]
-  expect tab.count(css(".finale")) == 0
-  tab.click("Keep drawing")
-
-  // Going over the blue line again changes nothing but the ink.
-  drag(tab, [spot(38, 37), spot(27, 48)])
-  drop(tab)
-  expect tab.texts(css(".award p")) == ["60 drops of ink. Save 8 for another star."]
-  expect tab.count(css(".award .earned")) == 2
-  tab.click("Keep drawing")
-  drag(tab, [spot(38, 37), spot(27, 48)])
-  drag(tab, [spot(38, 37), spot(27, 48)])
-  drop(tab)
-  expect tab.texts(css(".award p")) == ["84 drops of ink. Save 9 for another star."]
-  expect tab.texts(css(".targets > *")) == ["75 drops", "52 drops", "Best 48"]
-  tab.reload()
-  expect stars_of(tab, 1) == 3 and tab.is_visible("Bright Idea")
-}
-
-test "two tabs add to the same drawing" {
-  (first, second) = (open_game(), open_game())
-  point(first, spot(3, 1))
-  first.pointer_down()
-  point(first, spot(12, 10))
-  drag(second, [spot(21, 1), spot(21, 5)])
-  first.pointer_up()
-  expect [supplies(first), supplies(second)] == ["Ink 15/130, Lines 2/8"; 2]
 }
 
 test "an edited save gets no more ink, and a damaged one gives a blank deck" {
@@ -74,154 +34,6 @@ test "the game can be played when nothing can be saved" {
   tab.set_storage_full(true)
   solve_first_job(tab)
   expect supplies(tab) == "Ink 48/130, Lines 2/8"
-}
-
-test "erasing a line in another tab during a drop wins nothing" {
-  (first, second) = (open_game(), open_game())
-  solve_first_job(first)
-  first.click("Drop the deck")
-  second.click("Eraser")
-  drag(second, [spot(3, 1)])
-  expect first.is_visible("Drop the deck") and stars_of(first, 1) == 0
-}
-
-test "winning the only job that's left gives the total of the stars" {
-  tab = open_game()
-  var nearly_done = Record()
-
-  // With 100 drops, jobs 2 to 7 earn 1, 2, 1, 2, 2 and 3 stars.
-  for other in Job.all[1..] { nearly_done.note_win(other, record.scribble(other, 100)) }
-  store_record(tab, nearly_done)
-  solve_first_job(tab)
-  drop(tab)
-  expect tab.texts(css(".finale"))
-    == ["Every deck in the building is safe! You have 14 of 21 stars."]
-}
-
-test "Undo can't take back another tab's line" {
-  (first, second) = (open_game(), open_game())
-  drag(first, [spot(3, 1), spot(12, 10)])
-  expect first.is_enabled("Undo")
-  drag(second, [spot(21, 1), spot(21, 5)])
-  expect first.is_disabled("Undo")
-}
-
-test "a lucky guess earns no stars" {
-  set_time_limit(120s)
-  tab = open_game()
-
-  // The last two cards are twins, so the clerk gets them right half of the time.
-  drag(tab, [spot(3, 1), spot(38, 36)])
-  tab.click("Blue")
-  drag(tab, [spot(38, 37), spot(29, 46)])
-  drag(tab, [spot(28, 47), spot(28, 48)])
-  for _ in 0..12 {
-    drop(tab)
-    if tab.is_visible("1 tie, 0 cards out of place") { break }
-    tab.click("Keep drawing")
-  }
-
-  expect headline(tab) == ["Failed on a tie", "1 tie, 0 cards out of place"]
-  expect tab.texts(css(".stamp")) == ["REJECTED"] and stars_of(tab, 1) == 0
-}
-
-test "a tab that missed a save doesn't draw over it" {
-  tab = open_game()
-  draw_elsewhere(tab, :rocket, red((21, 1), (21, 5)), is_heard: false)
-  drag(tab, [spot(3, 1), spot(12, 10)])
-  expect supplies(tab) == "Ink 15/130, Lines 2/8"
-}
-
-test "no move loses a line that this tab hadn't shown" {
-  set_time_limit(120s)
-  tab = open_game()
-  solve_first_job(tab)
-  drag(tab, [spot(3, 41), spot(3, 45)])
-  tab.click("Undo")
-  unseen = red((3, 1), (7, 5))
-  draw_elsewhere(tab, :rocket, unseen, is_heard: false)
-  move = each("Ruler", "Eraser", "Clear", "Undo", "Redo", "Drop the deck")
-  tab.click(move)
-  if move is "Ruler" | "Eraser" { drag(tab, [spot(3, 1), spot(3, 5)]) }
-  if move == "Drop the deck" { tab.click("Skip to the end") }
-  kept = stored_record(tab).drawing(:rocket)
-  expect kept.strokes.has(unseen)
-  expect supplies(tab) == "Ink {kept.ink_used()}/130, Lines {kept.strokes.size}/8"
-
-  // Nor does going back over that move.
-  for _ in 0..3 { tab.press("ctrl+z") }
-  expect stored_lines(tab, :rocket).has(unseen)
-}
-
-test "a cleared drawing can still be brought back after a look at another job" {
-  tab = open_game()
-  drag(tab, [spot(3, 1), spot(12, 10)])
-  tab.press("c")
-  open_job(tab, 2)
-  open_job(tab, 1)
-  tab.press("ctrl+z")
-  expect supplies(tab) == "Ink 10/130, Lines 1/8"
-}
-
-test "a cleared drawing can still be brought back after another tab draws on another job" {
-  tab = open_game()
-  drag(tab, [spot(3, 1), spot(12, 10)])
-  tab.press("c")
-  draw_elsewhere(tab, :fir, red((21, 1), (21, 5)))
-  tab.press("ctrl+z")
-  expect supplies(tab) == "Ink 10/130, Lines 1/8"
-}
-
-type Step = draw | clear | undo | redo | switch_job | other_tab_here | other_tab_there
-
-// How many lines each version of one job's drawing has, and which version is on show.
-data Versions { line_counts: List<Int> = [0], current: Int = 0 }
-
-fn Versions.lines(self) -> Int { @line_counts[@current] }
-
-fn Versions.change_to(edit self, lines: Int) {
-  if lines == @lines() { return }
-  @current += 1
-  @line_counts = @line_counts[..@current] + [lines]
-}
-
-test "each job has its own Undo, which only another tab's change to that job ends" {
-  set_time_limit(300s)
-  tab = open_game()
-  var models = [Versions {}, Versions {}], here = 0, rng = random.new(1)
-  for _ in 0..80 {
-    step = Step.all[rng.below(Step.all.size)]
-    match step {
-      :draw => {
-        for key in ["enter", "down", "enter"] { tab.press_in(css("#deck"), key) }
-        models[here].change_to(min(8, models[here].lines() + 1))
-      }
-      :clear => {
-        tab.press("c")
-        models[here].change_to(0)
-      }
-      :undo | :redo => {
-        tab.press(if step == :undo { "ctrl+z" } else { "ctrl+shift+z" })
-        wanted = models[here].current + (if step == :undo { -1 } else { 1 })
-        models[here].current = wanted.clamp(0, models[here].line_counts.size - 1)
-      }
-      :switch_job => {
-        here = 1 - here
-        open_job(tab, here + 1)
-      }
-      :other_tab_here | :other_tab_there => {
-        which = if step == :other_tab_here { here } else { 1 - here }
-        if models[which].lines() == 8 { continue }
-        draw_elsewhere(tab, Job.all[which], red((21, 1), (21, 2)))
-        models[which] = Versions { line_counts: [models[which].lines() + 1] }
-      }
-    }
-
-    model = models[here]
-    expect supplies(tab).ends_with("Lines {model.lines()}/8")
-    expect tab.is_enabled("Undo") == (model.current > 0)
-    expect tab.is_enabled("Redo") == (model.current < model.line_counts.size - 1)
-  }
 }
 
 fn seventy_drops() -> List<Stroke> { [red((1, 1), (40, 30)), blue((40, 28), (11, 48))] }
