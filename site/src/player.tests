@@ -1,7 +1,7 @@
 // What the page tests share: ways to act as a player, and to read the canvas.
 import test_tabs { BrowserTab, css, open_blank_tab }
 import ./paint/stage
-import ./rules/strokes { Cell, Stroke, spot }
+import ./rules/strokes { Cell, Stroke, blue, red, spot }
 
 pub fn open_game(size: (Int, Int) = (1280, 800), has_touch_screen: Bool = false) -> BrowserTab {
   tab = open_blank_tab()
@@ -86,9 +86,23 @@ pub fn solve_first_job(tab: BrowserTab) {
   drag(tab, [spot(38, 37), spot(27, 48)])
 }
 
+// A win of job 1 that earns two stars, and leaves room for a better one.
+pub fn seventy_drops() -> List<Stroke> { [red((1, 1), (40, 30)), blue((40, 28), (11, 48))] }
+
 pub fn drop(tab: BrowserTab) {
   tab.click("Drop the deck")
   tab.click("Skip to the end")
+}
+
+// Drops the deck, goes back to drawing, and gives the clerk's verdict.
+pub fn try_out(tab: BrowserTab) -> Text {
+  tab.click("Drop the deck")
+  expect tab.is_disabled("Back to best")
+  tab.click("Skip to the end")
+  expect tab.is_disabled("Back to best")
+  verdict = headline(tab)[0]
+  tab.click("Keep drawing")
+  verdict
 }
 
 pub fn headline(tab: BrowserTab) -> List<Text> { tab.texts(css(".verdict > *")) }

@@ -52,3 +52,9 @@ pub fn win_elsewhere(tab: BrowserTab, job: Job, lines: [Stroke], is_heard: Bool 
   newest.note_win(job, drawing_of(job.supplies(), lines))
   store_record(tab, newest, is_heard: is_heard)
 }
+
+// A line as it has always been saved, written out so that a change of format would show.
+pub fn as_saved(line: Stroke) -> Text {
+  cells = line.path.map(cell => "\{\"column\":{cell.column},\"card\":{cell.card}}")
+  "\{\"marker\":\"{line.marker.name}\",\"path\":[{cells.join(",")}]}"
+}
