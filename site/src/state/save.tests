@@ -1,8 +1,9 @@
+// What's kept from one visit to the next. Saves that can't be read are in damaged_save.tests.
 import test_tabs { css }
 import ../player { drag, open_game, open_job, read_row, seventy_drops, solve_first_job, stars_of }
 import ../player { supplies, try_out }
 import ../rules/strokes { blue, red, spot }
-import ../saved_game { as_saved, open_with, store_record, store_text, stored_lines }
+import ../saved_game { as_saved, open_with, stored_lines }
 
 with test_tabs
 
@@ -16,16 +17,6 @@ test "each job keeps its own drawing, even after a reload" {
   expect supplies(tab) == "Ink 10/130, Lines 1/8" and read_row(tab, 2, 7) == ".rrrrr."
   open_job(tab, 4)
   expect supplies(tab) == "Ink 5/150, Lines 1/8"
-}
-
-test "an edited save gets no more ink, and a damaged one gives a blank deck" {
-  tab = open_game()
-  greedy = record.forged(:rocket, List.filled(20, red((3, 1), (3, 72))))
-  store_record(tab, greedy)
-  expect supplies(tab) == "Ink 130/130, Lines 2/8"
-  store_text(tab, "coffee", is_heard: false)
-  tab.reload()
-  expect supplies(tab) == "Ink 0/130, Lines 0/8"
 }
 
 test "the game can be played when nothing can be saved" {
