@@ -10,7 +10,7 @@ test "coffee can make a far card look close" {
   expect closest(slice("rrr"), [slice(".rrr"), slice("~~rr~")]) == 1
 }
 
-test "in a tie, he takes the one that he comes to first" {
+test "in a tie, the clerk takes the card that he comes to first" {
   (left, right, far) = (slice("rrr"), slice("..rrr"), slice("....bbb"))
   expect closest(slice(".rrr"), [left, right]) == 0
   expect closest(slice(".rrr"), [far, right, left, right]) == 1

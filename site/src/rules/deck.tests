@@ -15,7 +15,7 @@ test "coffee hides the ink under it" {
     == ["rrrrr", "r~~~r", "rrrrr"].map(slice)
 }
 
-test "a ring is clean inside" {
+test "a ring of coffee is clean inside" {
   expect stained(6, [coffee.ring(4, 5, 4, 5)])
     == ["...~~~...", ".~~~~~~~.", ".~~~~~~~.", "~~~...~~~", "~~.....~~", "~~.....~~"].map(slice)
 }

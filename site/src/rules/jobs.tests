@@ -77,7 +77,7 @@ pub fn hinted(job: Job) -> List<Stroke> {
   }
 }
 
-test "following a hint works" {
+test "each job's hinted drawing restores its deck" {
   for job in Job.all { expect is_restored(job, hinted(job), 1) }
 }
 
@@ -153,7 +153,7 @@ test "the diagonal from corner to corner fails on every deck" {
   }
 }
 
-test "so does any other straight line" (job: Job, from: Cell, to: Cell, seed: Int) {
+test "no single straight line restores any deck" (job: Job, from: Cell, to: Cell, seed: Int) {
   expect not is_restored(job, [Stroke.ruled(:red, from, to)], seed)
 }
 
@@ -193,7 +193,7 @@ fn passing_lines(blank: [Slice], top: Int, bottom: Int) -> List<Stroke> {
   lines.filter(line => would_pass(deck.marked(blank, [line])))
 }
 
-test "a drop too many costs a star" {
+test "a drop of ink too many costs a star" {
   expect [52, 53, 75, 76].map(ink => Job.rocket.stars(ink)) == [3, 2, 2, 1]
 }
 

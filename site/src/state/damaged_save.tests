@@ -88,7 +88,7 @@ test "a tab that slept through the damage says nothing, and its next save brings
   expect supplies(second) == "Ink 2/130, Lines 1/8"
 }
 
-test "the message stays through a wait, a win and the next job" {
+test "the lost-save message stays through a wait, a win and the next job" {
   set_time_limit(120s)
   tab = open_with("coffee")
   wait(24h)
@@ -98,7 +98,7 @@ test "the message stays through a wait, a win and the next job" {
   expect alerts(tab) == [lost_save_message]
 }
 
-test "a dismissed message comes back only on a visit that still finds the damaged save" {
+test "a dismissed lost-save message comes back only on a visit that still finds the damaged save" {
   set_time_limit(120s)
   tab = open_with("coffee")
   tab.press_in("Dismiss", "enter")
@@ -110,7 +110,7 @@ test "a dismissed message comes back only on a visit that still finds the damage
   expect alerts(tab) == [lost_save_message]
 }
 
-test "the message covers none of the game" {
+test "the lost-save message covers none of the game" {
   set_time_limit(120s)
   tab = open_with("coffee")
   for (width, height) in [(1280, 800), (360, 800), (320, 568), (667, 375)] {

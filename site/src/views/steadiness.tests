@@ -89,7 +89,7 @@ test "a line that clears the last doubt ends where it was aimed" {
   expect award(tab) == ("48 drops of ink. Fine work.", 3)
 }
 
-test "so does the last line of job 7's hint, with the hint open" {
+test "the last line of job 7's hint ends where it was aimed, with the hint open" {
   set_time_limit(300s)
   lines = [
     red((1, 3), (40, 68)), red((21, 30), (11, 72)), blue((1, 1), (40, 38)), blue((1, 36), (40, 71)),
@@ -180,7 +180,7 @@ test "in any window, no change to the drawing changes the page's length or moves
   }
 }
 
-test "the room that's kept holds a whole doubt, even with a touch screen's larger buttons" {
+test "the clerk's panel holds a whole doubt, even with a touch screen's larger buttons" {
   set_time_limit(120s)
   lines = [red((3, 1), (38, 36)), blue((38, 37), (27, 47))]
   tab = open_watched((1280, 800), lines, has_touch_screen: each(false, true))
