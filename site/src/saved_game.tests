@@ -22,6 +22,12 @@ pub fn stored_lines(tab: BrowserTab, job: Job) -> List<Stroke> {
   stored_record(tab).drawing(job).strokes
 }
 
+// Each damaged text that the page has set aside.
+pub fn set_aside(tab: BrowserTab) -> List<Text> {
+  keys = tab.stored_keys(:local).filter(other => other.starts_with("{save_key}.unread"))
+  keys.filter_map(other => tab.stored(:local, other))
+}
+
 // A tab that's asleep doesn't hear of what's stored.
 pub fn store_text(tab: BrowserTab, text: Str?, is_heard: Bool = true) {
   tab.store(:local, save_key, text, is_heard: is_heard)

@@ -63,7 +63,9 @@ test "another tab ends a pick for good by changing that drawing, but not by chan
   drag(second, [spot(5, 5), spot(5, 9)])
   expect picked(first) == second_blue
   open_job(second, 1)
+  if each(false, true) { first.hide() }
   for key in ["c", "ctrl+z"] { second.press(key) }
+  first.show()
   expect picked(first) == nothing_picked and supplies(first) == "Ink 69/130, Lines 2/8"
 }
 
@@ -211,4 +213,23 @@ test "an adjustment never overwrites another tab's change, whether or not it was
   first.reload()
   for button in ["Adjust", "Next line"] { first.click(button) }
   expect picked(first) == "Line 1 of 1: blue, (39, 27) to (9, 46), 31 drops"
+}
+
+test "an arrow key nudges by one cell, even with Shift" {
+  set_time_limit(120s)
+  tab = open_to_adjust([red((5, 5), (14, 14))])
+  drag(tab, [spot(10, 10)])
+  tab.press_in(css("#deck"), "shift+right")
+  expect picked(tab) == "Line 1 of 1: red, (6, 5) to (15, 14), 10 drops"
+  tab.click("End")
+  tab.press_in(css("#deck"), "shift+down")
+  expect picked(tab) == "Line 1 of 1: red, (6, 5) to (15, 15), 11 drops"
+}
+
+test "Enter on a line's end picks the whole line, and doesn't take hold of it" {
+  set_time_limit(120s)
+  tab = open_to_adjust([red((1, 1), (10, 10))])
+  for button in ["Next line", "End"] { tab.click(button) }
+  for key in ["enter", "right"] { tab.press_in(css("#deck"), key) }
+  expect picked(tab) == "Line 1 of 1: red, (2, 1) to (11, 10), 10 drops"
 }

@@ -124,3 +124,11 @@ test "each marker's and tool's key does just what its button does" {
     expect in_hand(by_key) == in_hand(by_button)
   }
 }
+
+test "choosing a marker swaps the eraser for the ruler, but leaves Freehand in hand" {
+  tab = open_game()
+  for button in ["Freehand", "Eraser", "Blue"] { tab.click(button) }
+  expect in_hand(tab) == ["Blue", "Ruler"]
+  for button in ["Freehand", "Red"] { tab.click(button) }
+  expect in_hand(tab) == ["Red", "Freehand"]
+}

@@ -6,7 +6,7 @@ import ../player { alerts, drag, drop, headline, open_game, open_job, rule, solv
 import ../player { stars_in_all, supplies }
 import ../rules/record { Record }
 import ../rules/strokes { red, spot }
-import ../saved_game { lost_save_message, open_with, save_key, store_record, store_text }
+import ../saved_game { lost_save_message, open_with, save_key, set_aside, store_record, store_text }
 import ../saved_game { stored_text }
 
 with test_tabs
@@ -156,11 +156,6 @@ test "tabs that hold no game mend nothing" {
   first.reload()
   expect supplies(first) == "Ink 10/130, Lines 1/8" and alerts(first) == []
   expect first.stored(:local, "{save_key}.unread") == "coffee"
-}
-
-fn set_aside(tab: BrowserTab) -> List<Text> {
-  keys = tab.stored_keys(:local).filter(other => other.starts_with("{save_key}.unread"))
-  keys.filter_map(other => tab.stored(:local, other))
 }
 
 fn any_damage(save: Str, edit rng: random.Rng) -> Text {

@@ -1,6 +1,7 @@
 import test_tabs { BrowserTab, css }
-import ../player { drag, drop, open_game, point, supplies, headline }
-import ../rules/strokes { spot }
+import ../player { drag, drop, headline, open_game, open_job, picked, pixel_of, point, rule }
+import ../player { supplies, try_out }
+import ../rules/strokes { red, spot }
 
 with test_tabs
 
@@ -8,7 +9,7 @@ with test_tabs
 fn flagged(tab: BrowserTab) -> List<Text> {
   var found = List<Text>()
   for card in 1..=48 {
-    (x, y) = player.pixel_of(tab, spot(40, card))
+    (x, y) = pixel_of(tab, spot(40, card))
     color = tab.color_at(css("#deck"), x + 19.0, y)
     if color.r > 230 and color.a > 200 {
       found.push("{card} {if color.g > 160 { "tie" } else { "wrong" }}")
@@ -72,7 +73,7 @@ test "a closer card is flagged differently from a tie" {
 
 test "clicking a mark neither draws nor erases" {
   tab = after_one_diagonal()
-  (x, y) = player.pixel_of(tab, spot(40, 45))
+  (x, y) = pixel_of(tab, spot(40, 45))
   for tool in ["Ruler", "Eraser", "Adjust"] {
     tab.click(tool)
     tab.click("Next doubt")
@@ -98,4 +99,31 @@ test "two rivals that tie and both beat the next card are a tie in a drop, and t
   expect headline(tab)[0] == "2 doubts" and flagged(tab)[0] == "27 wrong"
   expect tab.texts(css(".loupe b")) == ["Card 26", "Card 27", "Card 47"]
   expect tab.texts(css(".loupe .score")) == ["6 differences", "5 differences"]
+}
+
+test "the clerk goes on watching a job after a look at another, but not after a reload" {
+  set_time_limit(120s)
+  tab = open_game()
+  rule(tab, [red((3, 1), (38, 36))], 48)
+  _ = try_out(tab)
+  expect headline(tab)[0] == "11 doubts"
+  for job in [2, 1] { open_job(tab, job) }
+  expect headline(tab)[0] == "11 doubts"
+  tab.reload()
+  expect supplies(tab) == "Ink 36/130, Lines 1/8" and headline(tab)[1] == "Ready when you are."
+  _ = try_out(tab)
+  expect headline(tab)[0] == "11 doubts"
+}
+
+test "a press on a handle shows the nearest doubt, and after a drop it only inspects that card" {
+  set_time_limit(120s)
+  tab = after_one_diagonal()
+  for button in ["Adjust", "Next line"] { tab.click(button) }
+  drag(tab, [spot(40, 48)])
+  expect tab.is_visible("Doubt 8 of 8") and tab.texts(css(".parts [aria-pressed=true]")) == ["End"]
+  drop(tab)
+  drag(tab, [spot(1, 1), spot(5, 5)])
+  expect tab.value("Place in the stack") == "2"
+  expect picked(tab) == "Line 1 of 1: red, (1, 1) to (40, 48), 48 drops"
+  expect tab.texts(css(".parts [aria-pressed=true]")) == ["End"]
 }

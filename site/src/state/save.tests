@@ -1,9 +1,10 @@
 // What's kept from one visit to the next. Saves that can't be read are in damaged_save.tests.
-import test_tabs { css }
-import ../player { drag, open_game, open_job, read_row, seventy_drops, solve_first_job, stars_of }
-import ../player { supplies, try_out }
+import test_tabs { BrowserTab, css, open_blank_tab }
+import ../player { alerts, drag, open_game, open_job, picked, read_row, seventy_drops }
+import ../player { solve_first_job, stars_in_all, stars_of, supplies, try_out }
+import ../rules/jobs { Job }
 import ../rules/strokes { blue, red, spot }
-import ../saved_game { as_saved, open_with, stored_lines }
+import ../saved_game { as_saved, open_with, set_aside, store_text, stored_lines }
 
 with test_tabs
 
@@ -40,4 +41,32 @@ test "an older save keeps its stars and lines, and has no best drawing until its
   expect try_out(tab) == "Restored!"
   for button in ["Clear", "Back to best"] { tab.click(button) }
   expect stored_lines(tab, :rocket) == [red((3, 1), (38, 36)), blue((38, 37), (27, 48))]
+}
+
+fn job_on_desk(tab: BrowserTab) -> List<Text> {
+  tab.texts(css("[aria-selected=true] > :first-child"))
+}
+
+test "a visit starts at the first job with no stars, or at job 1 if they all have some" {
+  set_time_limit(120s)
+  store_text(open_blank_tab(), `{"lines":{},"least_ink":{"rocket":48,"bulb":60,"fir":100}}`)
+  tab = open_game()
+  expect job_on_desk(tab) == ["Job 3"] and stars_in_all(tab) == 6
+  scores = Job.all.map(job => "\"{job.name}\":100").join(",")
+  store_text(tab, `{"lines":{},"least_ink":{` + scores + "}}")
+  expect job_on_desk(tab) == ["Job 3"]
+  tab.reload()
+  expect job_on_desk(tab) == ["Job 1"] and stars_in_all(tab) == 12
+}
+
+test "a line with a gap and a misspelled job count as edits, and not as damage" {
+  set_time_limit(120s)
+  edited = `{"lines":{"rocket":[{"marker":"red","path":[{"column":2,"card":0},{"column":19,"card":19}]}]},"least_ink":{"rockt":48}}`
+  store_text(open_blank_tab(), edited)
+  tab = open_game()
+  expect alerts(tab) == [] and stars_in_all(tab) == 0 and supplies(tab) == "Ink 2/130, Lines 1/8"
+  for button in ["Adjust", "Next line", "Nudge right"] { tab.click(button) }
+  expect picked(tab) == "Line 1 of 1: red, (4, 1) to (21, 20), 2 drops"
+  for button in ["End", "Nudge down"] { tab.click(button) }
+  expect picked(tab) == "Line 1 of 1: red, (4, 1) to (21, 21), 21 drops" and set_aside(tab) == []
 }

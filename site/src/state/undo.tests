@@ -1,7 +1,7 @@
 // Undo and Redo, which each tab keeps for each job.
 import random
 import test_tabs { css }
-import ../player { drag, open_game, open_job, supplies }
+import ../player { drag, open_game, open_job, open_to_adjust, picked, rule, supplies }
 import ../rules/jobs { Job }
 import ../rules/strokes { red, spot }
 import ../saved_game { draw_elsewhere }
@@ -122,4 +122,31 @@ test "each job has its own Undo, which only another tab's change to that job end
     expect tab.is_enabled("Undo") == (model.current > 0)
     expect tab.is_enabled("Redo") == (model.current < model.line_counts.size - 1)
   }
+}
+
+test "Undo returns once another tab has put the drawing back as it was" {
+  set_time_limit(120s)
+  (first, second) = (open_game(), open_game())
+  rule(first, [red((5, 5), (14, 14))], 48)
+  rule(second, [red((20, 1), (20, 5))], 48)
+  expect first.is_disabled("Undo")
+  second.click("Undo")
+  expect first.is_enabled("Undo")
+  first.click("Undo")
+  expect [supplies(first), supplies(second)] == ["Ink 0/130, Lines 0/8"; 2]
+}
+
+test "Undo goes back 1,000 steps at most, and each nudge is one" {
+  set_time_limit(600s)
+  tab = open_to_adjust([red((5, 5), (14, 14))])
+  drag(tab, [spot(10, 10)])
+  tab.focus(css("#deck"))
+  for nudge in 0..1001 {
+    tab.press(if nudge % 2 == 0 { "right" } else { "left" })
+  }
+
+  for _ in 0..999 { tab.press("ctrl+z") }
+  expect picked(tab) == "Line 1 of 1: red, (5, 5) to (14, 14), 10 drops" and tab.is_enabled("Undo")
+  tab.click("Undo")
+  expect picked(tab) == "Line 1 of 1: red, (6, 5) to (15, 14), 10 drops" and tab.is_disabled("Undo")
 }

@@ -34,6 +34,18 @@ test "a line stops where the ink runs out, and the page says so" {
   expect tab.is_visible("The ink ran out. Erase a line to get its ink back.")
 }
 
+test "a line may take the last drop in silence, and the next is refused and isn't a step of Undo" {
+  set_time_limit(120s)
+  ran_out = "The ink ran out. Erase a line to get its ink back."
+  tab = open_game()
+  rule(tab, [red((1, 1), (1, 48)), red((6, 1), (6, 48)), red((11, 1), (11, 34))], 48)
+  expect supplies(tab) == "Ink 130/130, Lines 3/8" and not tab.is_visible(ran_out)
+  drag(tab, [spot(20, 1), spot(20, 10)])
+  expect supplies(tab) == "Ink 130/130, Lines 3/8" and tab.is_visible(ran_out)
+  tab.click("Undo")
+  expect supplies(tab) == "Ink 96/130, Lines 2/8"
+}
+
 test "a ninth line is refused until one is erased" {
   tab = open_game()
   for card in 1..=9 { drag(tab, [spot(3, card), spot(4, card)]) }
