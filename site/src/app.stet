@@ -7,7 +7,7 @@ import ./rules/record
 import ./state/commands
 import ./state/desk
 import ./state/game
-import ./state/mender { Mender }
+import ./state/save { Mender }
 import ./views/bench { Bench }
 import ./views/controls { Controls }
 import ./views/help { Help }
@@ -18,9 +18,9 @@ import ./views/stars { Stars }
 import ./views/ticket { Ticket }
 import ./views/toolbar { Toolbar }
 
-// Only the desk records a win, and it's only asked to by the task that awards stars.
-claim never uses record.Record.note_win except [desk.note_win]
-claim never uses desk.note_win except [game.award_stars]
+// Only the save records a win, and it's only asked to by the task that awards stars.
+claim never uses record.Record.note_win except [save.note_win]
+claim never uses save.note_win except [game.award_stars]
 
 view Page() {
   var listener = shortcuts.Listener()
@@ -42,7 +42,7 @@ view Page() {
       >
         view label(job) {
           <span>"Job {job.number()}"</span>
-          <Stars count={desk.progress.stars(job)}/>
+          <Stars count={save.record.stars(job)}/>
         }
       </tabs.Tabs>
       <Help/>

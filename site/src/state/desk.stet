@@ -1,12 +1,9 @@
 // The job that's on the desk, and the player's drawing for it.
-import storage
 import extra/undo { History }
 import ../rules/drawing { Drawing }
 import ../rules/jobs { Job }
-import ../rules/record { Record }
 import ../rules/strokes { Cell, Stroke }
-
-pub const save_key = "stripe-the-deck"
+import ./save
 
 // A drawing, and the line that was adjusted to make it, if that's how it was made.
 data Version { drawing: Drawing, adjusted: Int? = none }
@@ -19,17 +16,12 @@ data Pick { index: Int, drawing: Drawing }
 
 var latest_pick: Pick? = none
 var trails = Map<Job, Trail>()
-pub var shows_lost_save = false
-
-live saved = storage.slot(save_key, Record(), on.outside_change: hear_other_tab())
-pub live progress = @saved.value
-pub live is_save_unreadable = @saved.is_unreadable
 
 // A returning player starts at the first job that they haven't done.
-pub var job: Job = Job.all.first_where(each_job => @saved.value.stars(each_job) == 0) else :rocket
+pub var job: Job = Job.all.first_where(each_job => save.record.stars(each_job) == 0) else :rocket
 
-pub live drawn = @progress.drawing(@job)
-pub live best = @progress.best_drawing(@job)
+pub live drawn = save.record.drawing(@job)
+pub live best = save.record.best_drawing(@job)
 pub live true_order: List<Int> = List.filled_by(@job.cards, card => card)
 pub live blank_deck = @job.blank_deck()
 
@@ -51,26 +43,11 @@ pub live can_undo = @trail.history.can_undo()
 pub live can_redo = @trail.history.can_redo()
 pub live can_restore_best = @best is not none and @best != @drawn
 
-// A tab that has already read the game keeps it, whatever becomes of the save.
-task report_lost_save {
-  run while @saved.is_unreadable and @saved.found is none
+// Once another tab has ended the pick, it stays ended even if that tab puts the drawing back.
+task forget_ended_pick {
+  run while @latest_pick is not none and @picked is none
 
-  @shows_lost_save = true
-}
-
-pub fn dismiss_lost_save() { @shows_lost_save = false }
-
-pub fn retry_failed_save() {
-  if @saved.has_failed {
-    @saved.change(_ => {})
-  }
-}
-
-// Its save may bring back the game that this tab couldn't read. If it has ended the pick, that
-// stays ended even if it puts the drawing back.
-fn hear_other_tab() {
-  dismiss_lost_save()
-  pick(@picked)
+  @latest_pick = none
 }
 
 pub fn open(chosen: Job) {
@@ -84,7 +61,7 @@ pub fn pick(line: Int?) {
 
 // A new line takes nothing away, so it can go on top of lines that the player hasn't seen.
 pub fn add(stroke: Stroke) {
-  @saved.read_again()
+  save.catch_up()
   change(it => it.add(stroke))
 }
 
@@ -94,7 +71,7 @@ pub fn clear() { change(it => it = Drawing(it.supplies)) }
 // Another tab may have a better win by now, or lines that the player hasn't seen and mustn't lose.
 pub fn restore_best() {
   seen = @drawn
-  @saved.read_again()
+  save.catch_up()
   if @drawn == seen and @best is some(kept) { change(it => it = kept) }
 }
 
@@ -113,11 +90,6 @@ pub fn go_forward() {
   if next.history.redo(edit next.latest) { take_step(next, next.latest.adjusted) }
 }
 
-pub fn note_win() {
-  (won, winner) = (@job, @drawn)
-  @saved.change(it => it.note_win(won, winner))
-}
-
 fn change(make_change: fn(edit Drawing), adjusted: Int? = none) {
   var changed = copy @drawn, next = copy @trail
   make_change(edit changed)
@@ -129,8 +101,8 @@ fn change(make_change: fn(edit Drawing), adjusted: Int? = none) {
 // If another tab has changed the drawing unheard, this only brings that change onto the desk.
 // The pick lasts only if the step makes or unmakes an adjustment of that very line.
 fn take_step(next: Trail, adjusted: Int?) {
-  (current, seen, was_picked) = (@job, @drawn, @picked)
-  is_kept = @saved.change(it => it.keep(current, seen, next.latest.drawing))
-  if is_kept { @trails[current] = next }
+  (seen, was_picked) = (@drawn, @picked)
+  is_kept = save.keep(@job, seen, next.latest.drawing)
+  if is_kept { @trails[@job] = next }
   pick(if is_kept and adjusted == was_picked { was_picked } else { none })
 }

@@ -5,6 +5,7 @@ import ../rules/strokes { Cell }
 import ./desk
 import ./hand
 import ./margin
+import ./save
 import ./trial
 
 pub live is_drawing = trial.phase == :drawing
@@ -16,13 +17,13 @@ tested claim if trial.outcome is some(outcome) {
 }
 
 tested claim if @is_won {
-  desk.progress.stars(desk.job) >= desk.job.stars(desk.drawn.ink_used())
+  save.record.stars(desk.job) >= desk.job.stars(desk.drawn.ink_used())
 }
 
 task award_stars {
   run while @is_won
 
-  desk.note_win()
+  save.note_win(desk.job, desk.drawn)
 }
 
 // Another tab can change the drawing, and a verdict is only good for the one that was dropped.

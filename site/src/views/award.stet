@@ -1,6 +1,7 @@
 // What a restored deck has earned.
 import ../rules/jobs { Job }
 import ../state/desk
+import ../state/save
 import ./stars { Stars }
 
 pub view Award() {
@@ -15,8 +16,8 @@ pub view Award() {
       if stars == 3 { "Fine work." } else { "Save {ink - target} for another star." }
     </p>
   </div>
-  if Job.all.all(job => desk.progress.stars(job) > 0) {
-    total = Job.all.sum(job => desk.progress.stars(job))
+  if Job.all.all(job => save.record.stars(job) > 0) {
+    total = Job.all.sum(job => save.record.stars(job))
     <p class="finale">
       "Every deck in the building is safe! You have {total} of {3 * Job.all.size} stars."
     </p>

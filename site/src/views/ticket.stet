@@ -2,10 +2,11 @@
 import ../rules/jobs
 import ../state/desk
 import ../state/game
+import ../state/save
 import ./stars { Prize }
 
 pub view Ticket() {
-  earned = desk.progress.stars(desk.job)
+  earned = save.record.stars(desk.job)
 
   <section class="ticket light" aria-label="The job">
     <p class="eyebrow">
@@ -17,7 +18,7 @@ pub view Ticket() {
     <p class="targets">
       <span><Prize count={2} earned={earned}/>"{desk.job.tidy_ink} drops"</span>
       <span><Prize count={3} earned={earned}/>"{desk.job.thrifty_ink} drops"</span>
-      if desk.progress.best(desk.job) is some(ink) { <span>"Best {ink}"</span> }
+      if save.record.best(desk.job) is some(ink) { <span>"Best {ink}"</span> }
     </p>
     <details key={desk.job.number()}>
       <summary>"Hint"</summary>

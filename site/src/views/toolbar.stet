@@ -5,6 +5,7 @@ import ../state/commands
 import ../state/desk
 import ../state/game
 import ../state/hand
+import ../state/save
 import ./stars { Prize }
 
 pub view Toolbar() {
@@ -97,6 +98,6 @@ view Target(count: Int, ink: Int) {
     aria-label={label}
     data-tip={label}
   >
-    <Prize count={count} earned={desk.progress.stars(desk.job)}/>
+    <Prize count={count} earned={save.record.stars(desk.job)}/>
   </span>
 }
