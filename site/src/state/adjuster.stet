@@ -75,9 +75,10 @@ pub fn recolor(marker: Marker) {
   desk.adjust_picked(Stroke { ..desk.drawn.strokes[index], marker })
 }
 
-// Takes hold of the chosen part.
-pub fn grab() {
-  @latest_drag = @line.map(stroke => Drag { part: @part, path: stroke.path })
+// Chooses a part of the picked line, if there is one, and takes hold of it.
+pub fn grab(part: Part) {
+  choose(part)
+  @latest_drag = @line.map(stroke => Drag { part, path: stroke.path })
 }
 
 // The offset is from where the drag began.

@@ -1,7 +1,9 @@
 // The moves that concern more than one of the desk, the hand and the trial.
+import ../rules/adjustment { Part }
 import ../rules/deck
 import ../rules/jobs { Job }
 import ../rules/strokes { Cell }
+import ./adjuster
 import ./desk
 import ./hand
 import ./margin
@@ -59,11 +61,28 @@ fn drop_deck() {
   trial.start(hand.marked_deck)
 }
 
-pub fn press(cell: Cell) {
-  if @is_drawing {
-    margin.look_at(cell.card)
-    hand.press(cell)
-  } else {
+// Enter presses at the marker. A pointer presses on the deck, in the clerk's margin, or on a handle
+// of the picked line, which may lie over either.
+pub type Press = by_key | on_deck | in_margin | on_handle(Part)
+
+// The cell is the one that's nearest to the press.
+pub fn press(cell: Cell, kind: Press) {
+  if not @is_drawing {
     trial.inspect(cell.card)
+    return
+  }
+
+  margin.look_at(cell.card)
+  match (hand.tool, kind) {
+    (:ruler | :freehand, _) => hand.start_line(cell)
+    (:eraser, :in_margin) => return
+    (:eraser, _) => hand.erase_at(cell)
+    (:adjust, :in_margin) => adjuster.pick(none)
+    (:adjust, :by_key) => hand.pick_line_at(cell)
+    (:adjust, :on_deck) => {
+      hand.pick_line_at(cell)
+      adjuster.grab(:whole)
+    }
+    (:adjust, :on_handle(part)) => adjuster.grab(part)
   }
 }

@@ -49,13 +49,19 @@ pub fn pick_marker(chosen: Marker) {
   if edit @wet_stroke is some(stroke) { stroke.marker = color }
 }
 
-pub fn press(cell: Cell) {
+pub fn start_line(cell: Cell) {
   @nib = cell
-  match @tool {
-    :ruler | :freehand => @wet_stroke = Stroke { marker: @marker, path: [cell] }
-    :eraser => desk.erase_at(cell)
-    :adjust => adjuster.pick(desk.drawn.stroke_at(cell))
-  }
+  @wet_stroke = Stroke { marker: @marker, path: [cell] }
+}
+
+pub fn erase_at(cell: Cell) {
+  @nib = cell
+  desk.erase_at(cell)
+}
+
+pub fn pick_line_at(cell: Cell) {
+  @nib = cell
+  adjuster.pick(desk.drawn.stroke_at(cell))
 }
 
 pub fn move_to(cell: Cell) {

@@ -7,7 +7,6 @@ import ../state/adjuster
 import ../state/desk
 import ../state/game
 import ../state/hand
-import ../state/margin
 import ./scene { Scene }
 
 const top_left = Cell { column: 0, card: 0 }
@@ -52,17 +51,12 @@ fn press(event: PointerEvent) {
   @holder = event.id
   @click = event
   @origin = point_under(event)
-  if game.is_drawing and handle_under(event) is some(handle) {
-    margin.look_at(cell_under(event).card)
-    adjuster.choose(handle)
-  } else if game.is_drawing and hand.tool is :eraser | :adjust and is_in_margin(event) {
-    margin.look_at(cell_under(event).card)
-    adjuster.pick(none)
-  } else {
-    game.press(cell_under(event))
-  }
+  game.press(cell_under(event), kind_of_press(event))
+}
 
-  if game.is_drawing { adjuster.grab() }
+fn kind_of_press(event: PointerEvent) -> game.Press {
+  if handle_under(event) is some(part) { return :on_handle(part) }
+  if is_in_margin(event) { :in_margin } else { :on_deck }
 }
 
 fn follow(event: PointerEvent) {
@@ -131,5 +125,5 @@ fn nudge(across: Int, down: Int) {
 
 fn start_or_end_line() {
   @holder = none
-  if hand.is_busy { hand.release() } else { game.press(hand.nib else top_left) }
+  if hand.is_busy { hand.release() } else { game.press(hand.nib else top_left, :by_key) }
 }
