@@ -10,19 +10,19 @@ const face_depth = 250.0
 // `x` and `y` place the middle of a card's marked edge, and `depth` is how much of its face shows.
 data Pose { x: F64, y: F64, angle: F64, scale: F64, depth: F64, thickness: F64 }
 
-// `progress` counts the cards on the stack, and the fall takes it from 0 to 1.
-pub fn paint(pen: CanvasRenderingContext2D, rebuilt: Rebuilt, progress: F64, seed: Int) {
+// `stack_height` counts the cards on the stack, and the fall takes it from 0 to 1.
+pub fn paint(pen: CanvasRenderingContext2D, rebuilt: Rebuilt, stack_height: F64, seed: Int) {
   cards = rebuilt.order.size
-  for place in reverse progress.floor().to_int_clamped(1, cards)..cards {
+  for place in reverse stack_height.floor().to_int_clamped(1, cards)..cards {
     card = rebuilt.order[place]
-    lying = on_floor(card, seed, stage.deck_top + progress * stage.thickness(cards))
-    pose = if progress < 1.0 {
+    lying = on_floor(card, seed, stage.deck_top + stack_height * stage.thickness(cards))
+    pose = if stack_height < 1.0 {
       // The bottom of the deck gives way first.
       start = 0.35 * F64(cards - card) / F64(cards)
-      blend(in_stack(card, cards), lying, eased(progress, start, start + 0.55))
+      blend(in_stack(card, cards), lying, eased(stack_height, start, start + 0.55))
     } else {
       // Up to three cards are in the air at once.
-      lift = eased(progress, F64(max(1, place - 2)), F64(place + 1))
+      lift = eased(stack_height, F64(max(1, place - 2)), F64(place + 1))
       blend(lying, in_stack(place, cards), lift)
     }
 

@@ -73,7 +73,8 @@ fn Job.stains(self) -> List<Stain> {
 
 pub fn Job.blank_deck(self) -> List<Slice> { deck.stained(@cards, @stains()) }
 
-// Whether the job has gained coffee since players first saved wins of it.
+// Whether the job has gained coffee since players first saved wins of it. The claims of
+// `Record.best_drawing` name the same jobs, and have to change with this.
 pub fn Job.was_restained(self) -> Bool { self == :bulb }
 
 // What the clerk would find, however the cards fell.

@@ -240,7 +240,8 @@ test "job 2's splash hides just its 17 spots" {
   }
 }
 
-// A changed stain could spoil a drawing that a player has saved, so add its job to `was_restained`.
+// A changed stain could spoil a drawing that a player has saved, so add its job to `was_restained`,
+// and name it beside `:bulb` in the claims of `Record.best_drawing`, or they won't be proved.
 // These totals were worked out apart from the code, from each oval's equation in exact fractions.
 test coffee_totals {
   :rocket    => (0, 0, 0)

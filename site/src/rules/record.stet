@@ -31,6 +31,9 @@ pub fn Record.drawing(self, job: Job) -> Drawing {
 
 // New coffee can spoil a drawing that once won. A tab that's running an older page can save such a
 // win at any time, so it's judged as it's read.
+//
+// The claims name each such job themselves, so that a slip in `was_restained` can't change them
+// too. A job that's added there has to be added here, wherever they name `:bulb`.
 pub fn Record.best_drawing(self, job: Job) -> Drawing? {
   claim never panics
   claim if job != :bulb or not @best_lines.has(job.name) {
@@ -97,25 +100,27 @@ pub fn Record.keep(edit self, job: Job, seen: Drawing, drawn: Drawing) -> Bool {
   true
 }
 
-pub fn Record.best(self, job: Job) -> Size? { @least_ink.get(job.name) }
+// What the page calls the job's Best.
+pub fn Record.best_ink(self, job: Job) -> Size? { @least_ink.get(job.name) }
 
-pub fn Record.stars(self, job: Job) -> Int { @best(job).map(ink => job.stars(ink)) else 0 }
+pub fn Record.stars(self, job: Job) -> Int { @best_ink(job).map(ink => job.stars(ink)) else 0 }
 
 // Whether the job's best drawing, if it has one, takes exactly its Best ink. It isn't a claim on
 // the type, since that would make a record whose scores were edited unreadable.
 spec fn Record.adds_up(self, job: Job) -> Bool {
   lines = @best_lines.get(job.name) else return true
-  @best(job) is some(ink) and ink == lines.sum(stroke => stroke.path.size)
+  @best_ink(job) is some(ink) and ink == lines.sum(stroke => stroke.path.size)
 }
 
 pub fn Record.note_win(edit self, job: Job, winner: Drawing) {
   spec ink = winner.ink_used()
-  spec is_beaten = (old self).best(job) is some(best) and best < ink
+  spec is_beaten = (old self).best_ink(job) is some(least) and least < ink
 
   // A win earns its stars, and never takes away any that were earned before.
   claim @stars(job) == max(old @stars(job), job.stars(ink))
   claim every other: Job { other == job or @stars(other) == old @stars(other) }
-  claim @best(job) == if (old self).best(job) is some(best) and best < ink { best } else { ink }
+  claim @best_ink(job)
+    == if (old self).best_ink(job) is some(least) and least < ink { least } else { ink }
   claim @lines == old @lines
 
   // Its drawing is kept unless an earlier win took less ink.
@@ -134,7 +139,7 @@ pub fn Record.note_win(edit self, job: Job, winner: Drawing) {
     if (old self).adds_up(other) { @adds_up(other) }
   }
 
-  if @best(job) is some(least) and least < winner.ink_used() { return }
+  if @best_ink(job) is some(least) and least < winner.ink_used() { return }
   @least_ink[job.name] = winner.ink_used()
   @best_lines[job.name] = winner.strokes
 }

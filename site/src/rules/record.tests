@@ -40,7 +40,7 @@ test "eight lines and a best score for each job come back from what's saved" {
 
   loaded = json.decode<Record>(json.encode(record))
   expect Job.all.map(job => loaded.drawing(job)) == drawings
-  expect Job.all.filter_map(job => loaded.best(job)) == [91, 92, 93, 94, 95, 96, 97]
+  expect Job.all.filter_map(job => loaded.best_ink(job)) == [91, 92, 93, 94, 95, 96, 97]
   expect Job.all.all(job => loaded.best_drawing(job) == taken_for_win(job, 90 + job.number()))
 }
 
@@ -72,7 +72,7 @@ test "job 2's best drawing is given back just if a drop would restore the deck" 
       marked = deck.marked(Job.bulb.blank_deck(), winner.strokes)
       is_restored = verdict.first_fault(rebuild(marked, 1)) is none
       expect record.best_drawing(:bulb) == if is_restored { some(winner) } else { none }
-      expect record.best(:bulb) == winner.ink_used() and record.stars(:bulb) >= 2
+      expect record.best_ink(:bulb) == winner.ink_used() and record.stars(:bulb) >= 2
       outcomes.add(is_restored)
     }
   }

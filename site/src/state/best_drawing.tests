@@ -126,7 +126,7 @@ test "as two tabs adjust and drop at random, only picked lines change, and the b
 
     if after.size < 2 { tab.press("ctrl+shift+z") }
     kept = saved.best_drawing(:rocket) else panic("the first drop wins")
-    expect kept.strokes == best and saved.best(:rocket) == kept.ink_used()
+    expect kept.strokes == best and saved.best_ink(:rocket) == kept.ink_used()
     expect verdict.doubts(deck.marked(Job.rocket.blank_deck(), kept.strokes)) == []
   }
 

@@ -21,7 +21,7 @@ var trails = Map<Job, Trail>()
 pub var job: Job = Job.all.first_where(each_job => save.record.stars(each_job) == 0) else :rocket
 
 pub live drawn = save.record.drawing(@job)
-pub live best = save.record.best_drawing(@job)
+pub live best_drawing = save.record.best_drawing(@job)
 pub live true_order: List<Int> = List.filled_by(@job.cards, card => card)
 pub live blank_deck = @job.blank_deck()
 
@@ -41,7 +41,7 @@ live trail = if @trails.get(@job) is some(own) and own.latest.drawing == @drawn 
 
 pub live can_undo = @trail.history.can_undo()
 pub live can_redo = @trail.history.can_redo()
-pub live can_restore_best = @best is not none and @best != @drawn
+pub live can_restore_best = @best_drawing is not none and @best_drawing != @drawn
 
 // Once another tab has ended the pick, it stays ended even if that tab puts the drawing back.
 task forget_ended_pick {
@@ -72,7 +72,7 @@ pub fn clear() { change(it => it = Drawing(it.supplies)) }
 pub fn restore_best() {
   seen = @drawn
   save.catch_up()
-  if @drawn == seen and @best is some(kept) { change(it => it = kept) }
+  if @drawn == seen and @best_drawing is some(kept) { change(it => it = kept) }
 }
 
 pub fn adjust_picked(stroke: Stroke) {

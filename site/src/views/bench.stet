@@ -11,7 +11,8 @@ import ./scene { Scene }
 
 const top_left = Cell { column: 0, card: 0 }
 
-// The pointer that began the latest line, or none if a key did.
+// The pointer that made the latest press, and so holds any line or drag that it began. It's none if
+// that press was a key's.
 var holder: Int? = none
 
 // The latest press, for as long as its pointer has stayed near enough for it to be a click.
@@ -97,33 +98,37 @@ fn cell_under(event: PointerEvent) -> Cell {
 
 fn press_key(event: KeyEvent) {
   if not game.is_drawing or event.ctrl or event.alt or event.meta { return }
-  stride = if event.shift and desk.picked is none { 5 } else { 1 }
   match event.key {
-    "ArrowLeft" => nudge(-stride, 0)
-    "ArrowRight" => nudge(stride, 0)
-    "ArrowUp" => nudge(0, -stride)
-    "ArrowDown" => nudge(0, stride)
-    "Enter" | " " => if not event.repeat { start_or_end_line() }
+    "ArrowLeft" => press_arrow(Offset { across: -1 }, event.shift)
+    "ArrowRight" => press_arrow(Offset { across: 1 }, event.shift)
+    "ArrowUp" => press_arrow(Offset { down: -1 }, event.shift)
+    "ArrowDown" => press_arrow(Offset { down: 1 }, event.shift)
+    "Enter" | " " => if not event.repeat { press_or_release() }
     else => return
   }
 
   event.prevent_default()
 }
 
-fn nudge(across: Int, down: Int) {
+// Shift speeds up the marker, but a picked line always goes one cell at a time.
+fn press_arrow(way: Offset, is_shifted: Bool) {
   if desk.picked is not none {
-    adjuster.nudge(Offset { across, down })
-    return
+    adjuster.nudge(way)
+  } else {
+    move_marker(way, if is_shifted { 5 } else { 1 })
   }
+}
 
+fn move_marker(way: Offset, cells: Int) {
   from = hand.nib else top_left
   hand.move_to(Cell {
-    column: (from.column + across).clamp(0, columns - 1),
-    card: (from.card + down).clamp(0, desk.job.cards - 1),
+    column: (from.column + way.across * cells).clamp(0, columns - 1),
+    card: (from.card + way.down * cells).clamp(0, desk.job.cards - 1),
   })
 }
 
-fn start_or_end_line() {
+// Lets go of the line or drag that's under way, or else presses at the marker with the chosen tool.
+fn press_or_release() {
   @holder = none
   if hand.is_busy { hand.release() } else { game.press(hand.nib else top_left, :by_key) }
 }

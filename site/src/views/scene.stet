@@ -40,7 +40,7 @@ pub view Scene(...canvas) {
       margin.doubts,
       margin.comparison,
       trial.phase,
-      trial.progress
+      trial.stack_height
 
     await next_draw()
     pen = document.element("canvas#deck").get_context("2d") else return
@@ -86,7 +86,7 @@ fn paint_hand(pen: CanvasRenderingContext2D) {
 
 fn paint_trial(pen: CanvasRenderingContext2D, outcome: Report) {
   order = outcome.rebuilt.order
-  spill.paint(pen, outcome.rebuilt, trial.progress, trial.seed)
+  spill.paint(pen, outcome.rebuilt, trial.stack_height, trial.seed)
   stack.paint(pen, outcome.rebuilt.deck, order[..trial.stacked])
   for place, fault in outcome.faults[..trial.stacked] {
     if fault is some(kind) { flags.paint_flag(pen, place, kind, order.size) }

@@ -18,7 +18,7 @@ pub view Ticket() {
     <p class="targets">
       <span><Prize count={2} earned={earned}/>"{desk.job.tidy_ink} drops"</span>
       <span><Prize count={3} earned={earned}/>"{desk.job.thrifty_ink} drops"</span>
-      if save.record.best(desk.job) is some(ink) { <span>"Best {ink}"</span> }
+      if save.record.best_ink(desk.job) is some(ink) { <span>"Best {ink}"</span> }
     </p>
     <details key={desk.job.number()}>
       <summary>"Hint"</summary>
