@@ -9,6 +9,7 @@
   --manila: #f1e3ba;
   --desk: #1d3638;
   --panel: #182b2e;
+  --backdrop: #0f1d20;
   --edge: #34504f;
   --faint: #a3b8b5;
   --red: #d8352a;
@@ -18,7 +19,7 @@
   --gold: #f2b544;
 }
 
-html, body, main { background: #0f1d20 }
+html, body, main { background: var(--backdrop) }
 h1, h2, p { margin: 0 }
 h2 { font-family: var(--font-mono) }
 
@@ -104,6 +105,22 @@ canvas {
 }
 
 .paperwork { display: grid; gap: 1rem }
+
+/* A fieldset is only used to disable many buttons at once, so it has no frame. */
+fieldset { min-width: 0; margin: 0; border: 0; border-radius: 0 }
+
+/* A row of buttons in the toolbar or in Adjust's controls. */
+.group {
+  display: flex;
+  flex-flow: row;
+  gap: 2px;
+  padding: 3px;
+  border-radius: 10px;
+  background: var(--backdrop);
+}
+
+.group button { color: var(--faint) }
+.group button[aria-pressed="true"] { background: var(--edge); color: white }
 
 .eyebrow {
   color: var(--faint);

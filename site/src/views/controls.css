@@ -3,11 +3,7 @@
   display: grid;
   grid-template: "picked picked refusal" "lines parts arrows" / auto auto 12.5rem;
   gap: 0.3rem 0.7rem;
-  min-width: 0;
-  margin: 0;
   padding: 0.4rem 0.8rem 0.5rem;
-  border: 0;
-  border-radius: 0;
   background: var(--panel);
 }
 
@@ -23,21 +19,8 @@ p, .controls::before, .controls::after { font-size: 0.92rem }
 .parts { grid-area: parts }
 .arrows { grid-area: arrows }
 
-.group {
-  display: flex;
-  flex-flow: row;
-  gap: 2px;
-  min-width: 0;
-  margin: 0;
-  padding: 3px;
-  border: 0;
-  border-radius: 10px;
-  background: #0f1d20;
-}
-
 /* Two quick taps are two nudges, and not a zoom. */
-button { flex: auto; padding-inline: 0.4rem; color: var(--faint); touch-action: manipulation }
-button[aria-pressed="true"] { background: var(--edge); color: white }
+button { flex: auto; padding-inline: 0.4rem; touch-action: manipulation }
 
 @media (width < 64rem) {
   .controls { grid-template: "lines" "picked" "parts" "arrows" "refusal" }

@@ -4,7 +4,7 @@
   gap: 0.4rem;
   padding: 0.6rem 0.7rem 0.75rem;
   border-radius: 10px;
-  background: #0f1d20;
+  background: var(--backdrop);
 }
 
 p {

@@ -4,19 +4,12 @@
   flex-flow: row wrap;
   align-items: center;
   gap: 0.5rem 0.7rem;
-  min-width: 0;
-  margin: 0;
   padding: 0.6rem 0.8rem;
-  border: 0;
-  border-radius: 0;
   background: var(--panel);
   container-type: inline-size;
 }
 
-.group { display: flex; gap: 2px; padding: 3px; border-radius: 10px; background: #0f1d20 }
-button { color: var(--faint) }
 button[aria-pressed] { padding-inline: 0.45rem }
-button[aria-pressed="true"] { background: var(--edge); color: white }
 
 .cap { width: 0.95rem; height: 0.95rem; border-radius: 50% }
 .red { background: var(--red) }
